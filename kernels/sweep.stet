@@ -1,0 +1,87 @@
+// The vector loop. Entry i goes to lane i % lanes on every processor, so all of them round alike.
+
+// Sixteen lanes hide the latency of an addition, and still fit AVX2's registers.
+const lanes = 16
+
+// Each block is summed from zero, which keeps rounding errors small. The loop only remembers which
+// block had a lane's largest entry, since that's much cheaper than tracking its position.
+const block_size = 64 * lanes
+
+type Row = [F64; lanes]
+
+pub data Totals {
+  magnitudes: F64,
+  // The position of the first entry of the largest magnitude, ignoring NaNs.
+  largest_at: Size,
+}
+
+pub simd fn sweep(xs: [F64]) -> Totals {
+  var magnitudes = [0.0; lanes], largest = [0.0; lanes], largest_block = [0; lanes]
+  for start in 0..xs.size by block_size {
+    block = total_block(xs[start..min(start + block_size, xs.size)])
+    for k in 0..lanes {
+      magnitudes[k] += block.magnitudes[k]
+      is_record = block.largest[k] > largest[k]
+      largest_block[k] = if is_record { start } else { largest_block[k] }
+      largest[k] = if is_record { block.largest[k] } else { largest[k] }
+    }
+  }
+
+  Totals { magnitudes: sum_lanes(magnitudes), largest_at: locate(xs, largest, largest_block) }
+}
+
+type LaneTotals { magnitudes: Row, largest: Row }
+
+inline fn total_block(block: [F64]) -> LaneTotals {
+  var totals = LaneTotals { magnitudes: [0.0; lanes], largest: [0.0; lanes] }
+  var at: Size = 0
+  while at + lanes <= block.size {
+    var row = [0.0; lanes]
+    for k in 0..lanes { row[k] = block[at + k] }
+    totals.add(row)
+    at += lanes
+  }
+
+  if at < block.size {
+    var padded = [0.0; lanes]  // A zero changes none of the totals.
+    for k, x in block[at..] { padded[k] = x }
+    totals.add(padded)
+  }
+
+  totals
+}
+
+inline fn LaneTotals.add(edit self, row: Row) {
+  for k in 0..lanes {
+    magnitude = row[k].abs()
+    @magnitudes[k] += magnitude
+    @largest[k] = if magnitude > @largest[k] { magnitude } else { @largest[k] }
+  }
+}
+
+inline fn sum_lanes(row: Row) -> F64 {
+  var total = 0.0
+  for x in row { total += x }
+  total
+}
+
+// Looks again at just the lanes that tie for the largest magnitude, each from its own block.
+inline fn locate(xs: [F64], largest: Row, largest_block: [Int; lanes]) -> Size {
+  var overall = 0.0
+  for x in largest {
+    overall = if x > overall { x } else { overall }
+  }
+
+  var first = xs.size
+  for lane in 0..lanes {
+    if largest[lane] != overall { continue }
+    for at in largest_block[lane] + lane..first by lanes {
+      if xs[at].abs() == overall {
+        first = at
+        break
+      }
+    }
+  }
+
+  first
+}
