@@ -2,7 +2,8 @@
 
 pub module
 
-import ./kernels/sweep { sweep }
+import math
+import ./kernels/sweep { scaled_squares, sweep }
 
 // An entry of a vector, with its sign.
 pub data Entry { position: Size, value: F64 }
@@ -11,6 +12,7 @@ pub data Entry { position: Size, value: F64 }
 // they're all infinite.
 pub data Norms {
   l1: F64,   // The sum of the magnitudes.
+  l2: F64,   // The square root of the sum of the squares.
   max: F64,  // The largest magnitude.
   // The first NaN, or else the first entry of the largest magnitude. An empty vector has none.
   worst: Entry?,
@@ -29,13 +31,54 @@ pub fn measure(xs: [F64]) -> Norms {
       and identical(result.max, worst.value.abs())
   }
 
-  if xs.is_empty() { return Norms { l1: 0.0, max: 0.0, worst: none } }
+  tested claim result.max.is_nan() or (result.max <= result.l1 and result.max <= result.l2)
+
+  if xs.is_empty() { return Norms { l1: 0.0, l2: 0.0, max: 0.0, worst: none } }
   totals = sweep(xs)
 
   // Magnitudes can't cancel, so their sum is only NaN if one of them is.
   position = if totals.magnitudes.is_nan() { first_nan(xs) } else { totals.largest_at }
   worst = Entry { position, value: xs[position] }
-  Norms { l1: totals.magnitudes, max: worst.value.abs(), worst }
+  largest = worst.value.abs()
+  if largest == 0.0 or not largest.is_finite() {
+    return Norms { l1: largest, l2: largest, max: largest, worst }
+  }
+
+  scale = scale_for(largest)
+  squares = if scale == 1.0 { totals.squares } else { scaled_squares(xs, scale) }
+  l2 = squares.sqrt() / scale
+
+  // Rounding can push a sum just past the largest float, so only an exact sum may overflow.
+  Norms {
+    l1: if totals.magnitudes.is_finite() { totals.magnitudes } else { exact_l1(xs) },
+    l2: if l2.is_finite() { l2 } else { exact_l2(xs, scale) },
+    max: largest,
+    worst,
+  }
+}
+
+// If the largest magnitude is between 2^-450 and 2^450, even 2^56 squares can't overflow, and those
+// that underflow are too small to count. Scaling by 2^600 or 2^-600 brings any other near enough
+// to that range, and a power of two adds no rounding error.
+fn scale_for(largest: F64) -> F64 {
+  if largest > huge { scale_down } else if largest < tiny { scale_up } else { 1.0 }
+}
+
+const huge = 1.0.ldexp(450)
+const tiny = 1.0.ldexp(-450)
+const scale_down = 1.0.ldexp(-600)
+const scale_up = 1.0.ldexp(600)
+
+fn exact_l1(xs: [F64]) -> F64 {
+  var total = math.ExactSum.new()
+  for x in xs { total.add(x.abs()) }
+  total.value()
+}
+
+fn exact_l2(xs: [F64], scale: F64) -> F64 {
+  var total = math.ExactSum.new()
+  for x in xs { total.add_product(x * scale, x * scale) }
+  total.value().sqrt() / scale
 }
 
 fn first_nan(xs: [F64]) -> Size {

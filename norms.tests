@@ -1,3 +1,4 @@
+import random
 import sim
 
 // The plain scan that the worst entry has to match.
@@ -12,6 +13,25 @@ fn plain_worst(xs: [F64]) -> Entry? {
   worst
 }
 
+// `hypot` doesn't overflow or underflow, and shares nothing with the scaling that it checks.
+fn plain_l2(xs: [F64]) -> F64 {
+  var total = 0.0
+  for x in xs { total = total.hypot(x) }
+  total
+}
+
+fn plain_l1(xs: [F64]) -> F64 {
+  var total = 0.0
+  for x in xs { total += x.abs() }
+  total
+}
+
+// Allows one rounding for each entry, which among subnormal numbers is a fixed amount.
+fn is_close(actual: F64, expected: F64, count: Int) -> Bool {
+  rounding = max(expected * F64.epsilon(), 5e-324)
+  actual == expected or (expected.is_finite() and actual.is_near(expected, F64(count) * rounding))
+}
+
 // Bits tell the two zeros apart, and make a NaN equal to itself.
 fn exactly(worst: Entry?) -> (Int, u64)? {
   worst.map(entry => (entry.position, entry.value.bits()))
@@ -21,17 +41,18 @@ fn exactly(worst: Entry?) -> (Int, u64)? {
 const edge_sizes = [1, 2, 15, 16, 17, 33, 1023, 1024, 1025, 2048, 2100]
 
 test "an empty vector has no worst entry" {
-  expect measure([]) == Norms { l1: 0.0, max: 0.0, worst: none }
+  expect measure([]) == Norms { l1: 0.0, l2: 0.0, max: 0.0, worst: none }
 }
 
 test "a small vector" {
   expect measure([3.0, -4.0])
-    == Norms { l1: 7.0, max: 4.0, worst: Entry { position: 1, value: -4.0 } }
+    == Norms { l1: 7.0, l2: 5.0, max: 4.0, worst: Entry { position: 1, value: -4.0 } }
 }
 
 test "each entry is counted once" {
   size = each(edge_sizes)
   expect measure(List.filled_by(size, i => -F64(i + 1))).l1 == F64(size * (size + 1) / 2)
+  expect measure(List.filled(size, -2.0)).l2 == F64(4 * size).sqrt()
 }
 
 test "the first of equal entries is the worst" {
@@ -74,4 +95,57 @@ test "the worst entry of a long vector with ties matches a plain scan" (planted:
   }
 
   expect exactly(measure(xs).worst) == exactly(plain_worst(xs))
+}
+
+test "a 3-4-5 triangle is exact at every scale" {
+  for exponent in -1074..=1021 {
+    unit = 1.0.ldexp(exponent)
+    norms = measure([3.0 * unit, -4.0 * unit])
+    expect norms.l1 == 7.0 * unit and norms.l2 == 5.0 * unit
+  }
+}
+
+test "a lone entry is its own norm" (x: F64) {
+  norms = measure([0.0, x, 0.0])
+  expect [norms.l1, norms.l2, norms.max].all(norm => norm.bits() == x.abs().bits())
+}
+
+test "the sums match plain ones at any scale and spread" (size: u16, scale: u16, spread: u8) {
+  var rng = random.new(Int(size))
+  top = 1010 - Int(scale) % 2080
+  xs = List.filled_by(size % 2500, _ => (rng.float() - 0.5).ldexp(top - rng.below(Int(spread) + 1)))
+  norms = measure(xs)
+  expect is_close(norms.l1, plain_l1(xs), xs.size)
+  expect is_close(norms.l2, plain_l2(xs), xs.size)
+}
+
+test "long vectors near the edges of the unscaled range" {
+  x = 1.1.ldexp(each(-540, -512, -451, -450, 449, 450, 507, 512))
+  expect is_close(measure(List.filled(2500, x)).l2, 50.0 * x, 100)
+}
+
+test "a norm that's too large is infinite, and the others aren't" {
+  half = F64.max_value() / 2.0
+  three = measure([half, -half, half])
+  expect three.l1 == F64.infinity() and is_close(three.l2, half * 3.0.sqrt(), 2)
+
+  five = measure([half; 5])
+  expect five.l2 == F64.infinity() and five.max == half and five.has_finite_entries()
+}
+
+test "rounding doesn't overflow an absolute sum that fits" {
+  // Adding 3/4 of a unit rounds up to a whole one, so a running sum overflows.
+  unit = 1.0.ldexp(971)
+  xs = [F64.max_value() - 3.0 * unit, 0.75 * unit, 0.75 * unit, 0.75 * unit, 0.75 * unit]
+  expect sweep(xs).magnitudes == F64.infinity()
+  expect measure(xs).l1 == F64.max_value()
+}
+
+test "rounding doesn't overflow a Euclidean norm that fits" {
+  // In last places of the largest float's square, the first is 8 short and the rest add 0.5625
+  // each.
+  var xs = List.filled(15, 0.75 * 1.0.ldexp(998) / 2.0.sqrt())
+  xs[0] = F64.max_value() - 4.0.ldexp(971)
+  expect scaled_squares(xs, scale_down).sqrt() / scale_down == F64.infinity()
+  expect measure(xs).l2 == F64.max_value()
 }

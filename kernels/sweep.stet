@@ -11,50 +11,65 @@ type Row = [F64; lanes]
 
 pub data Totals {
   magnitudes: F64,
+  squares: F64,
   // The position of the first entry of the largest magnitude, ignoring NaNs.
   largest_at: Size,
 }
 
-pub simd fn sweep(xs: [F64]) -> Totals {
-  var magnitudes = [0.0; lanes], largest = [0.0; lanes], largest_block = [0; lanes]
+pub simd fn sweep(xs: [F64]) -> Totals { total_blocks(xs, 1.0) }
+
+// Multiplies each entry by `scale` before squaring it. It's separate so that `sweep` doesn't pay
+// for the multiplication.
+pub simd fn scaled_squares(xs: [F64], scale: F64) -> F64 { total_blocks(xs, scale).squares }
+
+inline fn total_blocks(xs: [F64], scale: F64) -> Totals {
+  var magnitudes = [0.0; lanes], squares = [0.0; lanes]
+  var largest = [0.0; lanes], largest_block = [0; lanes]
   for start in 0..xs.size by block_size {
-    block = total_block(xs[start..min(start + block_size, xs.size)])
+    block = total_block(xs[start..min(start + block_size, xs.size)], scale)
     for k in 0..lanes {
       magnitudes[k] += block.magnitudes[k]
+      squares[k] += block.squares[k]
       is_record = block.largest[k] > largest[k]
       largest_block[k] = if is_record { start } else { largest_block[k] }
       largest[k] = if is_record { block.largest[k] } else { largest[k] }
     }
   }
 
-  Totals { magnitudes: sum_lanes(magnitudes), largest_at: locate(xs, largest, largest_block) }
+  Totals {
+    magnitudes: sum_lanes(magnitudes),
+    squares: sum_lanes(squares),
+    largest_at: locate(xs, largest, largest_block),
+  }
 }
 
-type LaneTotals { magnitudes: Row, largest: Row }
+type LaneTotals { magnitudes: Row, squares: Row, largest: Row }
 
-inline fn total_block(block: [F64]) -> LaneTotals {
-  var totals = LaneTotals { magnitudes: [0.0; lanes], largest: [0.0; lanes] }
+inline fn total_block(block: [F64], scale: F64) -> LaneTotals {
+  var totals = LaneTotals { magnitudes: [0.0; lanes], squares: [0.0; lanes], largest: [0.0; lanes] }
   var at: Size = 0
   while at + lanes <= block.size {
     var row = [0.0; lanes]
     for k in 0..lanes { row[k] = block[at + k] }
-    totals.add(row)
+    totals.add(row, scale)
     at += lanes
   }
 
   if at < block.size {
     var padded = [0.0; lanes]  // A zero changes none of the totals.
     for k, x in block[at..] { padded[k] = x }
-    totals.add(padded)
+    totals.add(padded, scale)
   }
 
   totals
 }
 
-inline fn LaneTotals.add(edit self, row: Row) {
+inline fn LaneTotals.add(edit self, row: Row, scale: F64) {
   for k in 0..lanes {
     magnitude = row[k].abs()
+    scaled = magnitude * scale
     @magnitudes[k] += magnitude
+    @squares[k] += scaled * scaled
     @largest[k] = if magnitude > @largest[k] { magnitude } else { @largest[k] }
   }
 }
