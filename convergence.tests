@@ -1,0 +1,104 @@
+fn group(name: Str, size: Size, absolute: F64 = 1e-6) -> Group {
+  Group { name, size, tolerance: Tolerance { absolute } }
+}
+
+fn flow_monitor() -> Monitor {
+  Monitor([group("velocity", 2, 1e-3), group("pressure", 1, 10.0)])
+}
+
+fn monitor_with(size: Size, tolerance: Tolerance) -> Monitor {
+  Monitor([Group { name: "x", size, tolerance }])
+}
+
+test "each group has to meet its own tolerance" {
+  var monitor = flow_monitor()
+  first = monitor.observe([1.0; 3], [0.0, 0.002, 5.0])
+  expect (first.iteration, first.status) == (0, :running) and first.lagging == "velocity"
+
+  second = monitor.observe([1.0; 3], [0.0, 0.0, -11.0])
+  expect (second.iteration, second.status) == (1, :running) and second.lagging == "pressure"
+
+  third = monitor.observe([1.0; 3], [0.0, 1e-3, -10.0])
+  expect third.status == :converged and third.lagging is none
+}
+
+test "a group's report has its own norms and positions" {
+  var monitor = Monitor([group("a", 1), group("b", 2)])
+  b = monitor.observe([9.0, 1.0, -2.0], [9.0, -4.0, 3.0]).groups[1]
+  expect b.answer == measure([1.0, -2.0]) and b.residual == measure([-4.0, 3.0])
+  expect b.name == "b" and b.miss == 5.0 and b.limit == 1e-6
+}
+
+test "a tolerance chooses its norm" {
+  (norm, miss) = each((Norm.l1, 7.0), (Norm.l2, 5.0), (Norm.max, 4.0))
+  var monitor = monitor_with(2, Tolerance { absolute: miss, norm })
+  expect monitor.observe([0.0; 2], [3.0, -4.0001]).status == :running
+  expect monitor.observe([0.0; 2], [3.0, -4.0]).status == :converged
+}
+
+test "the looser of the absolute and relative tolerances applies" {
+  (first, limit) = each((80.0, 20.0), (2.0, 1.0))
+  var monitor = monitor_with(1, Tolerance { absolute: 1.0, relative: 0.25 })
+  expect monitor.observe([0.0], [first]).status == :running
+  expect monitor.observe([0.0], [limit + 0.001]).status == :running
+  expect monitor.observe([0.0], [limit]).status == :converged
+}
+
+test "a tiny residual isn't taken for zero" {
+  var monitor = monitor_with(2, Tolerance {})
+  expect monitor.observe([1.0; 2], [5e-324, 0.0]).status == :running
+  expect monitor.observe([1.0; 2], [-0.0, 0.0]).status == :converged
+}
+
+test "a value that isn't finite is a blow-up, however small the residual" {
+  var monitor = flow_monitor(), values = [0.0; 6]
+  at = each(0..6)
+  values[at] = each(F64.nan(), F64.infinity(), -F64.infinity())
+  report = monitor.observe(values[..3], values[3..])
+  expect report.status == :blown_up
+  expect report.lagging == if at % 3 < 2 { "velocity" } else { "pressure" }
+}
+
+test "an overflowing first residual doesn't loosen a relative tolerance" {
+  var monitor = monitor_with(2, Tolerance { relative: 0.5 })
+  expect monitor.observe([0.0; 2], [each(1.7e308, F64.infinity()); 2]).status == :blown_up
+  expect monitor.observe([0.0; 2], [8.0, 0.0]).status == :running
+  expect monitor.observe([0.0; 2], [4.0, 0.0]).status == :converged
+}
+
+test "an answer may be too large for its norm" {
+  var monitor = flow_monitor()
+  expect monitor.observe([F64.max_value(); 3], [0.0; 3]).status == :converged
+}
+
+test "a group with no variables has converged" {
+  var monitor = Monitor([group("none", 0), group("x", 1)])
+  expect monitor.observe([1.0], [1.0]).groups.map(each => each.status) == [:converged, :running]
+}
+
+test "the lagging group is the one that's the most times too large" {
+  var monitor = flow_monitor()
+  expect monitor.observe([0.0; 3], [0.1, 0.0, 900.0]).lagging == "velocity"
+  expect monitor.observe([0.0; 3], [0.1, 0.0, 1100.0]).lagging == "pressure"
+
+  var tied = Monitor([group("a", 1, 1e-300), group("b", 1, 1e-300)])
+  expect tied.observe([0.0; 2], [1e100, 1e101]).lagging == "b"
+  expect tied.observe([0.0; 2], [1e100, 1e100]).lagging == "a"
+}
+
+test "groups that make no sense are refused" {
+  expect Monitor([]) fails :no_groups
+  expect Monitor([group("a", 1), group("a", 2)]) fails :repeated_name("a")
+  expect Monitor([group("a", 1 << 56), group("b", 1)]) fails :too_many_variables
+
+  bad = each(-1e-9, F64.nan(), F64.infinity())
+  expect monitor_with(1, Tolerance { absolute: bad }) fails :bad_tolerance("x")
+  expect monitor_with(1, Tolerance { relative: bad }) fails :bad_tolerance("x")
+}
+
+test "a vector of the wrong size is refused, and isn't counted" {
+  var monitor = flow_monitor()
+  expect monitor.observe([0.0; 2], [0.0; 3]) fails WrongSize { expected: 3, answer: 2, residual: 3 }
+  expect monitor.observe([0.0; 3], [0.0; 4]) fails WrongSize { expected: 3, answer: 3, residual: 4 }
+  expect monitor.observe([0.0; 3], [0.0; 3]).iteration == 0
+}

@@ -1,0 +1,30 @@
+// What a caller says about its variables.
+
+import ./norms { Norms }
+
+pub type Norm = l1 | l2 | max
+
+// A residual is small enough when its norm is at most `absolute`, or at most `relative` times the
+// group's first residual.
+pub data Tolerance { absolute: F64 = 0.0, relative: F64 = 0.0, norm: Norm = :l2 }
+
+// The next `size` variables, and their equations.
+pub data Group { name: Text, size: Size, tolerance: Tolerance }
+
+pub fn Norm.of(self, norms: Norms) -> F64 {
+  match self {
+    :l1 => norms.l1
+    :l2 => norms.l2
+    :max => norms.max
+  }
+}
+
+pub fn Tolerance.is_valid(self) -> Bool {
+  @absolute.is_finite() and @absolute >= 0.0 and @relative.is_finite() and @relative >= 0.0
+}
+
+// The largest norm that's small enough.
+pub fn Tolerance.limit(self, first_residual: F64?) -> F64 {
+  first = first_residual else return @absolute
+  if @relative * first > @absolute { @relative * first } else { @absolute }
+}

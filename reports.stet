@@ -1,0 +1,54 @@
+// What the monitor says about an iteration.
+
+import ./norms { Norms }
+
+pub type Status = converged | running | blown_up
+
+pub data GroupReport {
+  name: Text,
+  status: Status,
+  answer: Norms,  // Positions here and in `residual` count from the group's first variable.
+  residual: Norms,
+  miss: F64,   // The residual, in the norm that the group's tolerance names.
+  limit: F64,  // The largest `miss` that meets that tolerance.
+}
+
+pub data Report {
+  iteration: Int,  // How many iterations came before this one.
+  status: Status,  // The lagging group's status, or `converged` if there's none.
+  lagging: Text?,  // The name of the group that's worst off.
+  groups: List<GroupReport>,
+}
+
+pub fn summarize(iteration: Int, take groups: List<GroupReport>) -> Report {
+  at = find_lagging(groups)
+    else return Report { iteration, status: :converged, lagging: none, groups }
+
+  Report { iteration, status: groups[at].status, lagging: groups[at].name, groups }
+}
+
+// Of groups that are equally badly off, the first is chosen.
+fn find_lagging(groups: [GroupReport]) -> Size? {
+  var lagging: Size? = none
+  for at, group in groups {
+    if group.status == :converged { continue }
+    if lagging is some(other) and not group.is_behind(groups[other]) { continue }
+    lagging = at
+  }
+
+  lagging
+}
+
+fn GroupReport.is_behind(self, other: GroupReport) -> Bool {
+  if @status != other.status { return severity(@status) > severity(other.status) }
+  @shortfall() > other.shortfall()
+}
+
+table severity(status: Status) -> Int {
+  :converged => 0
+  :running   => 1
+  :blown_up  => 2
+}
+
+// The logarithm of how many times too large the residual is. The ratio itself could overflow.
+fn GroupReport.shortfall(self) -> F64 { @miss.ln() - @limit.ln() }
