@@ -3,17 +3,24 @@
 pub module
 
 import ./groups
-import ./norms { measure }
+import ./options as option
 import ./reports { summarize }
+import ./watches { Watch }
 
 pub type Group = groups.Group
 pub type Tolerance = groups.Tolerance
 pub type Norm = groups.Norm
+pub type Options = option.Options
 pub type Report = reports.Report
 pub type GroupReport = reports.GroupReport
 pub type Status = reports.Status
 
-pub type SetupError = no_groups | repeated_name(Text) | bad_tolerance(Text) | too_many_variables
+pub type SetupError =
+  | no_groups
+  | repeated_name(Text)
+  | bad_tolerance(Text)
+  | too_many_variables
+  | bad_option(Text)
 
 SetupError is Shown {
   fn text(self) -> Text {
@@ -22,6 +29,7 @@ SetupError is Shown {
       :repeated_name(name) => "two groups are named {name}"
       :bad_tolerance(name) => "the tolerance of {name} must be finite and not negative"
       :too_many_variables => "the groups have more variables than a list can hold"
+      :bad_option(name) => "the option {name} is out of range"
     }
   }
 }
@@ -35,10 +43,12 @@ WrongSize is Shown {
 }
 
 // Follows one solve. It keeps no copy of the vectors that it's shown.
-pub type Monitor { watches: List<Watch>, size: Size, iteration: Int = 0 }
+pub type Monitor { watches: List<Watch>, size: Size, options: Options, iteration: Int = 0 }
 
 // The groups divide up the variables in order, so each variable is in exactly one.
-pub fn Monitor.new(groups_in_order: [Group]) -> Monitor fails SetupError {
+pub fn Monitor.new(groups_in_order: [Group], options: Options = Options {}) -> Monitor
+    fails SetupError {
+  if options.first_invalid() is some(name) { fail :bad_option(name) }
   if groups_in_order.is_empty() { fail :no_groups }
 
   var watches = List<Watch>(), names = Set<Text>(), size: Size = 0
@@ -47,11 +57,11 @@ pub fn Monitor.new(groups_in_order: [Group]) -> Monitor fails SetupError {
     if not group.tolerance.is_valid() { fail :bad_tolerance(group.name) }
     end = Size.of(size + group.size) else fail :too_many_variables
     names.add(group.name)
-    watches.push(Watch { group, start: size, end })
+    watches.push(Watch(group, size, end))
     size = end
   }
 
-  Monitor { watches, size }
+  Monitor { watches, size, options }
 }
 
 // Call this once for each iteration, starting with the first guess. A failure changes nothing.
@@ -60,35 +70,24 @@ pub fn Monitor.observe(edit self, answer: [F64], residual: [F64]) -> Report fail
     fail WrongSize { expected: @size, answer: answer.size, residual: residual.size }
   }
 
+  baseline = largest_first_miss(@watches)
   var found = List<GroupReport>()
   for edit watch in @watches {
-    found.push(watch.observe(answer[watch.start..watch.end], residual[watch.start..watch.end]))
+    (start, end) = (watch.start, watch.end)
+    found.push(watch.observe(answer[start..end], residual[start..end], baseline, @options))
   }
 
   @iteration += 1
   summarize(@iteration - 1, found)
 }
 
-// One group, where its variables are, and what's remembered about it.
-type Watch { group: Group, start: Size, end: Size, first_miss: F64? = none }
-
-fn Watch.observe(edit self, answer: [F64], residual: [F64]) -> GroupReport {
-  answer_norms = measure(answer)
-  residual_norms = measure(residual)
-  miss = @group.tolerance.norm.of(residual_norms)
-  is_finite =
-    answer_norms.has_finite_entries() and residual_norms.has_finite_entries() and miss.is_finite()
-
-  // An infinite first residual would make any later one look small enough.
-  if is_finite and @first_miss is none { @first_miss = miss }
-  limit = @group.tolerance.limit(@first_miss)
-
-  GroupReport {
-    name: @group.name,
-    status: if not is_finite { :blown_up } else if miss <= limit { :converged } else { :running },
-    answer: answer_norms,
-    residual: residual_norms,
-    miss,
-    limit,
+// Growth is measured from this and not from a group's own start, since a group may begin almost
+// exact, and only be disturbed when the others move.
+fn largest_first_miss(all: [Watch]) -> F64 {
+  var largest = 0.0
+  for watch in all {
+    if watch.first_miss is some(miss) and miss > largest { largest = miss }
   }
+
+  largest
 }

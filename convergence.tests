@@ -1,3 +1,5 @@
+import ./norms { measure }
+
 fn group(name: Str, size: Size, absolute: F64 = 1e-6) -> Group {
   Group { name, size, tolerance: Tolerance { absolute } }
 }
@@ -101,4 +103,34 @@ test "a vector of the wrong size is refused, and isn't counted" {
   expect monitor.observe([0.0; 2], [0.0; 3]) fails WrongSize { expected: 3, answer: 2, residual: 3 }
   expect monitor.observe([0.0; 3], [0.0; 4]) fails WrongSize { expected: 3, answer: 3, residual: 4 }
   expect monitor.observe([0.0; 3], [0.0; 3]).iteration == 0
+}
+
+test "a residual that has grown too much has blown up" {
+  var monitor = Monitor([group("x", 1)], Options { max_growth: 100.0 })
+  statuses = [2.0, 200.0, 201.0, 3.0].map(miss => monitor.observe([0.0], [miss]).status)
+  expect statuses == [:running, :running, :blown_up, :running]
+}
+
+test "a huge first residual hasn't blown up" {
+  var monitor = flow_monitor()
+  expect monitor.observe([0.0; 3], [1e300; 3]).status == :running
+}
+
+test "a group that starts exact hasn't blown up when another disturbs it" {
+  var monitor = Monitor([group("a", 1, 1e-12), group("b", 1, 1e-12), group("large", 1, 1e4)])
+  _ = monitor.observe([0.0; 3], [each(0.0, 1e-17), 1.0, 0.0])
+  expect monitor.observe([0.0; 3], [5.0, 0.5, 1e10]).status == :running
+}
+
+test "growth can be left unlimited" {
+  var monitor = Monitor([group("x", 1)], Options { max_growth: F64.infinity() })
+  _ = monitor.observe([0.0], [1.0])
+  expect monitor.observe([0.0], [F64.max_value()]).status == :running
+}
+
+test "options that make no sense are refused" {
+  groups_of_one = [group("x", 1)]
+  expect Monitor(groups_of_one, Options { max_growth: each(0.5, F64.nan()) }) fails :bad_option(
+    "max_growth"
+  )
 }

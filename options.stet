@@ -1,0 +1,13 @@
+// The thresholds that a caller can change.
+
+pub data Options {
+  // A residual has blown up once it's this many times the largest first residual of any group, and
+  // this many times its absolute tolerance. It's at least 1, and infinity turns the test off.
+  max_growth: F64 = 1e8,
+}
+
+// The name of the first option that's out of range.
+pub fn Options.first_invalid(self) -> Text? {
+  if not @max_growth >= 1.0 { return "max_growth" }
+  none
+}
