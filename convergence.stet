@@ -5,7 +5,7 @@ pub module
 import ./groups
 import ./options as option
 import ./reports { summarize }
-import ./watches { Watch }
+import ./watches { Context, Watch }
 
 pub type Group = groups.Group
 pub type Tolerance = groups.Tolerance
@@ -70,15 +70,20 @@ pub fn Monitor.observe(edit self, answer: [F64], residual: [F64]) -> Report fail
     fail WrongSize { expected: @size, answer: answer.size, residual: residual.size }
   }
 
-  baseline = largest_first_miss(@watches)
+  context = Context {
+    iteration: @iteration,
+    baseline: largest_first_miss(@watches),
+    options: @options,
+  }
+
   var found = List<GroupReport>()
   for edit watch in @watches {
     (start, end) = (watch.start, watch.end)
-    found.push(watch.observe(answer[start..end], residual[start..end], baseline, @options))
+    found.push(watch.observe(answer[start..end], residual[start..end], context))
   }
 
   @iteration += 1
-  summarize(@iteration - 1, found)
+  summarize(context.iteration, found)
 }
 
 // Growth is measured from this and not from a group's own start, since a group may begin almost

@@ -78,14 +78,15 @@ test "a group with no variables has converged" {
   expect monitor.observe([1.0], [1.0]).groups.map(each => each.status) == [:converged, :running]
 }
 
-test "the lagging group is the one that's the most times too large" {
+test "with no estimates, the lagging group is the one that's the most times too large" {
+  (residual, lagging) = each(([0.1, 0.0, 900.0], "velocity"), ([0.1, 0.0, 1100.0], "pressure"))
   var monitor = flow_monitor()
-  expect monitor.observe([0.0; 3], [0.1, 0.0, 900.0]).lagging == "velocity"
-  expect monitor.observe([0.0; 3], [0.1, 0.0, 1100.0]).lagging == "pressure"
+  expect monitor.observe([0.0; 3], residual).lagging == lagging
 
   var tied = Monitor([group("a", 1, 1e-300), group("b", 1, 1e-300)])
   expect tied.observe([0.0; 2], [1e100, 1e101]).lagging == "b"
-  expect tied.observe([0.0; 2], [1e100, 1e100]).lagging == "a"
+  expect tied.observe([0.0; 2], [1e101, 1e102]).lagging == "b"
+  expect Monitor([group("a", 1), group("b", 1)]).observe([0.0; 2], [1.0; 2]).lagging == "a"
 }
 
 test "groups that make no sense are refused" {
@@ -130,7 +131,63 @@ test "growth can be left unlimited" {
 
 test "options that make no sense are refused" {
   groups_of_one = [group("x", 1)]
+  expect Monitor(groups_of_one, Options { window: 3 }) fails :bad_option("window")
   expect Monitor(groups_of_one, Options { max_growth: each(0.5, F64.nan()) }) fails :bad_option(
     "max_growth"
   )
+}
+
+// Shows a monitor one variable, whose answer and residual at each iteration come from `point`.
+fn follow(count: Size, point: fn(Int) -> (F64, F64)) -> List<Report> {
+  var monitor = Monitor([group("x", 1)]), seen = List<Report>()
+  for k in 0..count {
+    (answer, residual) = point(k)
+    seen.push(monitor.observe([answer], [residual]))
+  }
+
+  seen
+}
+
+test "the estimate counts down to the iteration that converges" {
+  (rate, needed) = each((0.5, 20), (-0.5, 20), (0.9, 132))
+  seen = follow(needed + 1, k => (rate.powi(k), rate.powi(k)))
+  expect seen[0].remaining is none and seen[needed].status == :converged
+  for k in 1..=needed { expect seen[k].remaining == needed - k }
+}
+
+test "the estimate forgets a fast start" {
+  seen = follow(40, k => (0.0, 0.9.powi(k) + 1e6 * 0.1.powi(k)))
+  expect seen[39].remaining == 132 - 39
+}
+
+test "the estimate sees through a zigzag" {
+  seen = follow(60, k => (0.0, 0.9.powi(k) * if k % 2 == 0 { 1.0 } else { 2.0 }))
+  for k in 25..60 { expect seen[k].remaining is some(n) and 132 <= k + n <= 138 }
+}
+
+test "there's no estimate unless the residual is heading for its limit" {
+  rate = each(1.0, 1.01)
+  expect follow(10, k => (0.0, 0.3 * rate.powi(k))).all(report => report.remaining is none)
+
+  var exact = monitor_with(1, Tolerance {})
+  expect [1.0, 0.5, 0.25].all(miss => exact.observe([0.0], [miss]).remaining is none)
+}
+
+test "a miss by the last bit needs one more iteration" {
+  expect follow(2, k => (0.0, [1.0, 1e-6.nextafter(1.0)][k]))[1].remaining == 1
+}
+
+test "a blow-up restarts the history" {
+  seen = follow(5, k => (0.0, [1.0, 0.01, F64.nan(), 1.0, 0.5][k]))
+  expect seen[2].remaining is none and seen[3].remaining is none and seen[4].remaining == 19
+}
+
+test "the lagging group is the one that will take longest, or may never finish" {
+  var monitor = Monitor([group("far", 1), group("slow", 1)])
+  _ = monitor.observe([0.0; 2], [1e6, 1.0])
+  report = monitor.observe([0.0; 2], [1e3, 0.5])
+  expect report.lagging == "slow" and report.remaining == 19
+
+  unsure = monitor.observe([0.0; 2], [1.0, 2.0])
+  expect unsure.lagging == "slow" and unsure.remaining is none
 }

@@ -1,6 +1,8 @@
 // The thresholds that a caller can change.
 
 pub data Options {
+  // How many iterations of each group are studied. It's at least 4.
+  window: Size = 50,
   // A residual has blown up once it's this many times the largest first residual of any group, and
   // this many times its absolute tolerance. It's at least 1, and infinity turns the test off.
   max_growth: F64 = 1e8,
@@ -8,6 +10,7 @@ pub data Options {
 
 // The name of the first option that's out of range.
 pub fn Options.first_invalid(self) -> Text? {
+  if @window < 4 { return "window" }
   if not @max_growth >= 1.0 { return "max_growth" }
   none
 }

@@ -11,20 +11,25 @@ pub data GroupReport {
   residual: Norms,
   miss: F64,   // The residual, in the norm that the group's tolerance names.
   limit: F64,  // The largest `miss` that meets that tolerance.
+  // An estimate of the iterations still needed. It's 0 once converged, and none if the residual
+  // isn't heading for its limit.
+  remaining: Int?,
 }
 
 pub data Report {
-  iteration: Int,  // How many iterations came before this one.
-  status: Status,  // The lagging group's status, or `converged` if there's none.
-  lagging: Text?,  // The name of the group that's worst off.
+  iteration: Int,   // How many iterations came before this one.
+  status: Status,   // The lagging group's status, or `converged` if there's none.
+  lagging: Text?,   // The name of the group that's worst off.
+  remaining: Int?,  // The lagging group's estimate, or 0 if there's none.
   groups: List<GroupReport>,
 }
 
 pub fn summarize(iteration: Int, take groups: List<GroupReport>) -> Report {
   at = find_lagging(groups)
-    else return Report { iteration, status: :converged, lagging: none, groups }
+    else return Report { iteration, status: :converged, lagging: none, remaining: 0, groups }
 
-  Report { iteration, status: groups[at].status, lagging: groups[at].name, groups }
+  (status, remaining) = (groups[at].status, groups[at].remaining)
+  Report { iteration, status, lagging: groups[at].name, remaining, groups }
 }
 
 // Of groups that are equally badly off, the first is chosen.
@@ -41,7 +46,12 @@ fn find_lagging(groups: [GroupReport]) -> Size? {
 
 fn GroupReport.is_behind(self, other: GroupReport) -> Bool {
   if @status != other.status { return severity(@status) > severity(other.status) }
-  @shortfall() > other.shortfall()
+  match (@remaining, other.remaining) {
+    (some(mine), some(theirs)) if mine != theirs => mine > theirs
+    (none, some(_)) => true
+    (some(_), none) => false
+    else => @shortfall() > other.shortfall()
+  }
 }
 
 table severity(status: Status) -> Int {
