@@ -132,6 +132,10 @@ test "growth can be left unlimited" {
 test "options that make no sense are refused" {
   groups_of_one = [group("x", 1)]
   expect Monitor(groups_of_one, Options { window: 3 }) fails :bad_option("window")
+  expect Monitor(groups_of_one, Options {
+    min_progress: each(-0.1, 1.0, F64.nan()),
+  }) fails :bad_option("min_progress")
+
   expect Monitor(groups_of_one, Options { max_growth: each(0.5, F64.nan()) }) fails :bad_option(
     "max_growth"
   )
@@ -190,4 +194,49 @@ test "the lagging group is the one that will take longest, or may never finish" 
 
   unsure = monitor.observe([0.0; 2], [1.0, 2.0])
   expect unsure.lagging == "slow" and unsure.remaining is none
+}
+
+// Each run of equal statuses, as the iteration that began it.
+fn changes(seen: [Report]) -> List<(Int, Status)> {
+  var runs = seen.map(report => (report.iteration, report.status))
+  runs.dedup_by(run => run.1)
+  runs
+}
+
+test "a residual that stays level for a window has stalled" {
+  seen = follow(80, k => (F64(k), 0.3))
+  expect changes(seen) == [(0, :running), (49, :stalled)]
+  expect seen[79].lagging == "x" and seen[79].remaining is none
+}
+
+test "a stall is noticed after progress, and ends when progress resumes" {
+  seen = follow(130, k => (1.0, 0.9.powi(min(k, 60) + max(k - 120, 0))))
+  expect changes(seen) == [(0, :running), (109, :stalled), (121, :running)]
+}
+
+test "a crawl is a stall only if it's slower than the least progress" {
+  (rate, status) = each((0.99995, Status.running), (0.99997, Status.stalled))
+  last = follow(60, k => (F64(k), rate.powi(k)))[59]
+  expect last.status == status and (last.remaining is none) == (status == :stalled)
+}
+
+test "a residual that rises before it falls hasn't stalled" {
+  seen = follow(200, k => (1.0, 0.97.powi((k - 90).abs())))
+  expect changes(seen) == [(0, :running)]
+}
+
+test "steady growth runs until it blows up" {
+  expect changes(follow(210, k => (1.1.powi(k), 1.1.powi(k)))) == [(0, :running), (194, :blown_up)]
+}
+
+test "a long time within tolerance doesn't count toward a stall" {
+  seen = follow(160, k => (1.0, if k < 100 { 1e-9 } else { 1e-3 }))
+  expect changes(seen) == [(0, :converged), (100, :running), (149, :stalled)]
+}
+
+test "a stalled group lags behind one that's further away but moving" {
+  var monitor = Monitor([group("moving", 1), group("stuck", 1)], Options { window: 4 })
+  seen = [1e9, 1e8, 1e7, 1e6].map(miss => monitor.observe([0.0; 2], [miss, 1e-5]))
+  expect seen[3].status == :stalled and seen[3].lagging == "stuck"
+  expect seen[3].groups[0].status == :running
 }

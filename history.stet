@@ -1,6 +1,7 @@
 // Remembers a group's recent residuals, and reads a trend from them.
 
 import ./options { Options }
+import ./reports { Status }
 
 // Only iterations that missed their tolerance are sampled, so each logarithm is finite.
 type Sample { iteration: Int, log_miss: F64 }
@@ -12,6 +13,37 @@ pub fn History.new() -> History { History {} }
 pub fn History.record(edit self, iteration: Int, miss: F64, options: Options) {
   if @samples.size >= options.window { _ = @samples.remove(0) }
   @samples.push(Sample { iteration, log_miss: miss.ln() })
+}
+
+// Nothing is held against a solver until it has had a whole window.
+pub fn History.diagnose(self, options: Options) -> Status {
+  if @samples.size < options.window { return :running }
+  if trend(@samples, options.min_progress) == :level { :stalled } else { :running }
+}
+
+type Trend = falling | level | climbing | erratic
+
+// Compares the window's two halves. Many good solvers fall irregularly, so it's progress if either
+// the lowest or the highest residual has fallen.
+fn trend(samples: [Sample], min_progress: F64) -> Trend {
+  older = Band.of(samples[..samples.size / 2])
+  newer = Band.of(samples[samples.size / 2..])
+  step = -(-min_progress).log1p()
+  if older.low - newer.low > step or older.high - newer.high > step { return :falling }
+  if newer.low - older.low <= step and newer.high - older.high <= step { return :level }
+  if newer.low > older.high { :climbing } else { :erratic }
+}
+
+// The range of some samples' logarithms.
+type Band { low: F64, high: F64 }
+
+fn Band.of(samples: [Sample]) -> Band {
+  var band = Band { low: F64.infinity(), high: -F64.infinity() }
+  for sample in samples {
+    band = Band { low: min(band.low, sample.log_miss), high: max(band.high, sample.log_miss) }
+  }
+
+  band
 }
 
 // How many more iterations would bring the residual down to `limit`, if it kept its recent rate.

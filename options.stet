@@ -3,6 +3,9 @@
 pub data Options {
   // How many iterations of each group are studied. It's at least 4.
   window: Size = 50,
+  // The fraction by which a residual has to fall in half a window to count as progress. It's at
+  // least 0 and less than 1.
+  min_progress: F64 = 0.001,
   // A residual has blown up once it's this many times the largest first residual of any group, and
   // this many times its absolute tolerance. It's at least 1, and infinity turns the test off.
   max_growth: F64 = 1e8,
@@ -11,6 +14,7 @@ pub data Options {
 // The name of the first option that's out of range.
 pub fn Options.first_invalid(self) -> Text? {
   if @window < 4 { return "window" }
+  if not 0.0 <= @min_progress < 1.0 { return "min_progress" }
   if not @max_growth >= 1.0 { return "max_growth" }
   none
 }

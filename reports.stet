@@ -2,7 +2,7 @@
 
 import ./norms { Norms }
 
-pub type Status = converged | running | blown_up
+pub type Status = converged | running | stalled | blown_up
 
 pub data GroupReport {
   name: Text,
@@ -57,7 +57,8 @@ fn GroupReport.is_behind(self, other: GroupReport) -> Bool {
 table severity(status: Status) -> Int {
   :converged => 0
   :running   => 1
-  :blown_up  => 2
+  :stalled   => 2
+  :blown_up  => 3
 }
 
 // The logarithm of how many times too large the residual is. The ratio itself could overflow.

@@ -39,7 +39,8 @@ pub fn Watch.observe(edit self, answer: [F64], residual: [F64], context: Context
     (status, remaining) = (:converged, 0)
   } else if is_finite and not has_grown {
     @history.record(context.iteration, miss, context.options)
-    (status, remaining) = (:running, @history.remaining(limit, context.options))
+    status = @history.diagnose(context.options)
+    if status == :running { remaining = @history.remaining(limit, context.options) }
   } else {
     @history = History()  // A solver that carries on will have started again from somewhere else.
   }
