@@ -132,6 +132,9 @@ test "growth can be left unlimited" {
 test "options that make no sense are refused" {
   groups_of_one = [group("x", 1)]
   expect Monitor(groups_of_one, Options { window: 3 }) fails :bad_option("window")
+  expect Monitor(groups_of_one, Options { noise: each(-0.1, 1.0, F64.nan()) }) fails :bad_option(
+    "noise"
+  )
   expect Monitor(groups_of_one, Options {
     min_progress: each(-0.1, 1.0, F64.nan()),
   }) fails :bad_option("min_progress")
@@ -221,7 +224,8 @@ test "a crawl is a stall only if it's slower than the least progress" {
 }
 
 test "a residual that rises before it falls hasn't stalled" {
-  seen = follow(200, k => (1.0, 0.97.powi((k - 90).abs())))
+  top = each(90.0, 90.5)
+  seen = follow(200, k => (1.0, 0.97.pow((F64(k) - top).abs())))
   expect changes(seen) == [(0, :running)]
 }
 
@@ -239,4 +243,53 @@ test "a stalled group lags behind one that's further away but moving" {
   seen = [1e9, 1e8, 1e7, 1e6].map(miss => monitor.observe([0.0; 2], [miss, 1e-5]))
   expect seen[3].status == :stalled and seen[3].lagging == "stuck"
   expect seen[3].groups[0].status == :running
+}
+
+test "an answer that flips back and forth is oscillating, though no norm changes" {
+  size = each(1e-300, 1.0, 1e300)
+  seen = follow(80, k => (size * (-1.0).powi(k), (-1.0).powi(k)))
+  expect changes(seen) == [(0, :running), (49, :oscillating)] and seen[79].remaining is none
+}
+
+test "a cycle shorter than half the window is oscillating" {
+  period = each(2..25)
+  seen = follow(120, k => (F64(k % period), 1.0 + F64(k % period)))
+  expect changes(seen) == [(0, :running), (49, :oscillating)]
+}
+
+test "a swing that's dying down is progress, and one that's growing isn't" {
+  expect changes(follow(120, k => ((-0.99).powi(k), (-0.99).powi(k)))) == [(0, :running)]
+  expect changes(follow(120, k => ((-1.05).powi(k), (-1.05).powi(k))))
+    == [(0, :running), (49, :oscillating)]
+}
+
+test "an answer that only moves in its last bits has stalled" {
+  expect changes(follow(80, k => (1.0 + 1e-15 * F64(k % 2), 1e-5 * F64(1 + k % 3))))
+    == [(0, :running), (49, :stalled)]
+}
+
+test "a swing is noticed when it's in another variable than the worst equation's" {
+  var monitor = Monitor([group("x", 2)])
+  seen = List.filled_by(60, k => monitor.observe([1.0, F64(k % 2)], [1.0, 0.0]))
+  expect changes(seen) == [(0, :running), (49, :oscillating)]
+}
+
+test "a swing is noticed when it begins in a new variable" {
+  var monitor = Monitor([group("x", 2)])
+  seen = List.filled_by(150, k => {
+    error = [0.9.powi(k), 1e-3 * (-1.0).powi(k)]
+    monitor.observe(error, error)
+  })
+
+  expect changes(seen).map(run => run.1) == [:running, :oscillating]
+}
+
+test "a jittery residual has stalled only if the answer isn't going anywhere" {
+  (speed, status) = each((0.0, Status.stalled), (1.0, Status.running))
+  seen = follow(50, k => (1.0 + speed * F64(k), 1.0 + F64(k % 2) * F64(k)))
+  expect seen[49].status == status
+}
+
+test "a residual that repeats while the answer drifts off has stalled" {
+  expect changes(follow(80, k => (F64(k), 1.0 + F64(k % 2)))) == [(0, :running), (49, :stalled)]
 }

@@ -1,49 +1,99 @@
-// Remembers a group's recent residuals, and reads a trend from them.
+// Remembers a group's recent iterations, and says where they're heading.
 
+import ./norms { Norms }
 import ./options { Options }
 import ./reports { Status }
+import ./tracks { Motion, Track }
 
 // Only iterations that missed their tolerance are sampled, so each logarithm is finite.
-type Sample { iteration: Int, log_miss: F64 }
+//
+// Norms alone can't show an answer that flips its sign or turns in a circle, and a copy of it would
+// cost more than measuring it. So each sample follows one variable from its own iteration on, as
+// well as the answer's norm. The oldest sample's tracks then cover the whole window.
+type Sample {
+  iteration: Int,
+  log_miss: F64,
+  position: Size,   // Where the residual was worst.
+  variable: Track,  // The answer there.
+  answer_norm: Track,
+}
 
 pub type History { samples: List<Sample> = [] }  // The oldest is first.
 
 pub fn History.new() -> History { History {} }
 
-pub fn History.record(edit self, iteration: Int, miss: F64, options: Options) {
+// An iteration that missed its tolerance. All of its values are finite.
+pub data Step { iteration: Int, miss: F64, worst_at: Size, answer: [F64], answer_norms: Norms }
+
+pub fn History.record(edit self, step: Step, options: Options) {
   if @samples.size >= options.window { _ = @samples.remove(0) }
-  @samples.push(Sample { iteration, log_miss: miss.ln() })
+
+  answer_norm = representable_l2(step.answer_norms)
+  for edit sample in @samples {
+    sample.variable.add(step.answer[sample.position])
+    sample.answer_norm.add(answer_norm)
+  }
+
+  @samples.push(Sample {
+    iteration: step.iteration,
+    log_miss: step.miss.ln(),
+    position: step.worst_at,
+    variable: Track(step.answer[step.worst_at]),
+    answer_norm: Track(answer_norm),
+  })
 }
+
+// An infinite norm would make every move look like noise.
+fn representable_l2(norms: Norms) -> F64 { min(norms.l2, F64.max_value()) }
 
 // Nothing is held against a solver until it has had a whole window.
-pub fn History.diagnose(self, options: Options) -> Status {
+pub fn History.diagnose(self, answer: Norms, options: Options) -> Status {
   if @samples.size < options.window { return :running }
-  if trend(@samples, options.min_progress) == :level { :stalled } else { :running }
+  variable = @samples[0].variable.motion(options.noise * answer.max)
+  answer_norm = @samples[0].answer_norm.motion(options.noise * representable_l2(answer))
+  verdict(trend(@samples, options.min_progress), combined(variable, answer_norm))
 }
 
-type Trend = falling | level | climbing | erratic
+table verdict(residual: Trend, answer: Motion) -> Status {
+  :falling | _         => :running
+  _        | :swinging => :oscillating
+  :level   | _         => :stalled
+  :erratic | :still    => :stalled  // The residual is down to its rounding errors.
+  :erratic | :drifting => :running  // Krylov methods do this on their way to the answer.
+  :rising  | _         => :running  // It will turn, level off or blow up.
+}
+
+table combined(variable: Motion, answer_norm: Motion) -> Motion {
+  :swinging | _         => :swinging
+  _         | :swinging => :swinging
+  :still    | :still    => :still
+  _         | _         => :drifting
+}
+
+type Trend = falling | level | erratic | rising
 
 // Compares the window's two halves. Many good solvers fall irregularly, so it's progress if either
 // the lowest or the highest residual has fallen.
 fn trend(samples: [Sample], min_progress: F64) -> Trend {
-  older = Band.of(samples[..samples.size / 2])
-  newer = Band.of(samples[samples.size / 2..])
+  older = track_misses(samples[..samples.size / 2])
+  newer = track_misses(samples[samples.size / 2..])
   step = -(-min_progress).log1p()
   if older.low - newer.low > step or older.high - newer.high > step { return :falling }
-  if newer.low - older.low <= step and newer.high - older.high <= step { return :level }
-  if newer.low > older.high { :climbing } else { :erratic }
+
+  has_risen = newer.low - older.low > step or newer.high - older.high > step
+  match track_misses(samples).motion(2.0 * step) {
+    :still => :level
+    :swinging => if has_risen { :erratic } else { :level }
+    :drifting => :rising  // This includes a hump that has only just passed its top.
+  }
 }
 
-// The range of some samples' logarithms.
-type Band { low: F64, high: F64 }
+fn track_misses(samples: [Sample]) -> Track {
+  require not samples.is_empty()
 
-fn Band.of(samples: [Sample]) -> Band {
-  var band = Band { low: F64.infinity(), high: -F64.infinity() }
-  for sample in samples {
-    band = Band { low: min(band.low, sample.log_miss), high: max(band.high, sample.log_miss) }
-  }
-
-  band
+  var track = Track(samples[0].log_miss)
+  for sample in samples[1..] { track.add(sample.log_miss) }
+  track
 }
 
 // How many more iterations would bring the residual down to `limit`, if it kept its recent rate.

@@ -2,7 +2,7 @@
 
 import ./norms { Norms }
 
-pub type Status = converged | running | stalled | blown_up
+pub type Status = converged | running | stalled | oscillating | blown_up
 
 pub data GroupReport {
   name: Text,
@@ -55,10 +55,11 @@ fn GroupReport.is_behind(self, other: GroupReport) -> Bool {
 }
 
 table severity(status: Status) -> Int {
-  :converged => 0
-  :running   => 1
-  :stalled   => 2
-  :blown_up  => 3
+  :converged   => 0
+  :running     => 1
+  :stalled     => 2
+  :oscillating => 3
+  :blown_up    => 4
 }
 
 // The logarithm of how many times too large the residual is. The ratio itself could overflow.

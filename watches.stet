@@ -1,7 +1,7 @@
 // Judges one group at each iteration.
 
 import ./groups { Group }
-import ./history { History }
+import ./history { History, Step }
 import ./norms { measure }
 import ./options { Options }
 import ./reports { GroupReport, Status }
@@ -38,8 +38,17 @@ pub fn Watch.observe(edit self, answer: [F64], residual: [F64], context: Context
   if is_finite and miss <= limit {
     (status, remaining) = (:converged, 0)
   } else if is_finite and not has_grown {
-    @history.record(context.iteration, miss, context.options)
-    status = @history.diagnose(context.options)
+    worst = residual_norms.worst else panic("an empty residual missed its tolerance")
+    step = Step {
+      iteration: context.iteration,
+      miss,
+      worst_at: worst.position,
+      answer,
+      answer_norms,
+    }
+
+    @history.record(step, context.options)
+    status = @history.diagnose(answer_norms, context.options)
     if status == :running { remaining = @history.remaining(limit, context.options) }
   } else {
     @history = History()  // A solver that carries on will have started again from somewhere else.

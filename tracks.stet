@@ -1,0 +1,23 @@
+// Follows one number from iteration to iteration, in constant space.
+
+pub type Track { pub readonly low: F64, pub readonly high: F64, last: F64, distance: F64 }
+
+pub fn Track.new(first: F64) -> Track {
+  Track { low: first, high: first, last: first, distance: 0.0 }
+}
+
+pub fn Track.add(edit self, next: F64) {
+  @distance += (next - @last).abs()
+  @last = next
+  if next < @low { @low = next }
+  if next > @high { @high = next }
+}
+
+pub type Motion = still | drifting | swinging
+
+// A number is still if its range is no wider than `noise`. It swings if it has traveled that range
+// more than three times, which a single overshoot and return can't do.
+pub fn Track.motion(self, noise: F64) -> Motion {
+  range = @high - @low
+  if range <= noise { :still } else if @distance > 3.0 * range { :swinging } else { :drifting }
+}
