@@ -1,0 +1,125 @@
+// Real solvers, watched through the public interface with the default options.
+
+import convergence { Group, Monitor, Report, Tolerance }
+import math
+import random
+
+fn monitor_for(size: Size, relative: F64) -> Monitor {
+  Monitor([Group { name: "x", size, tolerance: Tolerance { relative } }])
+}
+
+// Fails the test unless the monitor stops the iteration.
+fn newton(start: F64, f: fn(F64) -> F64, slope: fn(F64) -> F64) -> Report {
+  var monitor = monitor_for(1, 1e-12), x = start
+  for _ in 0..1000 {
+    report = monitor.observe([x], [f(x)])
+    if report.status != :running { return report }
+    x -= f(x) / slope(x)
+  }
+
+  panic("the monitor never stopped Newton's method")
+}
+
+test "Newton's method finds a square root" {
+  report = newton(1.0, x => x * x - 2.0, x => 2.0 * x)
+  expect report.status == :converged and report.iteration == 5
+}
+
+test "Newton's method cycles between 0 and 1" {
+  expect newton(0.0, x => x.powi(3) - 2.0 * x + 2.0, x => 3.0 * x * x - 2.0).status == :oscillating
+}
+
+test "Newton's method runs off to infinity while its residual stays bounded" {
+  expect newton(2.0, x => x.atan(), x => 1.0 / (1.0 + x * x)).status == :blown_up
+}
+
+test "a solver that circles its answer is oscillating" {
+  var monitor = monitor_for(2, 1e-6)
+  seen = List.filled_by(100, k => {
+    point = [(0.3 * F64(k)).cos(), (0.3 * F64(k)).sin()]
+    monitor.observe(point, point).status
+  })
+
+  expect seen[49..].all(status => status == :oscillating)
+}
+
+// The matrix of a heated rod, with 2 on its diagonal and -1 on each side.
+fn rod_times(x: [F64]) -> List<F64> {
+  List.filled_by(x.size, i => 2.0 * x[i] - (x.get(i - 1) else 0.0) - (x.get(i + 1) else 0.0))
+}
+
+fn residual_of(x: [F64], heat: [F64]) -> List<F64> {
+  product = rod_times(x)
+  List.filled_by(x.size, i => heat[i] - product[i])
+}
+
+fn uneven_heat(size: Size, seed: Int = 1) -> List<F64> {
+  var rng = random.new(seed)
+  List.filled_by(size, _ => rng.float() - 0.5)
+}
+
+// Returns every report, up to the first that says to stop.
+fn relax(heat: [F64], relative: F64, weight: F64) -> List<Report> {
+  var monitor = monitor_for(heat.size, relative), seen = List<Report>()
+  var x = List.filled(heat.size, 0.0)
+  for _ in 0..2000 {
+    seen.push(monitor.observe(x, residual_of(x, heat)))
+    if seen[seen.size - 1].status != :running { return seen }
+    for i in 0..x.size {
+      x[i] = (1.0 - weight) * x[i]
+        + weight * (heat[i] + (x.get(i - 1) else 0.0) + (x.get(i + 1) else 0.0)) / 2.0
+    }
+  }
+
+  panic("the monitor never stopped the relaxation")
+}
+
+test "over-relaxation converges, and halfway there the estimate is within a tenth" {
+  seen = relax(uneven_heat(20), 1e-10, each(1.0, 1.5, 1.8, 1.95))
+  last = seen[seen.size - 1]
+  expect last.status == :converged
+
+  halfway = seen[seen.size / 2]
+  actual = last.iteration - halfway.iteration
+  expect halfway.remaining is some(estimate) and (estimate - actual).abs() <= actual / 10
+}
+
+test "over-relaxation with a weight of 2 oscillates, and with 3 blows up" {
+  expect relax(uneven_heat(8), 1e-10, 2.0).last()?.status == :oscillating
+  expect relax(uneven_heat(8), 1e-10, 3.0).last()?.status == :blown_up
+}
+
+test "a tolerance below the rounding errors ends in a stall" {
+  last = relax(uneven_heat(20), 1e-20, each(1.5, 1.8)).last() else panic("no reports")
+  expect last.status == :stalled and last.groups[0].miss < 1e-13
+}
+
+fn conjugate_gradients(heat: [F64]) -> Report {
+  var monitor = monitor_for(heat.size, 1e-8)
+  var x = List.filled(heat.size, 0.0), residual = copy heat, direction = copy heat
+  for _ in 0..2 * heat.size {
+    report = monitor.observe(x, residual)
+    if report.status != :running { return report }
+
+    product = rod_times(direction)
+    before = math.dot(residual, residual)
+    length = before / math.dot(direction, product)
+    for i in 0..x.size {
+      x[i] += length * direction[i]
+      residual[i] -= length * product[i]
+    }
+
+    turn = math.dot(residual, residual) / before
+    for i in 0..x.size { direction[i] = residual[i] + turn * direction[i] }
+  }
+
+  panic("the monitor never stopped conjugate gradients")
+}
+
+test "conjugate gradients isn't stopped when its residual first jumps and then falls" {
+  expect conjugate_gradients(List.filled(300, 1.0)).status == :converged
+}
+
+test "conjugate gradients isn't stopped on a bumpy plateau" {
+  expect conjugate_gradients(uneven_heat(300, each(1..=8))).status == :converged
+}
