@@ -18,7 +18,13 @@ type Sample {
   answer_norm: Track,
 }
 
-pub type History { samples: List<Sample> = [] }  // The oldest is first.
+pub type History {
+  samples: List<Sample> = [],  // The oldest is first.
+  // The lowest residual so far, and how many samples came before and after it.
+  lowest_log_miss: F64 = F64.infinity(),
+  before_lowest: Int = 0,
+  since_lowest: Int = 0,
+}
 
 pub fn History.new() -> History { History {} }
 
@@ -34,9 +40,17 @@ pub fn History.record(edit self, step: Step, options: Options) {
     sample.answer_norm.add(answer_norm)
   }
 
+  log_miss = step.miss.ln()
+  @since_lowest += 1
+  if @lowest_log_miss - log_miss > options.log_progress() {
+    @lowest_log_miss = log_miss
+    @before_lowest += @since_lowest
+    @since_lowest = 0
+  }
+
   @samples.push(Sample {
     iteration: step.iteration,
-    log_miss: step.miss.ln(),
+    log_miss,
     position: step.worst_at,
     variable: Track(step.answer[step.worst_at]),
     answer_norm: Track(answer_norm),
@@ -49,41 +63,54 @@ fn representable_l2(norms: Norms) -> F64 { min(norms.l2, F64.max_value()) }
 // Nothing is held against a solver until it has had a whole window.
 pub fn History.diagnose(self, answer: Norms, options: Options) -> Status {
   if @samples.size < options.window { return :running }
-  variable = @samples[0].variable.motion(options.noise * answer.max)
-  answer_norm = @samples[0].answer_norm.motion(options.noise * representable_l2(answer))
-  verdict(trend(@samples, options.min_progress), combined(variable, answer_norm))
+  residual = trend(@samples, options)
+
+  // A slow solver's jitter can hide its progress for many windows, so the time that it's given to
+  // reach a new low grows with the time that it took to reach the last one.
+  if residual == :erratic and @since_lowest < @before_lowest / 4 { return :running }
+
+  oldest = @samples[0]
+  answer_norm = oldest.answer_norm.motion(options.noise * representable_l2(answer))
+
+  // One variable's wobble doesn't count if the whole answer has drifted by a larger fraction.
+  drift = if answer_norm == :drifting {
+    oldest.answer_norm.range() / oldest.answer_norm.high
+  } else {
+    0.0
+  }
+
+  variable = oldest.variable.motion(max(options.noise, drift) * answer.max)
+  verdict(residual, answer_norm, variable)
 }
 
-table verdict(residual: Trend, answer: Motion) -> Status {
-  :falling | _         => :running
-  _        | :swinging => :oscillating
-  :level   | _         => :stalled
-  :erratic | :still    => :stalled  // The residual is down to its rounding errors.
-  :erratic | :drifting => :running  // Krylov methods do this on their way to the answer.
-  :rising  | _         => :running  // It will turn, level off or blow up.
-}
-
-table combined(variable: Motion, answer_norm: Motion) -> Motion {
-  :swinging | _         => :swinging
-  _         | :swinging => :swinging
-  :still    | :still    => :still
-  _         | _         => :drifting
+table verdict(residual: Trend, answer_norm: Motion, variable: Motion) -> Status {
+  :falling | _         | _         => :running
+  // A Krylov method's residual and single variables jitter, while its answer heads steadily on.
+  :erratic | :drifting | _         => :running
+  _        | :swinging | _         => :oscillating
+  _        | _         | :swinging => :oscillating
+  :level   | _         | _         => :stalled
+  :erratic | :still    | :still    => :stalled  // The residual is down to its rounding errors.
+  :erratic | :still    | :drifting => :running
+  :rising  | _         | _         => :running  // It will turn, level off or blow up.
 }
 
 type Trend = falling | level | erratic | rising
 
 // Compares the window's two halves. Many good solvers fall irregularly, so it's progress if either
 // the lowest or the highest residual has fallen.
-fn trend(samples: [Sample], min_progress: F64) -> Trend {
+fn trend(samples: [Sample], options: Options) -> Trend {
   older = track_misses(samples[..samples.size / 2])
   newer = track_misses(samples[samples.size / 2..])
-  step = -(-min_progress).log1p()
+  step = options.log_progress()
   if older.low - newer.low > step or older.high - newer.high > step { return :falling }
 
-  has_risen = newer.low - older.low > step or newer.high - older.high > step
+  // The match has to be close, or the two halves of a jittery plateau would sometimes pass for one.
+  repeats =
+    newer.low.is_near(older.low, options.noise) and newer.high.is_near(older.high, options.noise)
   match track_misses(samples).motion(2.0 * step) {
     :still => :level
-    :swinging => if has_risen { :erratic } else { :level }
+    :swinging => if repeats { :level } else { :erratic }
     :drifting => :rising  // This includes a hump that has only just passed its top.
   }
 }

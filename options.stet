@@ -22,3 +22,6 @@ pub fn Options.first_invalid(self) -> Text? {
   if not @max_growth >= 1.0 { return "max_growth" }
   none
 }
+
+// How far a residual's logarithm has to fall to count as progress.
+pub fn Options.log_progress(self) -> F64 { -(-@min_progress).log1p() }

@@ -13,11 +13,13 @@ pub fn Track.add(edit self, next: F64) {
   if next > @high { @high = next }
 }
 
+pub fn Track.range(self) -> F64 { @high - @low }
+
 pub type Motion = still | drifting | swinging
 
 // A number is still if its range is no wider than `noise`. It swings if it has traveled that range
 // more than three times, which a single overshoot and return can't do.
 pub fn Track.motion(self, noise: F64) -> Motion {
-  range = @high - @low
+  range = @range()
   if range <= noise { :still } else if @distance > 3.0 * range { :swinging } else { :drifting }
 }

@@ -94,14 +94,14 @@ test "a tolerance below the rounding errors ends in a stall" {
   expect last.status == :stalled and last.groups[0].miss < 1e-13
 }
 
-fn conjugate_gradients(heat: [F64]) -> Report {
+fn conjugate_gradients(times: fn([F64]) -> List<F64>, heat: [F64]) -> Report {
   var monitor = monitor_for(heat.size, 1e-8)
   var x = List.filled(heat.size, 0.0), residual = copy heat, direction = copy heat
-  for _ in 0..2 * heat.size {
+  for _ in 0..20_000 {
     report = monitor.observe(x, residual)
     if report.status != :running { return report }
 
-    product = rod_times(direction)
+    product = times(direction)
     before = math.dot(residual, residual)
     length = before / math.dot(direction, product)
     for i in 0..x.size {
@@ -117,9 +117,17 @@ fn conjugate_gradients(heat: [F64]) -> Report {
 }
 
 test "conjugate gradients isn't stopped when its residual first jumps and then falls" {
-  expect conjugate_gradients(List.filled(300, 1.0)).status == :converged
+  expect conjugate_gradients(rod_times, List.filled(300, 1.0)).status == :converged
 }
 
 test "conjugate gradients isn't stopped on a bumpy plateau" {
-  expect conjugate_gradients(uneven_heat(300, each(1..=8))).status == :converged
+  (size, seed) = if each(true, false) { (300, each(1..=8)) } else { (1000, each(2, 3)) }
+  expect conjugate_gradients(rod_times, uneven_heat(size, seed)).status == :converged
+}
+
+test "conjugate gradients isn't stopped when a bad condition number makes its residual jump about" {
+  stiffness = List.filled_by(400, i => 1e6.pow(F64(i) / 400.0))
+  heat = uneven_heat(400)
+  report = conjugate_gradients(x => List.filled_by(x.size, i => stiffness[i] * x[i]), heat)
+  expect report.status == :converged
 }
