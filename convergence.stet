@@ -44,15 +44,36 @@ WrongSize is Shown {
 
 // Follows one solve. It keeps no copy of the vectors that it's shown.
 pub type Monitor { watches: List<Watch>, size: Size, options: Options, iteration: Int = 0 }
+  // No variable escapes being checked.
+  claim covers(@watches, @size)
+
+spec fn covers(all: [Watch], size: Int) -> Bool {
+  (if all.size == 0 { size == 0 } else { all[0].start == 0 and all[all.size - 1].end == size })
+    and (every i in 1..all.size { all[i].start == all[i - 1].end })
+    and every watch in all {
+      watch.end == watch.start + watch.group.size and watch.end <= size
+    }
+}
 
 // The groups divide up the variables in order, so each variable is in exactly one.
 pub fn Monitor.new(groups_in_order: [Group], options: Options = Options {}) -> Monitor
     fails SetupError {
+  claim if succeeds {
+    result.watches.size == groups_in_order.size and every i, watch in result.watches {
+      identical(watch.group, groups_in_order[i]) and watch.first_miss is none
+    }
+  }
+
   if options.first_invalid() is some(name) { fail :bad_option(name) }
   if groups_in_order.is_empty() { fail :no_groups }
 
   var watches = List<Watch>(), names = Set<Text>(), size: Size = 0
-  for group in groups_in_order {
+  for at, group in groups_in_order {
+    invariant watches.size == at and covers(watches, size)
+    invariant every i, watch in watches {
+      identical(watch.group, groups_in_order[i]) and watch.first_miss is none
+    }
+
     if names.has(group.name) { fail :repeated_name(group.name) }
     if not group.tolerance.is_valid() { fail :bad_tolerance(group.name) }
     end = Size.of(size + group.size) else fail :too_many_variables
@@ -66,6 +87,33 @@ pub fn Monitor.new(groups_in_order: [Group], options: Options = Options {}) -> M
 
 // Call this once for each iteration, starting with the first guess. A failure changes nothing.
 pub fn Monitor.observe(edit self, answer: [F64], residual: [F64]) -> Report fails WrongSize {
+  claim fails == (answer.size != @size or residual.size != @size)
+  claim if fails { identical(self, old self) }
+  claim @size == old @size and @watches.size == (old @watches).size
+  claim if succeeds {
+    result.is_consistent() and result.groups.size == @watches.size
+  }
+
+  claim if succeeds {
+    every i, watch in @watches {
+      is_judged(watch, (old @watches)[i], result.groups[i], answer, residual)
+    }
+  }
+
+  // Convergence is declared exactly when every group is finite and meets its own tolerance.
+  claim if succeeds {
+    (result.status == :converged) == every watch in @watches {
+      watch.is_satisfied_by(answer[watch.start..watch.end], residual[watch.start..watch.end])
+    }
+  }
+
+  // No progress elsewhere hides a value that isn't finite.
+  claim if succeeds and result.status != :blown_up {
+    every watch in @watches {
+      watch.finds_finite(answer[watch.start..watch.end], residual[watch.start..watch.end])
+    }
+  }
+
   if answer.size != @size or residual.size != @size {
     fail WrongSize { expected: @size, answer: answer.size, residual: residual.size }
   }
@@ -77,13 +125,35 @@ pub fn Monitor.observe(edit self, answer: [F64], residual: [F64]) -> Report fail
   }
 
   var found = List<GroupReport>()
-  for edit watch in @watches {
+  for at, edit watch in @watches {
+    invariant found.size == at and @watches.size == (old @watches).size
+    invariant every i in 0..at {
+      is_judged(@watches[i], (old @watches)[i], found[i], answer, residual)
+    }
+
+    invariant every i in at..@watches.size { identical(@watches[i], (old @watches)[i]) }
+
     (start, end) = (watch.start, watch.end)
     found.push(watch.observe(answer[start..end], residual[start..end], context))
   }
 
   @iteration += 1
   summarize(context.iteration, found)
+}
+
+spec fn is_judged(
+  watch: Watch,
+  before: Watch,
+  report: GroupReport,
+  answer: [F64],
+  residual: [F64],
+) -> Bool {
+  (start, end) = (watch.start, watch.end)
+  start <= end
+    and end <= answer.size
+    and end <= residual.size
+    and watch.continues(before, answer[start..end], residual[start..end])
+    and watch.is_reported_by(report, answer[start..end], residual[start..end])
 }
 
 // Growth is measured from this and not from a group's own start, since a group may begin almost

@@ -25,6 +25,13 @@ pub fn Tolerance.is_valid(self) -> Bool {
 
 // The largest norm that's small enough.
 pub fn Tolerance.limit(self, first_residual: F64?) -> F64 {
+  claim if @is_valid() {
+    every miss: F64 {
+      (miss <= result)
+        == (miss <= @absolute or (first_residual is some(first) and miss <= @relative * first))
+    }
+  }
+
   first = first_residual else return @absolute
   if @relative * first > @absolute { @relative * first } else { @absolute }
 }

@@ -62,6 +62,8 @@ fn representable_l2(norms: Norms) -> F64 { min(norms.l2, F64.max_value()) }
 
 // Nothing is held against a solver until it has had a whole window.
 pub fn History.diagnose(self, answer: Norms, options: Options) -> Status {
+  claim result is :running | :stalled | :oscillating
+
   if @samples.size < options.window { return :running }
   residual = trend(@samples, options)
 

@@ -24,7 +24,21 @@ pub data Report {
   groups: List<GroupReport>,
 }
 
+// The whole has converged only if every group has. Otherwise it takes its status and estimate from
+// the lagging group, and no group's status is graver.
+pub spec fn Report.is_consistent(self) -> Bool {
+  (@status == :converged) == (every group in @groups { group.status == :converged })
+    and (@status == :converged) == (@lagging is none)
+    and (every group in @groups { severity(group.status) <= severity(@status) })
+    and (@lagging is none or any group in @groups {
+      @lagging == group.name and @status == group.status and @remaining == group.remaining
+    })
+}
+
 pub fn summarize(iteration: Int, take groups: List<GroupReport>) -> Report {
+  claim identical(result.groups, old groups)
+  claim result.is_consistent()
+
   at = find_lagging(groups)
     else return Report { iteration, status: :converged, lagging: none, remaining: 0, groups }
 
@@ -34,8 +48,22 @@ pub fn summarize(iteration: Int, take groups: List<GroupReport>) -> Report {
 
 // Of groups that are equally badly off, the first is chosen.
 fn find_lagging(groups: [GroupReport]) -> Size? {
+  claim (result is none) == every group in groups { group.status == :converged }
+  claim if result is some(at) {
+    at < groups.size
+      and every group in groups { severity(group.status) <= severity(groups[at].status) }
+  }
+
   var lagging: Size? = none
   for at, group in groups {
+    invariant if lagging is some(other) {
+      other < at
+        and groups[other].status != :converged
+        and every i in 0..at { severity(groups[i].status) <= severity(groups[other].status) }
+    } else {
+      every i in 0..at { groups[i].status == :converged }
+    }
+
     if group.status == :converged { continue }
     if lagging is some(other) and not group.is_behind(groups[other]) { continue }
     lagging = at

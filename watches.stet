@@ -1,6 +1,6 @@
 // Judges one group at each iteration.
 
-import ./groups { Group }
+import ./groups { Group, Tolerance }
 import ./history { History, Step }
 import ./norms { measure }
 import ./options { Options }
@@ -14,14 +14,22 @@ pub type Watch {
   pub readonly first_miss: F64? = none,
   history: History = History(),
 }
+  claim @group.tolerance.is_valid()
 
 // What all the groups share at one iteration. Growth is measured from `baseline`.
 pub data Context { iteration: Int, baseline: F64, options: Options }
 
-pub fn Watch.new(take group: Group, start: Size, end: Size) -> Watch { Watch { group, start, end } }
+pub fn Watch.new(take group: Group, start: Size, end: Size) -> Watch {
+  proved require group.tolerance.is_valid()
+
+  Watch { group, start, end }
+}
 
 // The vectors hold just this group's entries.
 pub fn Watch.observe(edit self, answer: [F64], residual: [F64], context: Context) -> GroupReport {
+  claim @continues(old self, answer, residual)
+  claim @is_reported_by(result, answer, residual)
+
   answer_norms = measure(answer)
   residual_norms = measure(residual)
   miss = @group.tolerance.norm.of(residual_norms)
@@ -68,4 +76,56 @@ pub fn Watch.observe(edit self, answer: [F64], residual: [F64], context: Context
 fn Watch.has_grown_too_much(self, miss: F64, context: Context) -> Bool {
   @first_miss is not none
     and miss / context.options.max_growth > max(context.baseline, @group.tolerance.absolute)
+}
+
+// The terms in which the monitor's promises are stated. They share only `measure` with the code.
+
+spec fn chosen_norm(tolerance: Tolerance, residual: [F64]) -> F64 {
+  norms = measure(residual)
+  if tolerance.norm == :l1 {
+    norms.l1
+  } else if tolerance.norm == :l2 {
+    norms.l2
+  } else {
+    norms.max
+  }
+}
+
+pub spec fn Watch.finds_finite(self, answer: [F64], residual: [F64]) -> Bool {
+  measure(answer).max.is_finite()
+    and measure(residual).max.is_finite()
+    and chosen_norm(@group.tolerance, residual).is_finite()
+}
+
+pub spec fn Watch.is_satisfied_by(self, answer: [F64], residual: [F64]) -> Bool {
+  tolerance = @group.tolerance
+  miss = chosen_norm(tolerance, residual)
+  @finds_finite(answer, residual)
+    and (miss <= tolerance.absolute
+      or (@first_miss is some(first) and miss <= tolerance.relative * first))
+}
+
+// The group stays as it was, and its first finite residual is kept for good.
+pub spec fn Watch.continues(self, before: Watch, answer: [F64], residual: [F64]) -> Bool {
+  identical(@group, before.group)
+    and @start == before.start
+    and @end == before.end
+    and if before.first_miss is none and @finds_finite(answer, residual) {
+      @first_miss is some(first) and identical(first, chosen_norm(@group.tolerance, residual))
+    } else {
+      identical(@first_miss, before.first_miss)
+    }
+}
+
+pub spec fn Watch.is_reported_by(
+  self,
+  report: GroupReport,
+  answer: [F64],
+  residual: [F64],
+) -> Bool {
+  report.name == @group.name
+    and identical(report.answer, measure(answer))
+    and identical(report.residual, measure(residual))
+    and (report.status == :converged) == @is_satisfied_by(answer, residual)
+    and (@finds_finite(answer, residual) or report.status == :blown_up)
 }
