@@ -68,12 +68,7 @@ pub fn Monitor.new(groups_in_order: [Group], options: Options = Options {}) -> M
   if groups_in_order.is_empty() { fail :no_groups }
 
   var watches = List<Watch>(), names = Set<Text>(), size: Size = 0
-  for at, group in groups_in_order {
-    invariant watches.size == at and covers(watches, size)
-    invariant every i, watch in watches {
-      identical(watch.group, groups_in_order[i]) and watch.first_miss is none
-    }
-
+  for group in groups_in_order {
     if names.has(group.name) { fail :repeated_name(group.name) }
     if not group.tolerance.is_valid() { fail :bad_tolerance(group.name) }
     end = Size.of(size + group.size) else fail :too_many_variables

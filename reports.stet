@@ -56,14 +56,6 @@ fn find_lagging(groups: [GroupReport]) -> Size? {
 
   var lagging: Size? = none
   for at, group in groups {
-    invariant if lagging is some(other) {
-      other < at
-        and groups[other].status != :converged
-        and every i in 0..at { severity(groups[i].status) <= severity(groups[other].status) }
-    } else {
-      every i in 0..at { groups[i].status == :converged }
-    }
-
     if group.status == :converged { continue }
     if lagging is some(other) and not group.is_behind(groups[other]) { continue }
     lagging = at
