@@ -23,6 +23,8 @@ pub simd fn sweep(xs: [F64]) -> Totals { total_blocks(xs, 1.0) }
 pub simd fn scaled_squares(xs: [F64], scale: F64) -> F64 { total_blocks(xs, scale).squares }
 
 inline fn total_blocks(xs: [F64], scale: F64) -> Totals {
+  if xs.size < lanes { return total_short(xs, scale) }
+
   var magnitudes = [0.0; lanes], squares = [0.0; lanes]
   var largest = [0.0; lanes], largest_block = [0; lanes]
   for start in 0..xs.size by block_size {
@@ -41,6 +43,19 @@ inline fn total_blocks(xs: [F64], scale: F64) -> Totals {
     squares: sum_lanes(squares),
     largest_at: locate(xs, largest, largest_block),
   }
+}
+
+// Filling and folding the lanes would take longer than this, for the same answer.
+inline fn total_short(xs: [F64], scale: F64) -> Totals {
+  var totals = Totals { magnitudes: 0.0, squares: 0.0, largest_at: 0 }, largest = 0.0
+  for at, x in xs {
+    scaled = x * scale
+    totals.magnitudes += x.abs()
+    totals.squares += scaled * scaled
+    if x.abs() > largest { (largest, totals.largest_at) = (x.abs(), at) }
+  }
+
+  totals
 }
 
 type LaneTotals { magnitudes: Row, squares: Row, largest: Row }
