@@ -16,19 +16,21 @@ pub data Totals {
   largest_at: Size,
 }
 
-pub simd fn sweep(xs: [F64]) -> Totals { total_blocks(xs, 1.0) }
+pub simd fn sweep(xs: [F64]) -> Totals { total_blocks(xs, x => x * x) }
 
 // Multiplies each entry by `scale` before squaring it. It's separate so that `sweep` doesn't pay
 // for the multiplication.
-pub simd fn scaled_squares(xs: [F64], scale: F64) -> F64 { total_blocks(xs, scale).squares }
+pub simd fn scaled_squares(xs: [F64], scale: F64) -> F64 {
+  total_blocks(xs, x => (x * scale) * (x * scale)).squares
+}
 
-inline fn total_blocks(xs: [F64], scale: F64) -> Totals {
-  if xs.size < lanes { return total_short(xs, scale) }
+inline fn total_blocks(xs: [F64], square: fn(F64) -> F64) -> Totals {
+  if xs.size < lanes { return total_short(xs, square) }
 
   var magnitudes = [0.0; lanes], squares = [0.0; lanes]
   var largest = [0.0; lanes], largest_block = [0; lanes]
   for start in 0..xs.size by block_size {
-    block = total_block(xs[start..min(start + block_size, xs.size)], scale)
+    block = total_block(xs[start..min(start + block_size, xs.size)], square)
     for k in 0..lanes {
       magnitudes[k] += block.magnitudes[k]
       squares[k] += block.squares[k]
@@ -46,12 +48,11 @@ inline fn total_blocks(xs: [F64], scale: F64) -> Totals {
 }
 
 // Filling and folding the lanes would take longer than this, for the same answer.
-inline fn total_short(xs: [F64], scale: F64) -> Totals {
+inline fn total_short(xs: [F64], square: fn(F64) -> F64) -> Totals {
   var totals = Totals { magnitudes: 0.0, squares: 0.0, largest_at: 0 }, largest = 0.0
   for at, x in xs {
-    scaled = x * scale
     totals.magnitudes += x.abs()
-    totals.squares += scaled * scaled
+    totals.squares += square(x)
     if x.abs() > largest { (largest, totals.largest_at) = (x.abs(), at) }
   }
 
@@ -60,31 +61,27 @@ inline fn total_short(xs: [F64], scale: F64) -> Totals {
 
 type LaneTotals { magnitudes: Row, squares: Row, largest: Row }
 
-inline fn total_block(block: [F64], scale: F64) -> LaneTotals {
+inline fn total_block(block: [F64], square: fn(F64) -> F64) -> LaneTotals {
   var totals = LaneTotals { magnitudes: [0.0; lanes], squares: [0.0; lanes], largest: [0.0; lanes] }
-  var at: Size = 0
-  while at + lanes <= block.size {
-    var row = [0.0; lanes]
-    for k in 0..lanes { row[k] = block[at + k] }
-    totals.add(row, scale)
-    at += lanes
-  }
+  rows = block.size / lanes
+  for row in 0..rows { totals.add(block[row * lanes..(row + 1) * lanes], square) }
 
-  if at < block.size {
+  if rows * lanes < block.size {
     var padded = [0.0; lanes]  // A zero changes none of the totals.
-    for k, x in block[at..] { padded[k] = x }
-    totals.add(padded, scale)
+    for k, x in block[rows * lanes..] { padded[k] = x }
+    totals.add(padded, square)
   }
 
   totals
 }
 
-inline fn LaneTotals.add(edit self, row: Row, scale: F64) {
+inline fn LaneTotals.add(edit self, row: [F64], square: fn(F64) -> F64) {
+  require row.size == lanes
+
   for k in 0..lanes {
     magnitude = row[k].abs()
-    scaled = magnitude * scale
     @magnitudes[k] += magnitude
-    @squares[k] += scaled * scaled
+    @squares[k] += square(magnitude)
     @largest[k] = if magnitude > @largest[k] { magnitude } else { @largest[k] }
   }
 }
