@@ -15,3 +15,20 @@
 4. A NaN or an infinity anywhere is reported as a blow-up in the iteration that has it.
 5. A solver whose residual keeps falling at a useful rate is never called stalled or oscillating.
 6. The lagging group is one that still misses its tolerance, and none is worse off.
+
+## Other rules
+- The worst entry is the first NaN, or else the first entry of the largest magnitude. In a group's
+  report, its position counts from the group's first variable.
+- A monitor needs at least one group. Names must differ, and tolerances must be finite and not
+  negative. A group may have no variables, and then it has converged.
+- Finite entries in an answer are enough, even if the answer's own norm is too large to represent.
+- A group's window only counts iterations in which it missed its tolerance, and a blow-up empties
+  it. A relative tolerance keeps its first finite residual even then.
+- A residual is falling if the lowest or the highest in the window's newer half is below the older
+  half's by more than `min_progress`.
+- A residual that jitters without repeating is given a quarter as long to reach a new low as it took
+  to reach the last one. It's also left running while the answer's norm drifts steadily.
+- A stalled or oscillating group decides the whole status, even while other groups make progress.
+- The estimate is fitted to the last half window. There's none at the first iteration, for a
+  residual that isn't falling, for a limit of zero, or unless the group is running or has converged.
+- Of groups that are equally badly off, the first is the lagging one.
