@@ -293,3 +293,13 @@ test "a jittery residual has stalled only if the answer isn't going anywhere" {
 test "a residual that repeats while the answer drifts off has stalled" {
   expect changes(follow(80, k => (F64(k), 1.0 + F64(k % 2)))) == [(0, :running), (49, :stalled)]
 }
+
+test "a blow-up outranks an oscillation, which outranks a stall" {
+  var monitor = Monitor([group("stuck", 1), group("flipping", 1), group("spoiled", 1)])
+  seen = List.filled_by(51, k => {
+    monitor.observe([1.0, (-1.0).powi(k), if k < 50 { 1.0 } else { F64.nan() }], [9.0, 1.0, 0.0])
+  })
+
+  expect seen[49].groups.map(each => each.status) == [:stalled, :oscillating, :converged]
+  expect seen[49].lagging == "flipping" and seen[50].lagging == "spoiled"
+}
