@@ -303,3 +303,27 @@ test "a blow-up outranks an oscillation, which outranks a stall" {
   expect seen[49].groups.map(each => each.status) == [:stalled, :oscillating, :converged]
   expect seen[49].lagging == "flipping" and seen[50].lagging == "spoiled"
 }
+
+// Like `follow`, for vectors whose tolerance is on the largest entry.
+fn follow_largest(count: Size, point: fn(Int) -> (List<F64>, List<F64>)) -> List<Report> {
+  var monitor = monitor_with(point(0).0.size, Tolerance { absolute: 1e-6, norm: :max })
+  List.filled_by(count, k => {
+    (answer, residual) = point(k)
+    monitor.observe(answer, residual)
+  })
+}
+
+test "a stall isn't reported until every norm has stopped falling" {
+  seen = follow_largest(200, k => ([1.0, 1.0], [1.0, 0.9.powi(k)]))
+  expect changes(seen) == [(0, :running), (114, :stalled)]
+}
+
+test "sums that are too large to represent don't hide a stall" {
+  seen = follow_largest(120, _ => (List.filled(4, 1.0), List.filled(4, 1e308)))
+  expect changes(seen) == [(0, :running), (49, :stalled)]
+}
+
+test "a flip that changes none of the three norms is oscillating" {
+  seen = follow_largest(120, k => (List.filled(2, (-1.0).powi(k)), List.filled(2, (-1.0).powi(k))))
+  expect changes(seen) == [(0, :running), (49, :oscillating)]
+}

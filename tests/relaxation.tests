@@ -1,0 +1,66 @@
+// Heat spreads slowly, so one norm of the residual can stay level for a long time while the solve
+// is healthy. Each solve here has to be left running until it converges.
+
+import convergence { Group, Monitor, Status, Tolerance }
+
+// The first iteration that isn't `running`, and its status. The solve starts from zeros.
+fn first_stop(
+  groups: [Group],
+  residual_at: fn([F64], Int) -> F64,
+  step: fn(edit List<F64>, [F64]),
+) -> (Int, Status) {
+  var monitor = Monitor(groups), x = List.filled(groups.sum(group => group.size), 0.0)
+  for _ in 0..20_000 {
+    residual = List.filled_by(x.size, i => residual_at(x, i))
+    report = monitor.observe(x, residual)
+    if report.status != :running { return (report.iteration, report.status) }
+    step(edit x, residual)
+  }
+
+  panic("the monitor never stopped the relaxation")
+}
+
+const side = 64
+
+fn plate_residual(x: [F64], i: Int) -> F64 {
+  left = if i % side > 0 { x[i - 1] } else { 0.0 }
+  right = if i % side < side - 1 { x[i + 1] } else { 0.0 }
+  1.0 - 4.0 * x[i] + left + right + (x.get(i - side) else 0.0) + (x.get(i + side) else 0.0)
+}
+
+test "Gauss-Seidel on a plate isn't stopped while its largest entry is level" {
+  set_time_limit(120s)
+  tolerance = Tolerance { relative: 1e-2, norm: :max }
+  plate = Group { name: "plate", size: side * side, tolerance }
+  stop = first_stop([plate], plate_residual, (edit x, _) => {
+    for i in 0..x.size { x[i] += plate_residual(x, i) / 4.0 }
+  })
+
+  expect stop == (2179, :converged)
+}
+
+fn jacobi_on_rod(groups: [Group], heat: fn(Int) -> F64, weight: F64) -> (Int, Status) {
+  first_stop(
+    groups,
+    (x, i) => heat(i) - 2.0 * x[i] + (x.get(i - 1) else 0.0) + (x.get(i + 1) else 0.0),
+    (edit x, residual) => {
+      for i, miss in residual { x[i] += weight * miss / 2.0 }
+    },
+  )
+}
+
+test "Jacobi on a rod isn't stopped while its largest entry is level" {
+  rod = Group { name: "rod", size: 100, tolerance: Tolerance { relative: 1e-3, norm: :max } }
+  expect jacobi_on_rod([rod], _ => 1.0, 1.0) == (14776, :converged)
+}
+
+test "Jacobi on a rod isn't stopped while its absolute sum is level" {
+  rod = Group { name: "rod", size: 60, tolerance: Tolerance { relative: 1e-3, norm: :l1 } }
+  expect jacobi_on_rod([rod], i => if i == 30 { 1.0 } else { 0.0 }, 1.0) == (5389, :converged)
+}
+
+test "a group that the heat reaches late isn't stopped while its Euclidean norm is level" {
+  tolerance = Tolerance { absolute: 1e-4, norm: :l2 }
+  halves = [Group { name: "near", size: 30, tolerance }, Group { name: "far", size: 30, tolerance }]
+  expect jacobi_on_rod(halves, i => if i == 15 { 1.0 } else { 0.0 }, 0.9) == (5734, :converged)
+}
