@@ -84,3 +84,100 @@ test "a residual that keeps falling is never stopped, whatever the answer does" 
     miss *= sim.one_of([0.999, -0.999, 0.9, -0.01])
   }
 }
+
+// Draws residuals of small whole numbers, so that a norm is often exactly level and never within a
+// rounding of `min_progress`. They're shown times `scale`, and at the largest the sums may
+// overflow.
+type Solve { norm: Norm, options: Options, scale: F64, entries: List<F64> }
+
+const whole_numbers = [0.0, 1.0, -1.0, 2.0, -3.0, 4.0, -4.0]
+
+fn any_solve() -> Solve {
+  Solve {
+    norm: sim.one_of(Norm.all),
+    options: Options { window: 4 + Sim.below(9), min_progress: sim.one_of([0.0, 0.001, 0.15]) },
+    scale: 1.0.ldexp(sim.one_of([0, -1000, 1021])),
+    entries: List.filled_by(2 + Sim.below(4), _ => sim.one_of(whole_numbers)),
+  }
+}
+
+fn Solve.monitor(self) -> Monitor {
+  tolerance = Tolerance { absolute: @scale, norm: @norm }
+  Monitor([Group { name: "x", size: @entries.size, tolerance }], @options)
+}
+
+fn Solve.change_one_entry(edit self) {
+  @entries[Sim.below(@entries.size)] = sim.one_of(whole_numbers)
+}
+
+fn Solve.residual(self) -> List<F64> { @entries.map(x => x * @scale) }
+
+fn Solve.size_in(self, norm: Norm) -> F64 { plain_norm(norm, @entries) * @scale }
+
+// The same miss, all in the worst equation, so that the three norms are equal.
+fn Solve.gathered_residual(self) -> List<F64> {
+  var residual = List.filled(@entries.size, 0.0)
+  residual[@entries.find_max_by(x => x.abs()) else panic("no entries")] = @size_in(@norm)
+  residual
+}
+
+fn has_falling_norm(window: [Solve], options: Options) -> Bool {
+  kept = 1.0 - options.min_progress
+  Norm.all.any(norm => {
+    sizes = window.map(past => past.size_in(norm))
+    (older, newer) = (sizes[..sizes.size / 2].sorted(), sizes[sizes.size / 2..].sorted())
+    sizes.all(size => size.is_finite())
+      and (newer[0] < kept * older[0] or newer[newer.size - 1] < kept * older[older.size - 1])
+  })
+}
+
+test "a group runs while any norm falls, and is otherwise judged by its own norm" (pace: u8) {
+  var solve = any_solve(), missed = List<Solve>()
+  var monitor = solve.monitor(), twin = solve.monitor()
+  for _ in 0..80 {
+    if Sim.below(1 + Int(pace) % 4) == 0 { solve.change_one_entry() }
+    answer = solve.entries.map(_ => if pace % 3 == 0 { sim.one_of(ordinary) } else { 1.0 })
+    found = monitor.observe(answer, solve.residual())
+    gathered = twin.observe(answer, solve.gathered_residual())
+
+    if gathered.status == :blown_up {
+      missed.clear()
+    } else if gathered.status != :converged {
+      missed.push(solve)
+    }
+
+    is_stopped = gathered.status is :stalled | :oscillating
+    if is_stopped and has_falling_norm(missed.last_items(solve.options.window), solve.options) {
+      expect found.status == :running
+    } else {
+      expect (found.status, found.remaining) == (gathered.status, gathered.remaining)
+    }
+  }
+}
+
+test "a residual that only repeats is reported within a window, whatever came before" (lead: u8) {
+  var solve = any_solve()
+  var monitor = solve.monitor()
+  for _ in 0..Int(lead) % 30 {
+    solve.change_one_entry()
+    _ = monitor.observe(solve.entries, solve.residual())
+  }
+
+  // The cycle is shorter than half the window, and neither converges nor blows up.
+  window = solve.options.window
+  period = 1 + Sim.below((window - 1) / 2)
+  var cycle = List<List<F64>>()
+  for _ in 0..period {
+    solve.change_one_entry()
+    if not solve.scale < solve.size_in(solve.norm) < F64.infinity() {
+      solve.entries = List.filled_by(solve.entries.size, i => if i == 0 { 2.0 } else { 1.0 })
+    }
+
+    cycle.push(solve.residual())
+  }
+
+  for k in 0..3 * window {
+    report = monitor.observe(solve.entries.map(_ => sim.one_of(ordinary)), cycle[k % period])
+    if k >= window - 1 { expect report.status is :stalled | :oscillating }
+  }
+}
