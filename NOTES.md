@@ -6,6 +6,9 @@
   A solver that interleaves its fields has to gather them first.
 - SPEC.md doesn't define "stalled", "oscillating" or "blown up". README.md gives the definitions
   that were chosen, and their thresholds are options.
+- Rules 5 and 7 clash when a stuck residual's norms take turns to fall. A solver that circles its
+  answer once in 240 iterations has a falling norm in every window of 50. Rule 5 wins, so it stays
+  `running` unless the window is widened. Is that what's wanted?
 
 ## Rules that must always hold
 1. I'm never told that my solver has converged unless every group meets its own tolerance, and its
@@ -13,8 +16,10 @@
 2. The worst entry and its position are exactly those that a plain scan finds.
 3. A norm that can be represented never overflows along the way, and a tiny one never vanishes.
 4. A NaN or an infinity anywhere is reported as a blow-up in the iteration that has it.
-5. A solver whose residual keeps falling at a useful rate is never called stalled or oscillating.
+5. I'm never told that a group has stalled or is oscillating while any norm of its residual is
+   falling, whichever norm its tolerance names.
 6. The lagging group is one that still misses its tolerance, and none is worse off.
+7. A solve that has really stopped making progress is still reported.
 
 ## Other rules
 - The worst entry is the first NaN, or else the first entry of the largest magnitude. In a group's
@@ -24,11 +29,10 @@
 - Finite entries in an answer are enough, even if the answer's own norm is too large to represent.
 - A group's window only counts iterations in which it missed its tolerance, and a blow-up empties
   it. A relative tolerance keeps its first finite residual even then.
-- A residual is falling if the lowest or the highest in the window's newer half is below the older
-  half's by more than `min_progress`.
 - A residual that jitters without repeating is given a quarter as long to reach a new low as it took
   to reach the last one. It's also left running while the answer's norm drifts steadily.
 - A stalled or oscillating group decides the whole status, even while other groups make progress.
-- The estimate is fitted to the last half window. There's none at the first iteration, for a
-  residual that isn't falling, for a limit of zero, or unless the group is running or has converged.
+- The estimate is fitted to the last half window. There's none at the first iteration, if the
+  tolerance's norm isn't heading down, for a limit of zero, or unless the group is running or has
+  converged.
 - Of groups that are equally badly off, the first is the lagging one.

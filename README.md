@@ -49,10 +49,15 @@ demo/main.stet shows a solver ending in each of the four ways. Build it with
 | A group is | When |
 |-|-|
 | `blown_up` | Its answer or residual has a NaN or an infinity, or its residual's norm is too large to represent. Or it misses its tolerance, with a residual that has grown by more than `max_growth`. |
-| `oscillating` | Its residual has stopped falling, and its answer goes back and forth. |
-| `stalled` | Its residual is level, or only jitters while its answer stands still. |
+| `oscillating` | Its residual isn't falling, and its answer goes back and forth. |
+| `stalled` | Its residual isn't falling. It's level, or only jitters while its answer stands still. |
 | `running` | None of the others applies. The residual may be rising. |
 | `converged` | It's finite and meets its tolerance. |
+
+A group's residual is falling if any of its three norms is, whichever one its tolerance names. A norm
+is falling if its lowest or its highest value in the window's newer half is below the older half's
+by more than `min_progress`. One that's too large to represent anywhere in the window is left out.
+Everything else, including the estimate, goes by the norm that the tolerance names.
 
 The lagging group is the one highest in that table, then the one with the longest estimate (or
 none), and then the one that's the most times over its tolerance. The report takes that group's
@@ -63,7 +68,7 @@ Pass `Options` as the monitor's second argument to change these:
 | Option | Default | Meaning |
 |-|-|-|
 | `window` | 50 | The iterations that are studied. No stall or oscillation is reported sooner, and a cycle should be shorter than half of it. |
-| `min_progress` | 0.001 | The fraction by which a residual has to fall in half a window. |
+| `min_progress` | 0.001 | The fraction by which a norm has to fall in half a window. |
 | `noise` | 1e-12 | An answer that moves by no more than this fraction of its size is standing still. |
 | `max_growth` | 1e8 | Measured from the largest first residual of any group, or the group's `absolute` if that's larger. |
 
@@ -74,7 +79,7 @@ as conjugate gradients does on a very badly conditioned matrix, widen the window
 ## Speed
 `measure` reads a vector once, or twice if its largest entry is outside about 1e-135 to 1e135. A sum
 that overflows is redone exactly, which is slower. `observe` measures both vectors, keeps no copy of
-them, and adds about 250 ns for each group. These times are from bench/main.stet, on one Zen 5 core.
+them, and adds about 350 ns for each group. These times are from bench/main.stet, on one Zen 5 core.
 
 | Entries | A plain loop | `measure`, AVX2 | `measure`, AVX-512 |
 |-:|-:|-:|-:|

@@ -276,12 +276,13 @@ test "a swing is noticed when it's in another variable than the worst equation's
 
 test "a swing is noticed when it begins in a new variable" {
   var monitor = Monitor([group("x", 2)])
-  seen = List.filled_by(150, k => {
+  seen = List.filled_by(250, k => {
     error = [0.9.powi(k), 1e-3 * (-1.0).powi(k)]
     monitor.observe(error, error)
   })
 
-  expect changes(seen).map(run => run.1) == [:running, :oscillating]
+  // The absolute sum falls until the first variable's error is a thousandth of the swing.
+  expect changes(seen) == [(0, :running), (180, :oscillating)]
 }
 
 test "a jittery residual has stalled only if the answer isn't going anywhere" {
@@ -316,11 +317,28 @@ fn follow_largest(count: Size, point: fn(Int) -> (List<F64>, List<F64>)) -> List
 test "a stall isn't reported until every norm has stopped falling" {
   seen = follow_largest(200, k => ([1.0, 1.0], [1.0, 0.9.powi(k)]))
   expect changes(seen) == [(0, :running), (114, :stalled)]
+
+  // The estimate still follows the largest entry, which is level.
+  expect seen.all(report => report.remaining is none)
 }
 
 test "sums that are too large to represent don't hide a stall" {
   seen = follow_largest(120, _ => (List.filled(4, 1.0), List.filled(4, 1e308)))
   expect changes(seen) == [(0, :running), (49, :stalled)]
+}
+
+test "a sum that overflows anywhere in the window is left out, and the other norms still count" {
+  // Both sums come back into range, which isn't a fall.
+  returning = follow_largest(120, k => {
+    rest = if k < 10 { 1e308 } else { 0.0 }
+    (List.filled(4, 1.0), [1e308, rest, rest, rest])
+  })
+
+  expect changes(returning) == [(0, :running), (49, :stalled)]
+
+  // Only the absolute sum overflows, and the Euclidean norm falls.
+  falling = follow_largest(120, k => ([1.0; 3], [1e308, 1e308, 1e308 * 0.99.powi(k)]))
+  expect changes(falling) == [(0, :running)]
 }
 
 test "a flip that changes none of the three norms is oscillating" {

@@ -1,11 +1,13 @@
 // Remembers a group's recent iterations, and says where they're heading.
 
+import arrays
+import ./groups { Norm }
 import ./norms { Norms }
 import ./options { Options }
 import ./reports { Status }
 import ./tracks { Motion, Track }
 
-// Only iterations that missed their tolerance are sampled, so each logarithm is finite.
+// Only iterations that missed their tolerance are sampled, so `log_miss` is finite.
 //
 // Norms alone can't show an answer that flips its sign or turns in a circle, and a copy of it would
 // cost more than measuring it. So each sample follows one variable from its own iteration on, as
@@ -13,6 +15,8 @@ import ./tracks { Motion, Track }
 type Sample {
   iteration: Int,
   log_miss: F64,
+  // The residual in each Norm. A sum that's too large to represent is infinite.
+  log_norms: [F64; 3],
   position: Size,   // Where the residual was worst.
   variable: Track,  // The answer there.
   answer_norm: Track,
@@ -28,8 +32,15 @@ pub type History {
 
 pub fn History.new() -> History { History {} }
 
-// An iteration that missed its tolerance. All of its values are finite.
-pub data Step { iteration: Int, miss: F64, worst_at: Size, answer: [F64], answer_norms: Norms }
+// An iteration that missed its tolerance. Its entries and its miss are finite.
+pub data Step {
+  iteration: Int,
+  miss: F64,
+  residual_norms: Norms,
+  worst_at: Size,
+  answer: [F64],
+  answer_norms: Norms,
+}
 
 pub fn History.record(edit self, step: Step, options: Options) {
   if @samples.size >= options.window { _ = @samples.remove(0) }
@@ -51,6 +62,7 @@ pub fn History.record(edit self, step: Step, options: Options) {
   @samples.push(Sample {
     iteration: step.iteration,
     log_miss,
+    log_norms: arrays.map(Norm.all, norm => norm.of(step.residual_norms).ln()),
     position: step.worst_at,
     variable: Track(step.answer[step.worst_at]),
     answer_norm: Track(answer_norm),
@@ -99,29 +111,42 @@ table verdict(residual: Trend, answer_norm: Motion, variable: Motion) -> Status 
 
 type Trend = falling | level | erratic | rising
 
-// Compares the window's two halves. Many good solvers fall irregularly, so it's progress if either
-// the lowest or the highest residual has fallen.
+// Any norm can show progress, since one may stay level while a healthy solve spreads its residual
+// out. The other trends are those of the norm that the tolerance names.
 fn trend(samples: [Sample], options: Options) -> Trend {
-  older = track_misses(samples[..samples.size / 2])
-  newer = track_misses(samples[samples.size / 2..])
   step = options.log_progress()
-  if older.low - newer.low > step or older.high - newer.high > step { return :falling }
+  if Norm.all.any(norm => is_falling(samples, norm, step)) { return :falling }
+
+  (older, newer) = track_halves(samples, sample => sample.log_miss)
 
   // The match has to be close, or the two halves of a jittery plateau would sometimes pass for one.
   repeats =
     newer.low.is_near(older.low, options.noise) and newer.high.is_near(older.high, options.noise)
-  match track_misses(samples).motion(2.0 * step) {
+  match track_of(samples, sample => sample.log_miss).motion(2.0 * step) {
     :still => :level
     :swinging => if repeats { :level } else { :erratic }
     :drifting => :rising  // This includes a hump that has only just passed its top.
   }
 }
 
-fn track_misses(samples: [Sample]) -> Track {
+// Compares the window's two halves. Many good solvers fall irregularly, so it's progress if either
+// the lowest or the highest value has fallen. A norm that overflows in either half shows nothing.
+fn is_falling(samples: [Sample], norm: Norm, step: F64) -> Bool {
+  (older, newer) = track_halves(samples, sample => sample.log_norms[Int(norm)])
+  older.high.is_finite()
+    and newer.high.is_finite()
+    and (older.low - newer.low > step or older.high - newer.high > step)
+}
+
+fn track_halves(samples: [Sample], value: fn(Sample) -> F64) -> (Track, Track) {
+  (track_of(samples[..samples.size / 2], value), track_of(samples[samples.size / 2..], value))
+}
+
+fn track_of(samples: [Sample], value: fn(Sample) -> F64) -> Track {
   require not samples.is_empty()
 
-  var track = Track(samples[0].log_miss)
-  for sample in samples[1..] { track.add(sample.log_miss) }
+  var track = Track(value(samples[0]))
+  for sample in samples[1..] { track.add(value(sample)) }
   track
 }
 

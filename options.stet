@@ -3,8 +3,8 @@
 pub data Options {
   // How many iterations of each group are studied. It's at least 4.
   window: Size = 50,
-  // The fraction by which a residual has to fall in half a window to count as progress. It's at
-  // least 0 and less than 1.
+  // The fraction by which any norm of a residual has to fall in half a window to count as progress.
+  // It's at least 0 and less than 1.
   min_progress: F64 = 0.001,
   // An answer that moves by no more than this fraction of its size is standing still, and not
   // oscillating. It's at least 0 and less than 1. Raise it for a solver in single precision.

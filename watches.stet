@@ -50,6 +50,7 @@ pub fn Watch.observe(edit self, answer: [F64], residual: [F64], context: Context
     step = Step {
       iteration: context.iteration,
       miss,
+      residual_norms,
       worst_at: worst.position,
       answer,
       answer_norms,

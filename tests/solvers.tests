@@ -1,6 +1,6 @@
 // Real solvers, watched through the public interface with the default options.
 
-import convergence { Group, Monitor, Report, Tolerance }
+import convergence { Group, Monitor, Report, Status, Tolerance }
 import math
 import random
 
@@ -33,14 +33,24 @@ test "Newton's method runs off to infinity while its residual stays bounded" {
   expect newton(2.0, x => x.atan(), x => 1.0 / (1.0 + x * x)).status == :blown_up
 }
 
-test "a solver that circles its answer is oscillating" {
+// The statuses of a solver that turns about its answer by `angle` at each iteration.
+fn circle(angle: F64) -> List<Status> {
   var monitor = monitor_for(2, 1e-6)
-  seen = List.filled_by(100, k => {
-    point = [(0.3 * F64(k)).cos(), (0.3 * F64(k)).sin()]
+  List.filled_by(250, k => {
+    point = [(angle * F64(k)).cos(), (angle * F64(k)).sin()]
     monitor.observe(point, point).status
   })
+}
 
-  expect seen[49..].all(status => status == :oscillating)
+test "a solver that circles its answer is oscillating" {
+  expect circle(math.tau / 21.0)[49..].all(status => status == :oscillating)
+}
+
+test "a circle that never quite repeats is oscillating whenever none of its norms is falling" {
+  // In the other windows, the absolute sum or the largest entry happens to fall.
+  for k, status in circle(0.3) {
+    expect status == if k is 114..=122 | 203..=211 { :oscillating } else { :running }
+  }
 }
 
 // The matrix of a heated rod, with 2 on its diagonal and -1 on each side.
