@@ -73,8 +73,16 @@ Pass `Options` as the monitor's second argument to change these:
 | `max_growth` | 1e8 | Measured from the largest first residual of any group, or the group's `absolute` if that's larger. |
 
 `stalled`, `oscillating` and the estimate are judgments from recent history, and can be wrong. The
-estimate assumes a steady rate, so it's too high for Newton's method. If a solver has long plateaus,
-as conjugate gradients does on a very badly conditioned matrix, widen the window.
+estimate assumes a steady rate, so it's too high for Newton's method.
+
+- **A healthy solve can look level in all three norms,** and the monitor doesn't try to tell it from
+  a stall. Jacobi on a rod of 400 cells is called `stalled`, since it gains less than 0.1% in 25
+  iterations. For a solver that slow, lower `min_progress` or widen the `window`. For one with long
+  plateaus, such as conjugate gradients on a very badly conditioned matrix, widen the window. You can
+  also carry on past `stalled`, up to your own limit on iterations.
+- **A stuck solve stays `running` while any norm happens to fall.** Noise or a cycle that never quite
+  repeats can take many windows to be reported. A cycle that's longer than half the window may never
+  be, so widen the window, and keep that limit on iterations.
 
 ## Speed
 `measure` reads a vector once, or twice if its largest entry is outside about 1e-135 to 1e135. A sum
@@ -102,6 +110,9 @@ These hold for every call that returns. They take the norms from `measure`, whic
 - The sums match plain ones to within rounding at every scale, and don't overflow if they can be
   represented, even within a rounding of the largest float. A tolerance is compared with the rounded
   norm.
+- No group is called stalled or oscillating while any norm of its residual is falling, and a residual
+  that repeats in less than half a window is reported within one. Both are tried on drawn histories.
 - Stalls, oscillations, growth, the estimate and the choice among groups of the same status, on
-  made-up histories and on Newton's method, over-relaxation and conjugate gradients.
+  made-up histories and on Newton's method, Jacobi, Gauss-Seidel, over-relaxation and conjugate
+  gradients.
 - Bad groups and options are refused. Indexes are checked at run time.

@@ -1,15 +1,16 @@
 // Heat spreads slowly, so one norm of the residual can stay level for a long time while the solve
-// is healthy. Each solve here has to be left running until it converges.
+// is healthy.
 
-import convergence { Group, Monitor, Status, Tolerance }
+import convergence { Group, Monitor, Options, Status, Tolerance }
 
 // The first iteration that isn't `running`, and its status. The solve starts from zeros.
 fn first_stop(
   groups: [Group],
   residual_at: fn([F64], Int) -> F64,
   step: fn(edit List<F64>, [F64]),
+  options: Options = Options {},
 ) -> (Int, Status) {
-  var monitor = Monitor(groups), x = List.filled(groups.sum(group => group.size), 0.0)
+  var monitor = Monitor(groups, options), x = List.filled(groups.sum(group => group.size), 0.0)
   for _ in 0..20_000 {
     residual = List.filled_by(x.size, i => residual_at(x, i))
     report = monitor.observe(x, residual)
@@ -39,13 +40,19 @@ test "Gauss-Seidel on a plate isn't stopped while its largest entry is level" {
   expect stop == (2179, :converged)
 }
 
-fn jacobi_on_rod(groups: [Group], heat: fn(Int) -> F64, weight: F64) -> (Int, Status) {
+fn jacobi_on_rod(
+  groups: [Group],
+  heat: fn(Int) -> F64,
+  weight: F64,
+  options: Options = Options {},
+) -> (Int, Status) {
   first_stop(
     groups,
     (x, i) => heat(i) - 2.0 * x[i] + (x.get(i - 1) else 0.0) + (x.get(i + 1) else 0.0),
     (edit x, residual) => {
       for i, miss in residual { x[i] += weight * miss / 2.0 }
     },
+    options,
   )
 }
 
@@ -63,4 +70,16 @@ test "a group that the heat reaches late isn't stopped while its Euclidean norm 
   tolerance = Tolerance { absolute: 1e-4, norm: :l2 }
   halves = [Group { name: "near", size: 30, tolerance }, Group { name: "far", size: 30, tolerance }]
   expect jacobi_on_rod(halves, i => if i == 15 { 1.0 } else { 0.0 }, 0.9) == (5734, :converged)
+}
+
+test "a rod so long that all three norms look level needs a wider window or less progress" {
+  set_time_limit(120s)
+  rod = Group { name: "rod", size: 400, tolerance: Tolerance { relative: 0.55, norm: :l1 } }
+  (options, status) = each(
+    (Options {}, Status.stalled),
+    (Options { window: 100 }, Status.converged),
+    (Options { min_progress: 1e-4 }, Status.converged),
+  )
+
+  expect jacobi_on_rod([rod], _ => 1.0, 1.0, options).1 == status
 }

@@ -1,6 +1,7 @@
 // The rules in NOTES.md, tried on generated solves. The model shares nothing with the package.
 
 import convergence { Group, Monitor, Norm, Options, Tolerance }
+import random
 import sim
 
 // Three-four-five triangles and zeros make exact ties with the tolerances common.
@@ -180,4 +181,14 @@ test "a residual that only repeats is reported within a window, whatever came be
     report = monitor.observe(solve.entries.map(_ => sim.one_of(ordinary)), cycle[k % period])
     if k >= window - 1 { expect report.status is :stalled | :oscillating }
   }
+}
+
+test "a residual that's only noise is reported, though its norms often happen to fall" (seed: u8) {
+  tolerance = Tolerance { norm: sim.one_of(Norm.all) }
+  var monitor = Monitor([Group { name: "x", size: 20, tolerance }]), rng = random.new(Int(seed))
+  statuses = List.filled_by(1000, _ => {
+    monitor.observe([1.0; 20], List.filled_by(20, _ => 1e-16 * (rng.float() - 0.5))).status
+  })
+
+  expect statuses.has(:stalled)
 }

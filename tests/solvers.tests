@@ -1,11 +1,11 @@
 // Real solvers, watched through the public interface with the default options.
 
-import convergence { Group, Monitor, Report, Status, Tolerance }
+import convergence { Group, Monitor, Options, Report, Status, Tolerance }
 import math
 import random
 
-fn monitor_for(size: Size, relative: F64) -> Monitor {
-  Monitor([Group { name: "x", size, tolerance: Tolerance { relative } }])
+fn monitor_for(size: Size, relative: F64, options: Options = Options {}) -> Monitor {
+  Monitor([Group { name: "x", size, tolerance: Tolerance { relative } }], options)
 }
 
 // Fails the test unless the monitor stops the iteration.
@@ -34,9 +34,9 @@ test "Newton's method runs off to infinity while its residual stays bounded" {
 }
 
 // The statuses of a solver that turns about its answer by `angle` at each iteration.
-fn circle(angle: F64) -> List<Status> {
-  var monitor = monitor_for(2, 1e-6)
-  List.filled_by(250, k => {
+fn circle(angle: F64, options: Options = Options {}) -> List<Status> {
+  var monitor = monitor_for(2, 1e-6, options)
+  List.filled_by(5 * options.window, k => {
     point = [(angle * F64(k)).cos(), (angle * F64(k)).sin()]
     monitor.observe(point, point).status
   })
@@ -51,6 +51,12 @@ test "a circle that never quite repeats is oscillating whenever none of its norm
   for k, status in circle(0.3) {
     expect status == if k is 114..=122 | 203..=211 { :oscillating } else { :running }
   }
+}
+
+test "a slow circle, whose norms take turns to fall, needs a window of more than two turns" {
+  angle = math.tau / 240.0
+  expect circle(angle).all(status => status == :running)
+  expect circle(angle, Options { window: 500 })[499..].all(status => status == :oscillating)
 }
 
 // The matrix of a heated rod, with 2 on its diagonal and -1 on each side.
