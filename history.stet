@@ -1,6 +1,5 @@
 // Remembers a group's recent iterations, and says where they're heading.
 
-import arrays
 import ./groups { Norm }
 import ./norms { Norms }
 import ./options { Options }
@@ -59,10 +58,13 @@ pub fn History.record(edit self, step: Step, options: Options) {
     @since_lowest = 0
   }
 
+  var log_norms = [0.0; 3]
+  for norm in Norm.all { log_norms[Int(norm)] = norm.of(step.residual_norms).ln() }
+
   @samples.push(Sample {
     iteration: step.iteration,
     log_miss,
-    log_norms: arrays.map(Norm.all, norm => norm.of(step.residual_norms).ln()),
+    log_norms,
     position: step.worst_at,
     variable: Track(step.answer[step.worst_at]),
     answer_norm: Track(answer_norm),
