@@ -54,10 +54,10 @@ demo/main.stet shows a solver ending in each of the four ways. Build it with
 | `running` | None of the others applies. The residual may be rising. |
 | `converged` | It's finite and meets its tolerance. |
 
-A group's residual is falling if any of its three norms is, whichever one its tolerance names. A norm
-is falling if its lowest or its highest value in the window's newer half is below the older half's
-by more than `min_progress`. One that's too large to represent anywhere in the window is left out.
-Everything else, including the estimate, goes by the norm that the tolerance names.
+A group's residual is falling if any of its three norms is, whichever one its tolerance names. A
+norm is falling if its lowest or its highest value in the window's newer half is below the older
+half's by more than `min_progress`. One that's too large to represent anywhere in the window is left
+out. Everything else, including the estimate, goes by the norm that the tolerance names.
 
 The lagging group is the one highest in that table, then the one with the longest estimate (or
 none), and then the one that's the most times over its tolerance. The report takes that group's
@@ -78,11 +78,11 @@ estimate assumes a steady rate, so it's too high for Newton's method.
 - **A healthy solve can look level in all three norms,** and the monitor doesn't try to tell it from
   a stall. Jacobi on a rod of 400 cells is called `stalled`, since it gains less than 0.1% in 25
   iterations. For a solver that slow, lower `min_progress` or widen the `window`. For one with long
-  plateaus, such as conjugate gradients on a very badly conditioned matrix, widen the window. You can
-  also carry on past `stalled`, up to your own limit on iterations.
-- **A stuck solve stays `running` while any norm happens to fall.** Noise or a cycle that never quite
-  repeats can take many windows to be reported. A cycle that's longer than half the window may never
-  be, so widen the window, and keep that limit on iterations.
+  plateaus, such as conjugate gradients on a very badly conditioned matrix, widen the window. You
+  can also carry on past `stalled`, up to your own limit on iterations.
+- **A stuck solve stays `running` while any norm happens to fall.** Noise or a cycle that never
+  quite repeats can take many windows to be reported. A cycle that's longer than half the window may
+  never be, so widen the window, and keep that limit on iterations.
 
 ## Speed
 `measure` reads a vector once, or twice if its largest entry is outside about 1e-135 to 1e135. A sum
@@ -110,8 +110,9 @@ These hold for every call that returns. They take the norms from `measure`, whic
 - The sums match plain ones to within rounding at every scale, and don't overflow if they can be
   represented, even within a rounding of the largest float. A tolerance is compared with the rounded
   norm.
-- No group is called stalled or oscillating while any norm of its residual is falling, and a residual
-  that repeats in less than half a window is reported within one. Both are tried on drawn histories.
+- No group is called stalled or oscillating while any norm of its residual is falling, and a
+  residual that repeats in less than half a window is reported within one. Both are tried on drawn
+  histories.
 - Stalls, oscillations, growth, the estimate and the choice among groups of the same status, on
   made-up histories and on Newton's method, Jacobi, Gauss-Seidel, over-relaxation and conjugate
   gradients.
