@@ -119,6 +119,40 @@ test "the sums match plain ones at any scale and spread" (size: u16, scale: u16,
   expect is_close(norms.l2, plain_l2(xs), xs.size)
 }
 
+// The order of the additions decides how a sum rounds. Entry i goes to lane i % 16, each block of
+// 1,024 entries is summed from zero, and the lanes are added last.
+fn sum_in_lanes(xs: [F64], term: fn(F64) -> F64) -> F64 {
+  var totals = [0.0; 16]
+  for block in xs.chunks(1024) {
+    var subtotals = [0.0; 16]
+    for i, x in block { subtotals[i % 16] += term(x) }
+    for lane in 0..16 { totals[lane] += subtotals[lane] }
+  }
+
+  var total = 0.0
+  for x in totals { total += x }
+  total
+}
+
+// For entries that need no scaling.
+fn plain_measure(xs: [F64]) -> Norms {
+  worst = plain_worst(xs)
+  Norms {
+    l1: sum_in_lanes(xs, x => x.abs()),
+    l2: sum_in_lanes(xs, x => x * x).sqrt(),
+    max: (worst?.value else 0.0).abs(),
+    worst,
+  }
+}
+
+test "the sums round exactly as a plain loop over the lanes does" {
+  var rng = random.new(1)
+  for size in List.filled_by(300, n => n) + [1023, 1024, 1025, 1039, 2047, 2048, 2100, 9999] {
+    xs = List.filled_by(size, _ => rng.float() - 0.5)
+    expect measure(xs) == plain_measure(xs)
+  }
+}
+
 test "long vectors near the edges of the unscaled range" {
   x = 1.1.ldexp(each(-540, -512, -451, -450, 449, 450, 507, 512))
   expect is_close(measure(List.filled(2500, x)).l2, 50.0 * x, 100)

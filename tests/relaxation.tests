@@ -1,7 +1,8 @@
 // Heat spreads slowly, so one norm of the residual can stay level for a long time while the solve
 // is healthy.
 
-import convergence { Group, Monitor, Options, Status, Tolerance }
+import convergence { Group, Options, Status, Tolerance }
+import ./plain { CheckedMonitor }
 
 // The first iteration that isn't `running`, and its status. The solve starts from zeros.
 fn first_stop(
@@ -10,7 +11,8 @@ fn first_stop(
   step: fn(edit List<F64>, [F64]),
   options: Options = Options {},
 ) -> (Int, Status) {
-  var monitor = Monitor(groups, options), x = List.filled(groups.sum(group => group.size), 0.0)
+  var monitor = CheckedMonitor(groups, options)
+  var x = List.filled(groups.sum(group => group.size), 0.0)
   for _ in 0..20_000 {
     residual = List.filled_by(x.size, i => residual_at(x, i))
     report = monitor.observe(x, residual)

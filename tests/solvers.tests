@@ -1,11 +1,12 @@
 // Real solvers, watched through the public interface with the default options.
 
-import convergence { Group, Monitor, Options, Report, Status, Tolerance }
+import convergence { Group, Options, Report, Status, Tolerance }
 import math
 import random
+import ./plain { CheckedMonitor }
 
-fn monitor_for(size: Size, relative: F64, options: Options = Options {}) -> Monitor {
-  Monitor([Group { name: "x", size, tolerance: Tolerance { relative } }], options)
+fn monitor_for(size: Size, relative: F64, options: Options = Options {}) -> CheckedMonitor {
+  CheckedMonitor([Group { name: "x", size, tolerance: Tolerance { relative } }], options)
 }
 
 // Fails the test unless the monitor stops the iteration.

@@ -1,0 +1,271 @@
+// The plain way to judge a solve, which studies the whole window afresh at every iteration. The
+// package takes shortcuts, and has to give exactly these answers. Don't share code with it.
+
+import convergence { Group, GroupReport, Monitor, Norm, Options, Report, Status }
+import convergence/norms { Norms }
+
+// A monitor that compares each of its trends, estimates and lagging groups with the plain ones.
+pub type CheckedMonitor {
+  monitor: Monitor,
+  groups: List<Group>,
+  options: Options,
+  histories: List<History>,
+}
+
+pub fn CheckedMonitor.new(groups: [Group], options: Options = Options {}) -> CheckedMonitor {
+  histories = groups.map(_ => History())
+  CheckedMonitor { monitor: Monitor(groups, options), groups, options, histories }
+}
+
+pub fn CheckedMonitor.observe(edit self, answer: [F64], residual: [F64]) -> Report {
+  report = @monitor.observe(answer, residual)
+  var end = 0
+  for at, found in report.groups {
+    start = end
+    end += @groups[at].size
+    edit history = @histories[at]
+    if found.status == :blown_up { history = History() }
+    if found.status is :blown_up | :converged { continue }
+
+    step = Step {
+      iteration: report.iteration,
+      miss: found.miss,
+      residual_norms: found.residual,
+      worst_at: found.residual.worst?.position else panic("an empty group missed its tolerance"),
+      answer: answer[start..end],
+      answer_norms: found.answer,
+    }
+
+    history.record(step, @options)
+    status = history.diagnose(found.answer, @options)
+    remaining = if status == :running { history.remaining(found.limit, @options) } else { none }
+    expect (report.iteration, found.status, found.remaining)
+      == (report.iteration, status, remaining)
+  }
+
+  expect report.lagging == lagging_of(report.groups)
+  report
+}
+
+fn lagging_of(groups: [GroupReport]) -> Text? {
+  var lagging = groups[0]
+  for group in groups {
+    if is_behind(group, lagging) { lagging = group }
+  }
+
+  if lagging.status == :converged { none } else { lagging.name }
+}
+
+fn is_behind(a: GroupReport, b: GroupReport) -> Bool {
+  if a.status != b.status { return Int(a.status) > Int(b.status) }
+  match (a.remaining, b.remaining) {
+    (some(mine), some(theirs)) if mine != theirs => mine > theirs
+    (none, some(_)) => true
+    (some(_), none) => false
+    else => a.miss.ln() - a.limit.ln() > b.miss.ln() - b.limit.ln()
+  }
+}
+
+// Only iterations that missed their tolerance are sampled, so `log_miss` is finite.
+//
+// Norms alone can't show an answer that flips its sign or turns in a circle, and a copy of it would
+// cost more than measuring it. So each sample follows one variable from its own iteration on, as
+// well as the answer's norm. The oldest sample's tracks then cover the whole window.
+type Sample {
+  iteration: Int,
+  log_miss: F64,
+  // The residual in each Norm. A sum that's too large to represent is infinite.
+  log_norms: [F64; 3],
+  position: Size,   // Where the residual was worst.
+  variable: Track,  // The answer there.
+  answer_norm: Track,
+}
+
+type History {
+  samples: List<Sample> = [],  // The oldest is first.
+  // The lowest residual so far, and how many samples came before and after it.
+  lowest_log_miss: F64 = F64.infinity(),
+  before_lowest: Int = 0,
+  since_lowest: Int = 0,
+}
+
+fn History.new() -> History { History {} }
+
+// An iteration that missed its tolerance. Its entries and its miss are finite.
+data Step {
+  iteration: Int,
+  miss: F64,
+  residual_norms: Norms,
+  worst_at: Size,
+  answer: [F64],
+  answer_norms: Norms,
+}
+
+fn History.record(edit self, step: Step, options: Options) {
+  if @samples.size >= options.window { _ = @samples.remove(0) }
+
+  answer_norm = representable_l2(step.answer_norms)
+  for edit sample in @samples {
+    sample.variable.add(step.answer[sample.position])
+    sample.answer_norm.add(answer_norm)
+  }
+
+  log_miss = step.miss.ln()
+  @since_lowest += 1
+  if @lowest_log_miss - log_miss > options.log_progress() {
+    @lowest_log_miss = log_miss
+    @before_lowest += @since_lowest
+    @since_lowest = 0
+  }
+
+  var log_norms = [0.0; 3]
+  for norm in Norm.all { log_norms[Int(norm)] = norm.of(step.residual_norms).ln() }
+
+  @samples.push(Sample {
+    iteration: step.iteration,
+    log_miss,
+    log_norms,
+    position: step.worst_at,
+    variable: Track(step.answer[step.worst_at]),
+    answer_norm: Track(answer_norm),
+  })
+}
+
+// An infinite norm would make every move look like noise.
+fn representable_l2(norms: Norms) -> F64 { min(norms.l2, F64.max_value()) }
+
+// Nothing is held against a solver until it has had a whole window.
+fn History.diagnose(self, answer: Norms, options: Options) -> Status {
+  claim result is :running | :stalled | :oscillating
+
+  if @samples.size < options.window { return :running }
+  residual = trend(@samples, options)
+
+  // A slow solver's jitter can hide its progress for many windows, so the time that it's given to
+  // reach a new low grows with the time that it took to reach the last one.
+  if residual == :erratic and @since_lowest < @before_lowest / 4 { return :running }
+
+  oldest = @samples[0]
+  answer_norm = oldest.answer_norm.motion(options.noise * representable_l2(answer))
+
+  // One variable's wobble doesn't count if the whole answer has drifted by a larger fraction.
+  drift = if answer_norm == :drifting {
+    oldest.answer_norm.range() / oldest.answer_norm.high
+  } else {
+    0.0
+  }
+
+  variable = oldest.variable.motion(max(options.noise, drift) * answer.max)
+  verdict(residual, answer_norm, variable)
+}
+
+table verdict(residual: Trend, answer_norm: Motion, variable: Motion) -> Status {
+  :falling | _         | _         => :running
+  // A Krylov method's residual and single variables jitter, while its answer heads steadily on.
+  :erratic | :drifting | _         => :running
+  _        | :swinging | _         => :oscillating
+  _        | _         | :swinging => :oscillating
+  :level   | _         | _         => :stalled
+  :erratic | :still    | :still    => :stalled  // The residual is down to its rounding errors.
+  :erratic | :still    | :drifting => :running
+  :rising  | _         | _         => :running  // It will turn, level off or blow up.
+}
+
+type Trend = falling | level | erratic | rising
+
+// Any norm can show progress, since one may stay level while a healthy solve spreads its residual
+// out. The other trends are those of the norm that the tolerance names.
+fn trend(samples: [Sample], options: Options) -> Trend {
+  step = options.log_progress()
+  if Norm.all.any(norm => is_falling(samples, norm, step)) { return :falling }
+
+  (older, newer) = track_halves(samples, sample => sample.log_miss)
+
+  // The match has to be close, or the two halves of a jittery plateau would sometimes pass for one.
+  repeats =
+    newer.low.is_near(older.low, options.noise) and newer.high.is_near(older.high, options.noise)
+  match track_of(samples, sample => sample.log_miss).motion(2.0 * step) {
+    :still => :level
+    :swinging => if repeats { :level } else { :erratic }
+    :drifting => :rising  // This includes a hump that has only just passed its top.
+  }
+}
+
+// Compares the window's two halves. Many good solvers fall irregularly, so it's progress if either
+// the lowest or the highest value has fallen. A norm that overflows in either half shows nothing.
+fn is_falling(samples: [Sample], norm: Norm, step: F64) -> Bool {
+  (older, newer) = track_halves(samples, sample => sample.log_norms[Int(norm)])
+  older.high.is_finite()
+    and newer.high.is_finite()
+    and (older.low - newer.low > step or older.high - newer.high > step)
+}
+
+fn track_halves(samples: [Sample], value: fn(Sample) -> F64) -> (Track, Track) {
+  (track_of(samples[..samples.size / 2], value), track_of(samples[samples.size / 2..], value))
+}
+
+fn track_of(samples: [Sample], value: fn(Sample) -> F64) -> Track {
+  require not samples.is_empty()
+
+  var track = Track(value(samples[0]))
+  for sample in samples[1..] { track.add(value(sample)) }
+  track
+}
+
+// How many more iterations would bring the residual down to `limit`, if it kept its recent rate.
+// There's no estimate if it isn't falling, or would never get there.
+fn History.remaining(self, limit: F64, options: Options) -> Int? {
+  recent = @samples.last_items(options.window / 2)
+  if recent.size < 2 { return none }
+  slope = fitted_slope(recent)
+  if not slope < 0.0 { return none }
+
+  iterations = (limit.ln() - recent[recent.size - 1].log_miss) / slope
+
+  // Two close numbers can have the same logarithm, but a miss always needs another iteration.
+  max(try iterations.ceil().to_int(), 1)
+}
+
+// The least-squares slope, which a zigzag disturbs less than it does the slope between two samples.
+fn fitted_slope(samples: [Sample]) -> F64 {
+  require samples.size >= 2
+
+  // Measuring from the first sample makes the slope of a constant residual exactly zero.
+  origin = samples[0]
+  var total_time = 0.0
+  for sample in samples { total_time += F64(sample.iteration) }
+  mean_time = total_time / F64(samples.size)
+
+  var covariance = 0.0, variance = 0.0
+  for sample in samples {
+    time = F64(sample.iteration) - mean_time
+    covariance += time * (sample.log_miss - origin.log_miss)
+    variance += time * time
+  }
+
+  covariance / variance
+}
+
+type Track { low: F64, high: F64, last: F64, distance: F64 }
+
+fn Track.new(first: F64) -> Track {
+  Track { low: first, high: first, last: first, distance: 0.0 }
+}
+
+fn Track.add(edit self, next: F64) {
+  @distance += (next - @last).abs()
+  @last = next
+  if next < @low { @low = next }
+  if next > @high { @high = next }
+}
+
+fn Track.range(self) -> F64 { @high - @low }
+
+type Motion = still | drifting | swinging
+
+// A number is still if its range is no wider than `noise`. It swings if it has traveled that range
+// more than three times, which a single overshoot and return can't do.
+fn Track.motion(self, noise: F64) -> Motion {
+  range = @range()
+  if range <= noise { :still } else if @distance > 3.0 * range { :swinging } else { :drifting }
+}
