@@ -73,7 +73,7 @@ pub fn Monitor.new(groups_in_order: [Group], options: Options = Options {}) -> M
     if not group.tolerance.is_valid() { fail :bad_tolerance(group.name) }
     end = Size.of(size + group.size) else fail :too_many_variables
     names.add(group.name)
-    watches.push(Watch(group, size, end))
+    watches.push(Watch(group, size, end, options))
     size = end
   }
 

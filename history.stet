@@ -1,5 +1,6 @@
 // Remembers a group's recent iterations, and says where they're heading.
 
+import ./fits { Fit }
 import ./groups { Norm }
 import ./norms { Norms }
 import ./options { Options }
@@ -27,9 +28,10 @@ pub type History {
   lowest_log_miss: F64 = F64.infinity(),
   before_lowest: Int = 0,
   since_lowest: Int = 0,
+  fit: Fit,
 }
 
-pub fn History.new() -> History { History {} }
+pub fn History.new(options: Options) -> History { History { fit: Fit(options.window / 2) } }
 
 // An iteration that missed its tolerance. Its entries and its miss are finite.
 pub data Step {
@@ -50,6 +52,7 @@ pub fn History.record(edit self, step: Step, options: Options) {
     sample.answer_norm.add(answer_norm)
   }
 
+  @fit.add(step.iteration, step.miss)
   log_miss = step.miss.ln()
   @since_lowest += 1
   if @lowest_log_miss - log_miss > options.log_progress() {
@@ -152,15 +155,21 @@ fn track_of(samples: [Sample], value: fn(Sample) -> F64) -> Track {
   track
 }
 
-// How many more iterations would bring the residual down to `limit`, if it kept its recent rate.
+// How many more iterations would bring the residual down to its limit, if it kept its recent rate.
 // There's no estimate if it isn't falling, or would never get there.
-pub fn History.remaining(self, limit: F64, options: Options) -> Int? {
+pub fn History.remaining(self, log_limit: F64, options: Options) -> Int? {
+  match @fit.estimate(log_limit) {
+    :iterations(count) => return count
+    :unreachable => return none
+    :too_close_to_call => {}
+  }
+
   recent = @samples.last_items(options.window / 2)
   if recent.size < 2 { return none }
   slope = fitted_slope(recent)
   if not slope < 0.0 { return none }
 
-  iterations = (limit.ln() - recent[recent.size - 1].log_miss) / slope
+  iterations = (log_limit - recent[recent.size - 1].log_miss) / slope
 
   // Two close numbers can have the same logarithm, but a miss always needs another iteration.
   max(try iterations.ceil().to_int(), 1)

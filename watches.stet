@@ -12,17 +12,18 @@ pub type Watch {
   pub readonly start: Size,
   pub readonly end: Size,
   pub readonly first_miss: F64? = none,
-  history: History = History(),
+  log_limit: F64 = 0.0,  // It's set along with `first_miss`.
+  history: History,
 }
   claim @group.tolerance.is_valid()
 
 // What all the groups share at one iteration. Growth is measured from `baseline`.
 pub data Context { iteration: Int, baseline: F64, options: Options }
 
-pub fn Watch.new(take group: Group, start: Size, end: Size) -> Watch {
+pub fn Watch.new(take group: Group, start: Size, end: Size, options: Options) -> Watch {
   proved require group.tolerance.is_valid()
 
-  Watch { group, start, end }
+  Watch { group, start, end, history: History(options) }
 }
 
 // The vectors hold just this group's entries.
@@ -39,7 +40,11 @@ pub fn Watch.observe(edit self, answer: [F64], residual: [F64], context: Context
   has_grown = @has_grown_too_much(miss, context)
 
   // An infinite first residual would make any later one look small enough.
-  if is_finite and @first_miss is none { @first_miss = miss }
+  if is_finite and @first_miss is none {
+    @first_miss = miss
+    @log_limit = @group.tolerance.limit(miss).ln()
+  }
+
   limit = @group.tolerance.limit(@first_miss)
 
   var status = Status.blown_up, remaining: Int? = none
@@ -58,9 +63,10 @@ pub fn Watch.observe(edit self, answer: [F64], residual: [F64], context: Context
 
     @history.record(step, context.options)
     status = @history.diagnose(answer_norms, context.options)
-    if status == :running { remaining = @history.remaining(limit, context.options) }
+    if status == :running { remaining = @history.remaining(@log_limit, context.options) }
   } else {
-    @history = History()  // A solver that carries on will have started again from somewhere else.
+    // A solver that carries on will have started again from somewhere else.
+    @history = History(context.options)
   }
 
   GroupReport {

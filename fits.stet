@@ -1,0 +1,118 @@
+// Estimates the iterations that remain in constant time, from running sums of rough logarithms.
+// It only answers when its error is too small to change the answer of a full least-squares fit.
+
+import hint
+import ./rings { Ring }
+
+// A logarithm in units of 2^-32. Whole numbers can be taken out of a sum without leaving an error.
+type RoughLog = Int
+
+const unit = 1.0.ldexp(-32)
+
+// In units. A rough logarithm is off by less than 2, and the full fit's rounding is worth less than
+// 1 in each of its samples. The rest covers the rounding here.
+const log_error = 4.0
+
+// Within these limits the sums fit in an Int, and the full fit rounds as little as was just said.
+const most_samples = 1024
+const most_iterations = 1 << 42
+
+// A line through the residuals of the last `span` iterations that it was given.
+pub type Fit {
+  span: Size,
+  logs: Ring<RoughLog>,
+  total: Int = 0,
+  moment: Int = 0,  // Each logarithm is weighted by twice its distance from the middle.
+  // The sums take the iterations to be consecutive, so they're no use until a gap has left the
+  // span.
+  next_iteration: Int = 0,
+  usable_from: Int = 0,
+}
+
+pub fn Fit.new(span: Size) -> Fit { Fit { span, logs: Ring.new(span) } }
+
+pub inline fn Fit.add(edit self, iteration: Int, miss: F64) {
+  if @span > most_samples or iteration > most_iterations {
+    @usable_from = Int.max_value()
+    return
+  }
+
+  count = @logs.size()
+  if iteration != @next_iteration and count > 0 { @usable_from = iteration + @span }
+  @next_iteration = iteration + 1
+
+  log = rough_log(miss)
+  @moment += count * log - @total
+  @total += log
+  if count == @span {
+    oldest = @logs.aged(count - 1)
+    @total -= oldest
+    @moment += count * oldest - @total
+  }
+
+  @logs.push(log)
+}
+
+pub type Estimate = iterations(Int) | unreachable | too_close_to_call
+
+// How long the line takes to fall from the latest residual to the limit.
+pub inline fn Fit.estimate(self, log_limit: F64) -> Estimate {
+  if log_limit == -F64.infinity() { return :unreachable }
+  if @next_iteration < @usable_from { return :too_close_to_call }
+
+  // The line falls by `fall / spread` units in each iteration.
+  count = F64(@logs.size())
+  fall = -F64(@moment)
+  spread = count * (count * count - 1.0) * (1.0 / 6.0)
+  fall_error = count * count * (log_error / 2.0)
+  if fall < -fall_error { return :unreachable }
+
+  distance = F64(@logs.aged(0)) - log_limit * (1.0 / unit)
+  guess = (distance * spread / fall).ceil()
+  is_sure = fall > fall_error
+    and 1.0 <= guess < 1e15
+    and (guess - 1.0) * (fall + fall_error) < (distance - log_error) * spread
+    and (distance + log_error) * spread < guess * (fall - fall_error)
+  if is_sure and guess.to_int() is some(whole) { :iterations(whole) } else { :too_close_to_call }
+}
+
+// The range from 1 to 2 is cut into 128 intervals, and each has an anchor at its middle.
+type Anchor { inverse: F64, log: F64 }
+
+const anchors: [Anchor; 128] = make_anchors()
+const log_of_two = 2.0.ln()
+
+fn make_anchors() -> [Anchor; 128] {
+  var all = [Anchor { inverse: 0.0, log: 0.0 }; 128]
+  for i in 0..128 {
+    middle = 1.0 + (F64(i) + 0.5) / 128.0
+    all[i] = Anchor { inverse: 1.0 / middle, log: middle.ln() }
+  }
+
+  all
+}
+
+// Adding this to a logarithm leaves a float whose last place is one unit.
+const rounder = 1.5.ldexp(20)
+
+// For a positive, finite number.
+inline fn rough_log(x: F64) -> RoughLog {
+  log = if x >= F64.smallest_normal() { log_from_anchor(x) } else { log_of_subnormal(x) }
+  Int.wrap((log + rounder).bits() -% rounder.bits())
+}
+
+// The number is within 2^-8 of an anchor, so three terms of the series are good to 2^-34.
+inline fn log_from_anchor(x: F64) -> F64 {
+  bits = x.bits()
+  exponent = Int(bits >> 52) - 1023
+  fraction = bits & ((1 << 52) - 1)
+  anchor = anchors[Int(fraction >> 45)]
+  excess = F64.from_bits(fraction | 1.0.bits()) * anchor.inverse - 1.0
+  (F64(exponent) * log_of_two + anchor.log + excess)
+    + excess * excess * (excess * (1.0 / 3.0) - 0.5)
+}
+
+fn log_of_subnormal(x: F64) -> F64 {
+  hint.no_inline()
+  x.ln()
+}
