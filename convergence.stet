@@ -3,7 +3,7 @@
 pub module
 
 import ./groups
-import ./options as option
+import ./options as option { Thresholds }
 import ./reports { summarize }
 import ./watches { Context, Watch }
 
@@ -43,7 +43,7 @@ WrongSize is Shown {
 }
 
 // Follows one solve. It keeps no copy of the vectors that it's shown.
-pub type Monitor { watches: List<Watch>, size: Size, options: Options, iteration: Int = 0 }
+pub type Monitor { watches: List<Watch>, size: Size, thresholds: Thresholds, iteration: Int = 0 }
   // No variable escapes being checked.
   claim covers(@watches, @size)
 
@@ -73,11 +73,11 @@ pub fn Monitor.new(groups_in_order: [Group], options: Options = Options {}) -> M
     if not group.tolerance.is_valid() { fail :bad_tolerance(group.name) }
     end = Size.of(size + group.size) else fail :too_many_variables
     names.add(group.name)
-    watches.push(Watch(group, size, end, options))
+    watches.push(Watch(group, size, end, options.window))
     size = end
   }
 
-  Monitor { watches, size, options }
+  Monitor { watches, size, thresholds: Thresholds(options) }
 }
 
 // Call this once for each iteration, starting with the first guess. A failure changes nothing.
@@ -116,7 +116,7 @@ pub fn Monitor.observe(edit self, answer: [F64], residual: [F64]) -> Report fail
   context = Context {
     iteration: @iteration,
     baseline: largest_first_miss(@watches),
-    options: @options,
+    thresholds: @thresholds,
   }
 
   var found = List<GroupReport>()

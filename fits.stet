@@ -53,19 +53,20 @@ pub inline fn Fit.add(edit self, iteration: Int, miss: F64) {
   @logs.push(log)
 }
 
-pub type Estimate = iterations(Int) | unreachable | too_close_to_call
+pub type Estimate = iterations(Int) | no_estimate | too_close_to_call
 
 // How long the line takes to fall from the latest residual to the limit.
 pub inline fn Fit.estimate(self, log_limit: F64) -> Estimate {
-  if log_limit == -F64.infinity() { return :unreachable }
+  if log_limit == -F64.infinity() { return :no_estimate }
   if @next_iteration < @usable_from { return :too_close_to_call }
+  if @logs.size() < 2 { return :no_estimate }
 
   // The line falls by `fall / spread` units in each iteration.
   count = F64(@logs.size())
   fall = -F64(@moment)
   spread = count * (count * count - 1.0) * (1.0 / 6.0)
   fall_error = count * count * (log_error / 2.0)
-  if fall < -fall_error { return :unreachable }
+  if fall < -fall_error { return :no_estimate }
 
   distance = F64(@logs.aged(0)) - log_limit * (1.0 / unit)
   guess = (distance * spread / fall).ceil()

@@ -24,5 +24,5 @@ test estimate_after {
   [1.0, 8.0, 4.0, 2.0], 0.3 => :iterations(3)
   [8.0, 4.0, 2.0], 0.25     => :too_close_to_call
   [2.0, 2.0, 2.0], 0.3      => :too_close_to_call
-  [2.0, 4.0, 8.0], 0.3      => :unreachable
+  [2.0, 4.0, 8.0], 0.3      => :no_estimate
 }

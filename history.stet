@@ -1,37 +1,49 @@
 // Remembers a group's recent iterations, and says where they're heading.
+//
+// Samples are numbered from 0, and a window has its oldest sample's number. In a healthy solve, a
+// window is seen to be falling as soon as its newer half begins. It's then *cleared*, and is never
+// studied.
 
+import hint
 import ./fits { Fit }
+import ./followers { Followers }
 import ./groups { Norm }
 import ./norms { Norms }
-import ./options { Options }
+import ./options { Thresholds }
 import ./reports { Status }
+import ./rings { Ring }
 import ./tracks { Motion, Track }
+import ./trends { LogSample, Trend }
 
-// Only iterations that missed their tolerance are sampled, so `log_miss` is finite.
-//
-// Norms alone can't show an answer that flips its sign or turns in a circle, and a copy of it would
-// cost more than measuring it. So each sample follows one variable from its own iteration on, as
-// well as the answer's norm. The oldest sample's tracks then cover the whole window.
+// Only iterations that missed their tolerance are sampled.
 type Sample {
   iteration: Int,
-  log_miss: F64,
-  // The residual in each Norm. A sum that's too large to represent is infinite.
-  log_norms: [F64; 3],
-  position: Size,   // Where the residual was worst.
-  variable: Track,  // The answer there.
-  answer_norm: Track,
+  norms: [F64; 3],  // The residual in each Norm.
+  floor: F64,       // No sample in the window that ends here has a lower `max` norm.
+  answer_norm: F64,
 }
 
 pub type History {
-  samples: List<Sample> = [],  // The oldest is first.
-  // The lowest residual so far, and how many samples came before and after it.
-  lowest_log_miss: F64 = F64.infinity(),
-  before_lowest: Int = 0,
-  since_lowest: Int = 0,
+  norm: Norm,  // The one that the tolerance names.
+  samples: Ring<Sample>,
+  count: Size = 0,
+  first_open: Size = 0,  // Every window before this one is cleared, or has ended.
+  // The lowest `max` norm in this lap of the ring, and in the one before.
+  lap_low: F64 = F64.infinity(),
+  last_lap_low: F64 = F64.infinity(),
+  // The lowest miss so far, and how many samples there were once it had been reached.
+  lowest_miss: F64 = F64.infinity(),
+  count_at_lowest: Size = 0,
   fit: Fit,
+  followers: Followers,
+  // The window as it was when it was last studied, oldest first, and the count at that time.
+  logs: List<LogSample> = [],
+  count_at_logs: Size = 0,
 }
 
-pub fn History.new(options: Options) -> History { History { fit: Fit(options.window / 2) } }
+pub fn History.new(norm: Norm, window: Size) -> History {
+  History { norm, samples: Ring.new(window), fit: Fit(window / 2), followers: Followers(window) }
+}
 
 // An iteration that missed its tolerance. Its entries and its miss are finite.
 pub data Step {
@@ -43,62 +55,71 @@ pub data Step {
   answer_norms: Norms,
 }
 
-pub fn History.record(edit self, step: Step, options: Options) {
-  if @samples.size >= options.window { _ = @samples.remove(0) }
-
-  answer_norm = representable_l2(step.answer_norms)
-  for edit sample in @samples {
-    sample.variable.add(step.answer[sample.position])
-    sample.answer_norm.add(answer_norm)
-  }
-
-  @fit.add(step.iteration, step.miss)
-  log_miss = step.miss.ln()
-  @since_lowest += 1
-  if @lowest_log_miss - log_miss > options.log_progress() {
-    @lowest_log_miss = log_miss
-    @before_lowest += @since_lowest
-    @since_lowest = 0
-  }
-
-  var log_norms = [0.0; 3]
-  for norm in Norm.all { log_norms[Int(norm)] = norm.of(step.residual_norms).ln() }
-
+pub inline fn History.record(edit self, step: Step, thresholds: Thresholds) {
+  residual = step.residual_norms
+  if @samples.has_finished_lap() { (@last_lap_low, @lap_low) = (@lap_low, F64.infinity()) }
+  @lap_low = lower(residual.max, @lap_low)
   @samples.push(Sample {
     iteration: step.iteration,
-    log_miss,
-    log_norms,
-    position: step.worst_at,
-    variable: Track(step.answer[step.worst_at]),
-    answer_norm: Track(answer_norm),
+    norms: [residual.l1, residual.l2, residual.max],
+    floor: lower(@lap_low, @last_lap_low),
+    // An infinite norm would make every move look like noise.
+    answer_norm: lower(step.answer_norms.l2, F64.max_value()),
   })
+
+  @count += 1
+  if thresholds.is_progress(@lowest_miss, step.miss) {
+    (@lowest_miss, @count_at_lowest) = (step.miss, @count)
+  }
+
+  @clear_windows(residual.max, thresholds)
+  @fit.add(step.iteration, step.miss)
+  @followers.advance(step.answer, step.worst_at, @count - 1 - @first_open)
 }
 
-// An infinite norm would make every move look like noise.
-fn representable_l2(norms: Norms) -> F64 { min(norms.l2, F64.max_value()) }
+// Unlike `min`, this doesn't pay for a test for NaN.
+fn lower(a: F64, b: F64) -> F64 {
+  if a < b { a } else { b }
+}
+
+// A window is falling if a sample in its newer half is well below all of its older half. This goes
+// by the largest entry, since a sum that overflowed later in the window would be left out.
+inline fn History.clear_windows(edit self, largest: F64, thresholds: Thresholds) {
+  half = thresholds.window / 2
+  var open = min(@count - @first_open, thresholds.window)
+  while open > half and thresholds.is_clear_progress(@samples.aged(open - half).floor, largest) {
+    open -= 1
+  }
+
+  @first_open = @count - open
+}
 
 // Nothing is held against a solver until it has had a whole window.
-pub fn History.diagnose(self, answer: Norms, options: Options) -> Status {
+pub inline fn History.diagnose(edit self, answer_max: F64, thresholds: Thresholds) -> Status {
   claim result is :running | :stalled | :oscillating
 
-  if @samples.size < options.window { return :running }
-  residual = trend(@samples, options)
+  if @count - @first_open < thresholds.window { :running } else { @study(answer_max, thresholds) }
+}
+
+fn History.study(edit self, answer_max: F64, thresholds: Thresholds) -> Status {
+  claim result is :running | :stalled | :oscillating
+
+  hint.no_inline()
+  @update_logs()
+  residual = trends.trend(@logs, @norm, thresholds)
+  if residual == :falling { return :running }
 
   // A slow solver's jitter can hide its progress for many windows, so the time that it's given to
   // reach a new low grows with the time that it took to reach the last one.
-  if residual == :erratic and @since_lowest < @before_lowest / 4 { return :running }
+  if residual == :erratic and @count - @count_at_lowest < @count_at_lowest / 4 { return :running }
 
-  oldest = @samples[0]
-  answer_norm = oldest.answer_norm.motion(options.noise * representable_l2(answer))
+  var whole = Track(@samples.aged(thresholds.window - 1).answer_norm)
+  for age in reverse 0..thresholds.window - 1 { whole.add(@samples.aged(age).answer_norm) }
+  answer_norm = whole.motion(thresholds.noise * whole.last)
 
   // One variable's wobble doesn't count if the whole answer has drifted by a larger fraction.
-  drift = if answer_norm == :drifting {
-    oldest.answer_norm.range() / oldest.answer_norm.high
-  } else {
-    0.0
-  }
-
-  variable = oldest.variable.motion(max(options.noise, drift) * answer.max)
+  drift = if answer_norm == :drifting { whole.range() / whole.high } else { 0.0 }
+  variable = @followers.oldest().motion(max(thresholds.noise, drift) * answer_max)
   verdict(residual, answer_norm, variable)
 }
 
@@ -114,83 +135,30 @@ table verdict(residual: Trend, answer_norm: Motion, variable: Motion) -> Status 
   :rising  | _         | _         => :running  // It will turn, level off or blow up.
 }
 
-type Trend = falling | level | erratic | rising
-
-// Any norm can show progress, since one may stay level while a healthy solve spreads its residual
-// out. The other trends are those of the norm that the tolerance names.
-fn trend(samples: [Sample], options: Options) -> Trend {
-  step = options.log_progress()
-  if Norm.all.any(norm => is_falling(samples, norm, step)) { return :falling }
-
-  (older, newer) = track_halves(samples, sample => sample.log_miss)
-
-  // The match has to be close, or the two halves of a jittery plateau would sometimes pass for one.
-  repeats =
-    newer.low.is_near(older.low, options.noise) and newer.high.is_near(older.high, options.noise)
-  match track_of(samples, sample => sample.log_miss).motion(2.0 * step) {
-    :still => :level
-    :swinging => if repeats { :level } else { :erratic }
-    :drifting => :rising  // This includes a hump that has only just passed its top.
-  }
-}
-
-// Compares the window's two halves. Many good solvers fall irregularly, so it's progress if either
-// the lowest or the highest value has fallen. A norm that overflows in either half shows nothing.
-fn is_falling(samples: [Sample], norm: Norm, step: F64) -> Bool {
-  (older, newer) = track_halves(samples, sample => sample.log_norms[Int(norm)])
-  older.high.is_finite()
-    and newer.high.is_finite()
-    and (older.low - newer.low > step or older.high - newer.high > step)
-}
-
-fn track_halves(samples: [Sample], value: fn(Sample) -> F64) -> (Track, Track) {
-  (track_of(samples[..samples.size / 2], value), track_of(samples[samples.size / 2..], value))
-}
-
-fn track_of(samples: [Sample], value: fn(Sample) -> F64) -> Track {
-  require not samples.is_empty()
-
-  var track = Track(value(samples[0]))
-  for sample in samples[1..] { track.add(value(sample)) }
-  track
-}
-
 // How many more iterations would bring the residual down to its limit, if it kept its recent rate.
-// There's no estimate if it isn't falling, or would never get there.
-pub fn History.remaining(self, log_limit: F64, options: Options) -> Int? {
+pub inline fn History.remaining(edit self, log_limit: F64, thresholds: Thresholds) -> Int? {
   match @fit.estimate(log_limit) {
-    :iterations(count) => return count
-    :unreachable => return none
-    :too_close_to_call => {}
+    :iterations(count) => count
+    :no_estimate => none
+    :too_close_to_call => @fit_in_full(log_limit, thresholds.window / 2)
   }
-
-  recent = @samples.last_items(options.window / 2)
-  if recent.size < 2 { return none }
-  slope = fitted_slope(recent)
-  if not slope < 0.0 { return none }
-
-  iterations = (log_limit - recent[recent.size - 1].log_miss) / slope
-
-  // Two close numbers can have the same logarithm, but a miss always needs another iteration.
-  max(try iterations.ceil().to_int(), 1)
 }
 
-// The least-squares slope, which a zigzag disturbs less than it does the slope between two samples.
-fn fitted_slope(samples: [Sample]) -> F64 {
-  require samples.size >= 2
+fn History.fit_in_full(edit self, log_limit: F64, span: Size) -> Int? {
+  hint.no_inline()
+  @update_logs()
+  trends.remaining(@logs.last_items(span), @norm, log_limit)
+}
 
-  // Measuring from the first sample makes the slope of a constant residual exactly zero.
-  origin = samples[0]
-  var total_time = 0.0
-  for sample in samples { total_time += F64(sample.iteration) }
-  mean_time = total_time / F64(samples.size)
-
-  var covariance = 0.0, variance = 0.0
-  for sample in samples {
-    time = F64(sample.iteration) - mean_time
-    covariance += time * (sample.log_miss - origin.log_miss)
-    variance += time * time
+// Logarithms are slow, so each is taken at most once, and only if it's needed.
+fn History.update_logs(edit self) {
+  size = @samples.size()
+  missing = min(@count - @count_at_logs, size)
+  @logs.remove_range(0, @logs.size + missing - size)
+  for age in reverse 0..missing {
+    Sample { iteration, norms, .. } = @samples.aged(age)
+    @logs.push(LogSample { iteration, log_norms: [norms[0].ln(), norms[1].ln(), norms[2].ln()] })
   }
 
-  covariance / variance
+  @count_at_logs = @count
 }

@@ -1,5 +1,7 @@
 // The thresholds that a caller can change.
 
+import hint
+
 pub data Options {
   // How many iterations of each group are studied. It's at least 4.
   window: Size = 50,
@@ -25,3 +27,48 @@ pub fn Options.first_invalid(self) -> Text? {
 
 // How far a residual's logarithm has to fall to count as progress.
 pub fn Options.log_progress(self) -> F64 { -(-@min_progress).log1p() }
+
+// The options, with what's worked out from them just once.
+pub data Thresholds {
+  window: Size,
+  noise: F64,
+  max_growth: F64,
+  log_progress: F64,  // How far a residual's logarithm has to fall to count as progress.
+  // A residual that keeps less than the first of these fractions has made progress, and one that
+  // keeps more than the second hasn't, however its logarithms would round.
+  kept_low: F64,
+  kept_high: F64,
+}
+
+pub fn Thresholds.new(options: Options) -> Thresholds {
+  Thresholds {
+    window: options.window,
+    noise: options.noise,
+    max_growth: options.max_growth,
+    log_progress: options.log_progress(),
+    kept_low: (1.0 - options.min_progress) * (1.0 - margin),
+    kept_high: (1.0 - options.min_progress) * (1.0 + margin),
+  }
+}
+
+// No float's logarithm is off by more than 1.2e-13.
+const margin = 1e-11
+
+pub fn Thresholds.is_clear_progress(self, from: F64, to: F64) -> Bool { to < from * @kept_low }
+
+pub inline fn Thresholds.is_progress(self, from: F64, to: F64) -> Bool {
+  @is_clear_progress(from, to) or (to <= from * @kept_high and log_fall(from, to) > @log_progress)
+}
+
+fn log_fall(from: F64, to: F64) -> F64 {
+  hint.no_inline()
+  from.ln() - to.ln()
+}
+
+test "progress is judged as its logarithms would, even right at the threshold" (x: F64, nudge: i8) {
+  min_progress = each(0.0, 1e-15, 0.001, 0.5, 1.0 - 1e-15)
+  thresholds = Thresholds(Options { min_progress })
+  from = x.abs()
+  to = from * (1.0 - min_progress) * (1.0 + F64(nudge) * each(2e-16, 1e-13))
+  expect thresholds.is_progress(from, to) == (from.ln() - to.ln() > thresholds.log_progress)
+}

@@ -6,12 +6,15 @@ pub fn Ring.new(capacity: Size) -> Ring<T> { Ring { capacity } }
 
 pub fn Ring.size(self) -> Size { @items.size }
 
+// Whether the number of items pushed is a positive multiple of the capacity.
+pub fn Ring.has_finished_lap(self) -> Bool { @next == @capacity }
+
 // A wider ring grows as it's filled, since it may never be.
 const first_allocation = 64
 
 // Once the ring is full, this replaces the oldest item.
 pub inline fn Ring.push(edit self, item: T) {
-  if @next == @capacity { @next = 0 }
+  if @has_finished_lap() { @next = 0 }
   if @next < @items.size {
     @items[@next] = item
   } else {
@@ -23,7 +26,7 @@ pub inline fn Ring.push(edit self, item: T) {
 }
 
 // The newest item's age is 0.
-pub inline fn Ring.aged(self, age: Size) -> T {
+pub inline fn Ring.aged(self, age: Size) -> edit T {
   at = @next - 1 - age
   @items[if at < 0 { at + @capacity } else { at }]
 }

@@ -1,6 +1,6 @@
 // Follows one number from iteration to iteration, in constant space.
 
-pub type Track { pub readonly low: F64, pub readonly high: F64, last: F64, distance: F64 }
+pub data Track { low: F64, high: F64, last: F64, distance: F64 }
 
 pub fn Track.new(first: F64) -> Track {
   Track { low: first, high: first, last: first, distance: 0.0 }

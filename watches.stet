@@ -3,7 +3,7 @@
 import ./groups { Group, Tolerance }
 import ./history { History, Step }
 import ./norms { measure }
-import ./options { Options }
+import ./options { Thresholds }
 import ./reports { GroupReport, Status }
 
 // One group, where its variables are, and what's remembered about it.
@@ -18,12 +18,12 @@ pub type Watch {
   claim @group.tolerance.is_valid()
 
 // What all the groups share at one iteration. Growth is measured from `baseline`.
-pub data Context { iteration: Int, baseline: F64, options: Options }
+pub data Context { iteration: Int, baseline: F64, thresholds: Thresholds }
 
-pub fn Watch.new(take group: Group, start: Size, end: Size, options: Options) -> Watch {
+pub fn Watch.new(take group: Group, start: Size, end: Size, window: Size) -> Watch {
   proved require group.tolerance.is_valid()
 
-  Watch { group, start, end, history: History(options) }
+  Watch { group, start, end, history: History(group.tolerance.norm, window) }
 }
 
 // The vectors hold just this group's entries.
@@ -61,12 +61,14 @@ pub fn Watch.observe(edit self, answer: [F64], residual: [F64], context: Context
       answer_norms,
     }
 
-    @history.record(step, context.options)
-    status = @history.diagnose(answer_norms, context.options)
-    if status == :running { remaining = @history.remaining(@log_limit, context.options) }
+    @history.record(step, context.thresholds)
+    status = @history.diagnose(answer_norms.max, context.thresholds)
+    if status == :running {
+      remaining = @history.remaining(@log_limit, context.thresholds)
+    }
   } else {
     // A solver that carries on will have started again from somewhere else.
-    @history = History(context.options)
+    @history = History(@group.tolerance.norm, context.thresholds.window)
   }
 
   GroupReport {
@@ -82,7 +84,7 @@ pub fn Watch.observe(edit self, answer: [F64], residual: [F64], context: Context
 
 fn Watch.has_grown_too_much(self, miss: F64, context: Context) -> Bool {
   @first_miss is not none
-    and miss / context.options.max_growth > max(context.baseline, @group.tolerance.absolute)
+    and miss / context.thresholds.max_growth > max(context.baseline, @group.tolerance.absolute)
 }
 
 // The terms in which the monitor's promises are stated. They share only `measure` with the code.

@@ -112,7 +112,7 @@ fn History.record(edit self, step: Step, options: Options) {
 
   log_miss = step.miss.ln()
   @since_lowest += 1
-  if @lowest_log_miss - log_miss > options.log_progress() {
+  if @lowest_log_miss - log_miss > log_progress(options) {
     @lowest_log_miss = log_miss
     @before_lowest += @since_lowest
     @since_lowest = 0
@@ -130,6 +130,8 @@ fn History.record(edit self, step: Step, options: Options) {
     answer_norm: Track(answer_norm),
   })
 }
+
+fn log_progress(options: Options) -> F64 { -(-options.min_progress).log1p() }
 
 // An infinite norm would make every move look like noise.
 fn representable_l2(norms: Norms) -> F64 { min(norms.l2, F64.max_value()) }
@@ -176,7 +178,7 @@ type Trend = falling | level | erratic | rising
 // Any norm can show progress, since one may stay level while a healthy solve spreads its residual
 // out. The other trends are those of the norm that the tolerance names.
 fn trend(samples: [Sample], options: Options) -> Trend {
-  step = options.log_progress()
+  step = log_progress(options)
   if Norm.all.any(norm => is_falling(samples, norm, step)) { return :falling }
 
   (older, newer) = track_halves(samples, sample => sample.log_miss)

@@ -1,0 +1,84 @@
+// Studies a whole window of residuals, for when no shortcut can tell where they're heading.
+
+import ./groups { Norm }
+import ./options { Thresholds }
+import ./tracks { Track }
+
+// A residual's logarithm in each Norm. It's infinite for a sum that's too large to represent, but
+// never in the norm that the tolerance names.
+pub data LogSample { iteration: Int, log_norms: [F64; 3] }
+
+fn LogSample.log(self, norm: Norm) -> F64 { @log_norms[Int(norm)] }
+
+pub type Trend = falling | level | erratic | rising
+
+// Any norm can show progress, since one may stay level while a healthy solve spreads its residual
+// out. The other trends are those of the norm that the tolerance names.
+pub fn trend(samples: [LogSample], named: Norm, thresholds: Thresholds) -> Trend {
+  (step, noise) = (thresholds.log_progress, thresholds.noise)
+  if Norm.all.any(norm => is_falling(samples, norm, step)) { return :falling }
+
+  (older, newer) = track_halves(samples, sample => sample.log(named))
+
+  // The match has to be close, or the two halves of a jittery plateau would sometimes pass for one.
+  repeats = newer.low.is_near(older.low, noise) and newer.high.is_near(older.high, noise)
+  match track_of(samples, sample => sample.log(named)).motion(2.0 * step) {
+    :still => :level
+    :swinging => if repeats { :level } else { :erratic }
+    :drifting => :rising  // This includes a hump that has only just passed its top.
+  }
+}
+
+// Compares the window's two halves. Many good solvers fall irregularly, so it's progress if either
+// the lowest or the highest value has fallen. A norm that overflows in either half shows nothing.
+fn is_falling(samples: [LogSample], norm: Norm, step: F64) -> Bool {
+  (older, newer) = track_halves(samples, sample => sample.log(norm))
+  older.high.is_finite()
+    and newer.high.is_finite()
+    and (older.low - newer.low > step or older.high - newer.high > step)
+}
+
+fn track_halves(samples: [LogSample], value: fn(LogSample) -> F64) -> (Track, Track) {
+  (track_of(samples[..samples.size / 2], value), track_of(samples[samples.size / 2..], value))
+}
+
+fn track_of(samples: [LogSample], value: fn(LogSample) -> F64) -> Track {
+  require not samples.is_empty()
+
+  var track = Track(value(samples[0]))
+  for sample in samples[1..] { track.add(value(sample)) }
+  track
+}
+
+// How many more iterations would bring the residual down to its limit, if it kept its recent rate.
+// There's no estimate if it isn't falling, or would never get there.
+pub fn remaining(recent: [LogSample], norm: Norm, log_limit: F64) -> Int? {
+  if recent.size < 2 { return none }
+  slope = fitted_slope(recent, norm)
+  if not slope < 0.0 { return none }
+
+  iterations = (log_limit - recent[recent.size - 1].log(norm)) / slope
+
+  // Two close numbers can have the same logarithm, but a miss always needs another iteration.
+  max(try iterations.ceil().to_int(), 1)
+}
+
+// The least-squares slope, which a zigzag disturbs less than it does the slope between two samples.
+fn fitted_slope(samples: [LogSample], norm: Norm) -> F64 {
+  require samples.size >= 2
+
+  // Measuring from the first sample makes the slope of a constant residual exactly zero.
+  origin = samples[0]
+  var total_time = 0.0
+  for sample in samples { total_time += F64(sample.iteration) }
+  mean_time = total_time / F64(samples.size)
+
+  var covariance = 0.0, variance = 0.0
+  for sample in samples {
+    time = F64(sample.iteration) - mean_time
+    covariance += time * (sample.log(norm) - origin.log(norm))
+    variance += time * time
+  }
+
+  covariance / variance
+}
