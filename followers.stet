@@ -2,24 +2,61 @@
 // cost more than measuring it. So each sample follows one variable from its own iteration on: the
 // one where its residual was worst. The oldest sample's track then covers the whole window.
 
-import ./rings { Ring }
+import cpu/simd
+import cpu/simd512
 import ./tracks { Track }
+import ./rings { Ring }
 
-type Follower { position: Size, track: Track }
+const lanes = 8
 
-pub type Followers { all: Ring<Follower> }
-
-pub fn Followers.new(window: Size) -> Followers { Followers { all: Ring.new(window) } }
-
-// Shows the answer to the newest `wanted` followers, and starts another at `position`.
-pub inline fn Followers.advance(edit self, answer: [F64], position: Size, wanted: Size) {
-  for age in 0..wanted {
-    edit follower = @all.aged(age)
-    follower.track.add(answer[follower.position])
-  }
-
-  @all.push(Follower { position, track: Track(answer[position]) })
+// Eight Tracks side by side, and the variables that they follow.
+type Row {
+  position: [Size; lanes] = [0; lanes],
+  low: [F64; lanes] = [0.0; lanes],
+  high: [F64; lanes] = [0.0; lanes],
+  last: [F64; lanes] = [0.0; lanes],
+  distance: [F64; lanes] = [0.0; lanes],
 }
 
-// It has to have been wanted at every iteration.
-pub fn Followers.oldest(self) -> Track { @all.aged(@all.size() - 1).track }
+// The newest row has `filled` followers, and the others are full.
+pub type Followers { rows: Ring<Row>, filled: Int where 0 <= it <= lanes = lanes }
+
+pub fn Followers.new(window: Size) -> Followers {
+  Followers { rows: Ring.new(1 + (window - 1).ceil_div(lanes)) }
+}
+
+// Shows the answer to at least the newest `wanted` followers, and starts another at `position`.
+pub simd fn Followers.advance(edit self, answer: [F64], position: Size, wanted: Size) {
+  simd.enable_gathers()
+  simd512.enable()
+  for age in 0..(wanted + 2 * lanes - 1 - @filled) / lanes { @rows.aged(age).add(answer) }
+
+  if @filled == lanes {
+    @rows.push(Row {})
+    @filled = 0
+  }
+
+  edit row = @rows.aged(0)
+  (k, first) = (@filled, answer[position])
+  (row.position[k], row.distance[k]) = (position, 0.0)
+  (row.low[k], row.high[k], row.last[k]) = (first, first, first)
+  @filled += 1
+}
+
+inline fn Row.add(edit self, answer: [F64]) {
+  var next = [0.0; lanes]
+  for k in 0..lanes { next[k] = answer[@position[k]] }
+  for k in 0..lanes {
+    @distance[k] += (next[k] - @last[k]).abs()
+    @last[k] = next[k]
+    @low[k] = if next[k] < @low[k] { next[k] } else { @low[k] }
+    @high[k] = if next[k] > @high[k] { next[k] } else { @high[k] }
+  }
+}
+
+// The track that was started `age` samples ago. It has to have been wanted ever since.
+pub fn Followers.aged(self, age: Size) -> Track {
+  from_end = age + lanes - @filled
+  (row, k) = (@rows.aged(from_end / lanes), lanes - 1 - from_end % lanes)
+  Track { low: row.low[k], high: row.high[k], last: row.last[k], distance: row.distance[k] }
+}

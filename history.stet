@@ -113,13 +113,14 @@ fn History.study(edit self, answer_max: F64, thresholds: Thresholds) -> Status {
   // reach a new low grows with the time that it took to reach the last one.
   if residual == :erratic and @count - @count_at_lowest < @count_at_lowest / 4 { return :running }
 
-  var whole = Track(@samples.aged(thresholds.window - 1).answer_norm)
-  for age in reverse 0..thresholds.window - 1 { whole.add(@samples.aged(age).answer_norm) }
+  oldest = thresholds.window - 1
+  var whole = Track(@samples.aged(oldest).answer_norm)
+  for age in reverse 0..oldest { whole.add(@samples.aged(age).answer_norm) }
   answer_norm = whole.motion(thresholds.noise * whole.last)
 
   // One variable's wobble doesn't count if the whole answer has drifted by a larger fraction.
   drift = if answer_norm == :drifting { whole.range() / whole.high } else { 0.0 }
-  variable = @followers.oldest().motion(max(thresholds.noise, drift) * answer_max)
+  variable = @followers.aged(oldest).motion(max(thresholds.noise, drift) * answer_max)
   verdict(residual, answer_norm, variable)
 }
 
