@@ -2,8 +2,9 @@
 
 pub module
 
+import hint
 import math
-import ./kernels/sweep { scaled_squares, sweep }
+import ./kernels/sweep { Totals, scaled_squares, sweep }
 
 // An entry of a vector, with its sign.
 pub data Entry { position: Size, value: F64 }
@@ -35,6 +36,17 @@ pub fn measure(xs: [F64]) -> Norms {
 
   if xs.is_empty() { return Norms { l1: 0.0, l2: 0.0, max: 0.0, worst: none } }
   totals = sweep(xs)
+  worst = Entry { position: totals.largest_at, value: xs[totals.largest_at] }
+  largest = worst.value.abs()
+  if totals.magnitudes.is_nan() or not tiny <= largest <= huge {
+    return measure_extreme(xs, totals)
+  }
+
+  Norms { l1: totals.magnitudes, l2: totals.squares.sqrt(), max: largest, worst }
+}
+
+fn measure_extreme(xs: [F64], totals: Totals) -> Norms {
+  hint.no_inline()
 
   // Magnitudes can't cancel, so their sum is only NaN if one of them is.
   position = if totals.magnitudes.is_nan() { first_nan(xs) } else { totals.largest_at }
@@ -44,9 +56,8 @@ pub fn measure(xs: [F64]) -> Norms {
     return Norms { l1: largest, l2: largest, max: largest, worst }
   }
 
-  scale = scale_for(largest)
-  squares = if scale == 1.0 { totals.squares } else { scaled_squares(xs, scale) }
-  l2 = squares.sqrt() / scale
+  scale = if largest > huge { scale_down } else { scale_up }
+  l2 = scaled_squares(xs, scale).sqrt() / scale
 
   // Rounding can push a sum just past the largest float, so only an exact sum may overflow.
   Norms {
@@ -60,10 +71,6 @@ pub fn measure(xs: [F64]) -> Norms {
 // If the largest magnitude is between 2^-450 and 2^450, even 2^56 squares can't overflow, and those
 // that underflow are too small to count. Scaling by 2^600 or 2^-600 brings any other near enough
 // to that range, and a power of two adds no rounding error.
-fn scale_for(largest: F64) -> F64 {
-  if largest > huge { scale_down } else if largest < tiny { scale_up } else { 1.0 }
-}
-
 const huge = 1.0.ldexp(450)
 const tiny = 1.0.ldexp(-450)
 const scale_down = 1.0.ldexp(-600)

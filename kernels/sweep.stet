@@ -1,10 +1,9 @@
-// The vector loop. Entry i goes to lane i % lanes on every processor, so all of them round alike.
+// The vector loops. Entry i goes to lane i % lanes on every processor, so all of them round alike.
 
 // Sixteen lanes hide the latency of an addition, and still fit AVX2's registers.
 const lanes = 16
 
-// Each block is summed from zero, which keeps rounding errors small. The loop only remembers which
-// block had a lane's largest entry, since that's much cheaper than tracking its position.
+// Each block is summed from zero, which keeps rounding errors small.
 const block_size = 64 * lanes
 
 type Row = [F64; lanes]
@@ -16,35 +15,30 @@ pub data Totals {
   largest_at: Size,
 }
 
-pub simd fn sweep(xs: [F64]) -> Totals { total_blocks(xs, x => x * x) }
+// The three loops add in the same order, and each is the fastest for its sizes.
+pub inline fn sweep(xs: [F64]) -> Totals {
+  if xs.size < lanes {
+    total_short(xs, x => x * x)
+  } else if xs.size <= block_size {
+    sweep_one_block(xs)
+  } else {
+    sweep_blocks(xs)
+  }
+}
 
 // Multiplies each entry by `scale` before squaring it. It's separate so that `sweep` doesn't pay
 // for the multiplication.
 pub simd fn scaled_squares(xs: [F64], scale: F64) -> F64 {
-  total_blocks(xs, x => (x * scale) * (x * scale)).squares
-}
+  if xs.size < lanes {
+    return total_short(xs, x => (x * scale) * (x * scale)).squares
+  }
 
-inline fn total_blocks(xs: [F64], square: fn(F64) -> F64) -> Totals {
-  if xs.size < lanes { return total_short(xs, square) }
-
-  var magnitudes = [0.0; lanes], squares = [0.0; lanes]
-  var largest = [0.0; lanes], largest_block = [0; lanes]
+  var running = RunningTotals {}
   for start in 0..xs.size by block_size {
-    block = total_block(xs[start..min(start + block_size, xs.size)], square)
-    for k in 0..lanes {
-      magnitudes[k] += block.magnitudes[k]
-      squares[k] += block.squares[k]
-      is_record = block.largest[k] > largest[k]
-      largest_block[k] = if is_record { start } else { largest_block[k] }
-      largest[k] = if is_record { block.largest[k] } else { largest[k] }
-    }
+    running.add(total_block(xs, start, x => (x * scale) * (x * scale)), start)
   }
 
-  Totals {
-    magnitudes: sum_lanes(magnitudes),
-    squares: sum_lanes(squares),
-    largest_at: locate(xs, largest, largest_block),
-  }
+  running.totals.joined(0).squares
 }
 
 // Filling and folding the lanes would take longer than this, for the same answer.
@@ -59,56 +53,142 @@ inline fn total_short(xs: [F64], square: fn(F64) -> F64) -> Totals {
   totals
 }
 
-type LaneTotals { magnitudes: Row, squares: Row, largest: Row }
+// With so few rows, it's cheaper to track each lane's largest entry than to look for it afterward.
+simd fn sweep_one_block(xs: [F64]) -> Totals {
+  require lanes <= xs.size <= block_size
 
-inline fn total_block(block: [F64], square: fn(F64) -> F64) -> LaneTotals {
-  var totals = LaneTotals { magnitudes: [0.0; lanes], squares: [0.0; lanes], largest: [0.0; lanes] }
-  rows = block.size / lanes
-  for row in 0..rows { totals.add(block[row * lanes..(row + 1) * lanes], square) }
+  var running = RunningTotals {}, start: Size = 0
+  while start + lanes <= xs.size {
+    running.add(total_row(xs[start..start + lanes], x => x * x), start)
+    start += lanes
+  }
 
-  if rows * lanes < block.size {
-    var padded = [0.0; lanes]  // A zero changes none of the totals.
-    for k, x in block[rows * lanes..] { padded[k] = x }
-    totals.add(padded, square)
+  running.add(total_row(partial_row(xs), x => x * x), start)
+  running.totals.joined(running.earliest_largest())
+}
+
+// This only remembers which block had each lane's largest entry, and then looks at that one again.
+simd fn sweep_blocks(xs: [F64]) -> Totals {
+  require xs.size >= lanes
+
+  var running = RunningTotals {}
+  for start in 0..xs.size by block_size { running.add(total_block(xs, start, x => x * x), start) }
+  running.finish_blocks(xs)
+}
+
+type LaneTotals {
+  magnitudes: Row = [0.0; lanes],
+  squares: Row = [0.0; lanes],
+  largest: Row = [0.0; lanes],
+}
+
+inline fn total_row(row: [F64], square: fn(F64) -> F64) -> LaneTotals {
+  require row.size == lanes
+
+  var totals = LaneTotals {}
+  for k in 0..lanes {
+    magnitude = row[k].abs()
+    totals.magnitudes[k] = magnitude
+    totals.squares[k] = square(magnitude)
+    totals.largest[k] = magnitude
   }
 
   totals
 }
 
-inline fn LaneTotals.add(edit self, row: [F64], square: fn(F64) -> F64) {
-  require row.size == lanes
+// One page ahead, since the processor stops fetching by itself at the edge of each.
+const prefetch_distance = 512
 
+inline fn total_block(xs: [F64], start: Size, square: fn(F64) -> F64) -> LaneTotals {
+  require xs.size >= lanes
+
+  end = min(start + block_size, xs.size)
+  var totals = LaneTotals {}, at = start
+  while at + lanes <= end {
+    xs.prefetch(at + prefetch_distance)
+    xs.prefetch(at + prefetch_distance + lanes / 2)
+    totals.add(total_row(xs[at..at + lanes], square))
+    at += lanes
+  }
+
+  if at < end { totals.add(total_row(partial_row(xs), square)) }
+  totals
+}
+
+// The entries after the last whole row, padded with zeros, which change none of the totals.
+inline fn partial_row(xs: [F64]) -> Row {
+  require xs.size >= lanes
+
+  count = xs.size % lanes
+  var last = [0.0; lanes], row = [0.0; lanes]
+  for k in 0..lanes { last[k] = xs[xs.size - lanes + k] }
+  for k in 0..lanes { row[k] = last[(k - count) & (lanes - 1)] }
   for k in 0..lanes {
-    magnitude = row[k].abs()
-    @magnitudes[k] += magnitude
-    @squares[k] += square(magnitude)
-    @largest[k] = if magnitude > @largest[k] { magnitude } else { @largest[k] }
+    row[k] = if k < count { row[k] } else { 0.0 }
+  }
+
+  row
+}
+
+inline fn LaneTotals.add(edit self, more: LaneTotals) {
+  for k in 0..lanes {
+    @magnitudes[k] += more.magnitudes[k]
+    @squares[k] += more.squares[k]
+    @largest[k] = larger(more.largest[k], @largest[k])
   }
 }
 
-inline fn sum_lanes(row: Row) -> F64 {
-  var total = 0.0
-  for x in row { total += x }
-  total
+// Unlike `max`, this is one instruction. It ignores an `a` that's NaN.
+inline fn larger(a: F64, b: F64) -> F64 {
+  if a > b { a } else { b }
 }
 
-// Looks again at just the lanes that tie for the largest magnitude, each from its own block.
-inline fn locate(xs: [F64], largest: Row, largest_block: [Int; lanes]) -> Size {
-  var overall = 0.0
-  for x in largest {
-    overall = if x > overall { x } else { overall }
+// Adds up the lanes in order, with the two sums side by side.
+inline fn LaneTotals.joined(self, largest_at: Size) -> Totals {
+  var pairs = [[0.0; 2]; lanes], sums = [0.0; 2]
+  for k in 0..lanes { pairs[k] = [@magnitudes[k], @squares[k]] }
+  for k in 0..lanes {
+    for j in 0..2 { sums[j] += pairs[k][j] }
   }
 
-  var first = xs.size
-  for lane in 0..lanes {
-    if largest[lane] != overall { continue }
-    for at in largest_block[lane] + lane..first by lanes {
-      if xs[at].abs() == overall {
-        first = at
-        break
-      }
-    }
+  Totals { magnitudes: sums[0], squares: sums[1], largest_at }
+}
+
+// The totals so far, and the start of the row or block in which each lane first had its largest.
+type RunningTotals { totals: LaneTotals = LaneTotals {}, starts: [Int; lanes] = [0; lanes] }
+
+inline fn RunningTotals.add(edit self, more: LaneTotals, start: Size) {
+  for k in 0..lanes {
+    @starts[k] = if more.largest[k] > @totals.largest[k] { start } else { @starts[k] }
+  }
+
+  @totals.add(more)
+}
+
+// Of the lanes that tie for the largest magnitude, the lowest sum of a lane's start and its number.
+inline fn RunningTotals.earliest_largest(self) -> Size {
+  // Each step halves the number of different values, until every lane has the largest.
+  var eight = [0.0; 8], four = [0.0; 8], two = [0.0; 8], one = [0.0; 8]
+  for k in 0..8 {
+    eight[k] = larger(@totals.largest[k], @totals.largest[k + 8])
+  }
+
+  for k in 0..8 { four[k] = larger(eight[k], eight[k ^ 4]) }
+  for k in 0..8 { two[k] = larger(four[k], four[k ^ 2]) }
+  for k in 0..8 { one[k] = larger(two[k], two[k ^ 1]) }
+
+  var first = Int.max_value()
+  for k in 0..lanes {
+    is_tied = @totals.largest[k] == one[k & 7]
+    first = min(first, if is_tied { @starts[k] | k } else { Int.max_value() })
   }
 
   first
+}
+
+inline fn RunningTotals.finish_blocks(self, xs: [F64]) -> Totals {
+  start = @earliest_largest() / block_size * block_size
+  block = xs[start..min(start + block_size, xs.size)]
+  within = if block.size < lanes { total_short(block, x => x) } else { sweep_one_block(block) }
+  @totals.joined(start + within.largest_at)
 }
