@@ -2,7 +2,9 @@
 
 pub module
 
+import parallel
 import ./groups
+import ./norms { Norms, measure }
 import ./options as option { Thresholds }
 import ./reports { summarize }
 import ./watches { Context, Watch }
@@ -119,7 +121,9 @@ pub fn Monitor.observe(edit self, answer: [F64], residual: [F64]) -> Report fail
     thresholds: @thresholds,
   }
 
+  measured = measure_groups(@watches, answer, residual)
   var found = List<GroupReport>()
+  found.reserve_exact(@watches.size)
   for at, edit watch in @watches {
     invariant found.size == at and @watches.size == (old @watches).size
     invariant every i in 0..at {
@@ -129,11 +133,36 @@ pub fn Monitor.observe(edit self, answer: [F64], residual: [F64]) -> Report fail
     invariant every i in at..@watches.size { identical(@watches[i], (old @watches)[i]) }
 
     (start, end) = (watch.start, watch.end)
-    found.push(watch.observe(answer[start..end], residual[start..end], context))
+    found.push(
+      watch.observe(
+        answer[start..end],
+        residual[start..end],
+        measured[2 * at],
+        measured[2 * at + 1],
+        context,
+      )
+    )
   }
 
   @iteration += 1
   summarize(context.iteration, found)
+}
+
+// With fewer variables, waking the threads costs about as much as they save.
+const parallel_size = 1 << 17
+
+// The norms of each group's answer and then its residual.
+fn measure_groups(all: [Watch], answer: [F64], residual: [F64]) -> List<Norms> {
+  if answer.size < parallel_size {
+    List.filled_by(2 * all.size, i => measure_part(all, answer, residual, i))
+  } else {
+    parallel.filled_by(2 * all.size, i => measure_part(all, answer, residual, i))
+  }
+}
+
+inline fn measure_part(all: [Watch], answer: [F64], residual: [F64], i: Size) -> Norms {
+  xs = if i % 2 == 0 { answer } else { residual }
+  measure(xs[all[i / 2].start..all[i / 2].end])
 }
 
 spec fn is_judged(

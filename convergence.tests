@@ -31,6 +31,16 @@ test "a group's report has its own norms and positions" {
   expect b.name == "b" and b.miss == 5.0 and b.limit == 1e-6
 }
 
+test "groups that are large enough for threads get their own norms too" {
+  var monitor = Monitor([group("a", 5), group("b", parallel_size)])
+  answer = List.filled_by(parallel_size + 5, i => F64(i))
+  residual = answer.map(x => 1.0 / (1.0 + x))
+  expect monitor.observe(answer, residual).groups.map(each => (each.answer, each.residual)) == [
+    (measure(answer[..5]), measure(residual[..5])),
+    (measure(answer[5..]), measure(residual[5..])),
+  ]
+}
+
 test "a tolerance chooses its norm" {
   (norm, miss) = each((Norm.l1, 7.0), (Norm.l2, 5.0), (Norm.max, 4.0))
   var monitor = monitor_with(2, Tolerance { absolute: miss, norm })

@@ -153,6 +153,17 @@ test "the sums round exactly as a plain loop over the lanes does" {
   }
 }
 
+test "a vector that's long enough for threads rounds the same way" {
+  set_time_limit(120s)
+  var rng = random.new(1)
+  var xs = List.filled_by(each(1 << 19, (1 << 20) + 5), _ => rng.float() - 0.5)
+  xs[xs.size - 1] = 2.0
+  expect measure(xs) == plain_measure(xs)
+
+  xs[300_015] = -2.0
+  expect measure(xs).worst == Entry { position: 300_015, value: -2.0 }
+}
+
 test "long vectors near the edges of the unscaled range" {
   x = 1.1.ldexp(each(-540, -512, -451, -450, 449, 450, 507, 512))
   expect is_close(measure(List.filled(2500, x)).l2, 50.0 * x, 100)

@@ -2,7 +2,7 @@
 
 import ./groups { Group, Tolerance }
 import ./history { History, Step }
-import ./norms { measure }
+import ./norms { Norms, measure }
 import ./options { Thresholds }
 import ./reports { GroupReport, Status }
 
@@ -27,12 +27,17 @@ pub fn Watch.new(take group: Group, start: Size, end: Size, window: Size) -> Wat
 }
 
 // The vectors hold just this group's entries.
-pub fn Watch.observe(edit self, answer: [F64], residual: [F64], context: Context) -> GroupReport {
+pub fn Watch.observe(
+  edit self,
+  answer: [F64],
+  residual: [F64],
+  answer_norms: Norms,
+  residual_norms: Norms,
+  context: Context,
+) -> GroupReport {
   claim @continues(old self, answer, residual)
   claim @is_reported_by(result, answer, residual)
 
-  answer_norms = measure(answer)
-  residual_norms = measure(residual)
   miss = @group.tolerance.norm.of(residual_norms)
   is_finite =
     answer_norms.has_finite_entries() and residual_norms.has_finite_entries() and miss.is_finite()

@@ -1,5 +1,7 @@
 // The vector loops. Entry i goes to lane i % lanes on every processor, so all of them round alike.
 
+import parallel
+
 // Sixteen lanes hide the latency of an addition, and still fit AVX2's registers.
 const lanes = 16
 
@@ -21,8 +23,10 @@ pub inline fn sweep(xs: [F64]) -> Totals {
     total_short(xs, x => x * x)
   } else if xs.size <= block_size {
     sweep_one_block(xs)
-  } else {
+  } else if xs.size < parallel_size {
     sweep_blocks(xs)
+  } else {
+    sweep_in_parallel(xs)
   }
 }
 
@@ -74,6 +78,28 @@ simd fn sweep_blocks(xs: [F64]) -> Totals {
   var running = RunningTotals {}
   for start in 0..xs.size by block_size { running.add(total_block(xs, start, x => x * x), start) }
   running.finish_blocks(xs)
+}
+
+// Below this size, threads gain less here than by measuring different vectors at once.
+const parallel_size = 512 * block_size
+const batch_size = 1024 * block_size
+
+// Threads total the blocks, which are then added in order, so the number of cores changes nothing.
+// Going a batch at a time keeps the totals' memory small.
+fn sweep_in_parallel(xs: [F64]) -> Totals {
+  var running = RunningTotals {}
+  for start in 0..xs.size by batch_size {
+    count = min(batch_size, xs.size - start).ceil_div(block_size)
+    running.add_blocks(parallel.filled_by(count, i => block_at(xs, start + i * block_size)), start)
+  }
+
+  running.finish_blocks(xs)
+}
+
+simd fn block_at(xs: [F64], start: Size) -> LaneTotals { total_block(xs, start, x => x * x) }
+
+simd fn RunningTotals.add_blocks(edit self, blocks: [LaneTotals], start: Size) {
+  for i, block in blocks { @add(block, start + i * block_size) }
 }
 
 type LaneTotals {
