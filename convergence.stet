@@ -4,10 +4,10 @@ pub module
 
 import parallel
 import ./groups
-import ./norms { Norms, measure }
+import ./norms { measure }
 import ./options as option { Thresholds }
 import ./reports { summarize }
-import ./watches { Context, Watch }
+import ./watches { Context, Measured, Watch }
 
 pub type Group = groups.Group
 pub type Tolerance = groups.Tolerance
@@ -132,16 +132,7 @@ pub fn Monitor.observe(edit self, answer: [F64], residual: [F64]) -> Report fail
 
     invariant every i in at..@watches.size { identical(@watches[i], (old @watches)[i]) }
 
-    (start, end) = (watch.start, watch.end)
-    found.push(
-      watch.observe(
-        answer[start..end],
-        residual[start..end],
-        measured[2 * at],
-        measured[2 * at + 1],
-        context,
-      )
-    )
+    found.push(watch.observe(watch.part_of(answer), watch.part_of(residual), measured[at], context))
   }
 
   @iteration += 1
@@ -151,18 +142,28 @@ pub fn Monitor.observe(edit self, answer: [F64], residual: [F64]) -> Report fail
 // With fewer variables, waking the threads costs about as much as they save.
 const parallel_size = 1 << 17
 
-// The norms of each group's answer and then its residual.
-fn measure_groups(all: [Watch], answer: [F64], residual: [F64]) -> List<Norms> {
-  if answer.size < parallel_size {
-    List.filled_by(2 * all.size, i => measure_part(all, answer, residual, i))
-  } else {
-    parallel.filled_by(2 * all.size, i => measure_part(all, answer, residual, i))
+fn measure_groups(all: [Watch], answer: [F64], residual: [F64]) -> List<Measured> {
+  proved require covers(all, answer.size) and residual.size == answer.size
+  claim result.size == all.size
+  claim every i, watch in all {
+    result[i].is_of(watch.part_of(answer), watch.part_of(residual))
   }
-}
 
-inline fn measure_part(all: [Watch], answer: [F64], residual: [F64], i: Size) -> Norms {
-  xs = if i % 2 == 0 { answer } else { residual }
-  measure(xs[all[i / 2].start..all[i / 2].end])
+  if answer.size < parallel_size {
+    return all.map(watch => {
+      Measured {
+        answer: measure(watch.part_of(answer)),
+        residual: measure(watch.part_of(residual)),
+      }
+    })
+  }
+
+  // A task for each vector, and not each group, shares the work out more evenly.
+  found = parallel.filled_by(2 * all.size, i => {
+    measure(all[i / 2].part_of(if i % 2 == 0 { answer } else { residual }))
+  })
+
+  List.filled_by(all.size, at => Measured { answer: found[2 * at], residual: found[2 * at + 1] })
 }
 
 spec fn is_judged(

@@ -26,18 +26,31 @@ pub fn Watch.new(take group: Group, start: Size, end: Size, window: Size) -> Wat
   Watch { group, start, end, history: History(group.tolerance.norm, window) }
 }
 
+pub fn Watch.part_of(self, vector: [F64]) -> [F64] {
+  from vector
+
+  vector[@start..@end]
+}
+
+pub data Measured { answer: Norms, residual: Norms }
+
+pub spec fn Measured.is_of(self, answer: [F64], residual: [F64]) -> Bool {
+  identical(@answer, measure(answer)) and identical(@residual, measure(residual))
+}
+
 // The vectors hold just this group's entries.
 pub fn Watch.observe(
   edit self,
   answer: [F64],
   residual: [F64],
-  answer_norms: Norms,
-  residual_norms: Norms,
+  measured: Measured,
   context: Context,
 ) -> GroupReport {
+  proved require measured.is_of(answer, residual)
   claim @continues(old self, answer, residual)
   claim @is_reported_by(result, answer, residual)
 
+  (answer_norms, residual_norms) = (measured.answer, measured.residual)
   miss = @group.tolerance.norm.of(residual_norms)
   is_finite =
     answer_norms.has_finite_entries() and residual_norms.has_finite_entries() and miss.is_finite()
