@@ -38,7 +38,7 @@ fn exactly(worst: Entry?) -> (Int, u64)? {
 }
 
 // Sizes on each side of a row's and a block's edge.
-const edge_sizes = [1, 2, 15, 16, 17, 33, 1023, 1024, 1025, 2048, 2100]
+const edge_sizes = [1, 2, 15, 16, 17, 33, 256, 257, 1023, 1024, 1025, 2048, 2100]
 
 test "an empty vector has no worst entry" {
   expect measure([]) == Norms { l1: 0.0, l2: 0.0, max: 0.0, worst: none }
@@ -70,6 +70,23 @@ test "the worst entry is found in every lane" {
   position = each(0, 1005, 1024) + each(0..37)
   xs[position] = -2.0
   expect measure(xs).worst == Entry { position, value: -2.0 }
+}
+
+test "every tie and NaN in a few rows is settled as a plain scan would" {
+  var xs = List.filled(each(16, 23, 24, 47), 1.0)
+  planted = each(-2.0, F64.nan())
+  for i in 0..xs.size {
+    for j in 0..xs.size {
+      xs[i] = 2.0
+      xs[j] = planted
+      expect exactly(measure(xs).worst) == exactly(plain_worst(xs))
+      xs.fill(1.0)
+    }
+  }
+}
+
+test "of nothing but NaNs, the first is the worst" {
+  expect measure(List.filled(each(edge_sizes), F64.nan())).worst?.position == 0
 }
 
 test "a NaN is worse than an infinity" {

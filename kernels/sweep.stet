@@ -4,6 +4,7 @@ import parallel
 
 // Sixteen lanes hide the latency of an addition, and still fit AVX2's registers.
 const lanes = 16
+const half = lanes / 2
 
 // Each block is summed from zero, which keeps rounding errors small.
 const block_size = 64 * lanes
@@ -13,16 +14,18 @@ type Row = [F64; lanes]
 pub data Totals {
   magnitudes: F64,
   squares: F64,
-  // The position of the first entry of the largest magnitude, ignoring NaNs.
+  // The position of the first entry of the largest magnitude. With a NaN, it may be any entry's.
   largest_at: Size,
 }
 
-// The three loops add in the same order, and each is the fastest for its sizes.
+const few_rows_size = 16 * lanes
+
+// These all add in the same order, and each is the fastest for its sizes.
 pub inline fn sweep(xs: [F64]) -> Totals {
   if xs.size < lanes {
     total_short(xs, x => x * x)
-  } else if xs.size <= block_size {
-    sweep_one_block(xs)
+  } else if xs.size <= few_rows_size {
+    sweep_few_rows(xs)
   } else if xs.size < parallel_size {
     sweep_blocks(xs)
   } else {
@@ -39,7 +42,7 @@ pub simd fn scaled_squares(xs: [F64], scale: F64) -> F64 {
 
   var running = RunningTotals {}
   for start in 0..xs.size by block_size {
-    running.add(total_block(xs, start, x => (x * scale) * (x * scale)), start)
+    running.add_block(total_block(xs, start, x => (x * scale) * (x * scale)), start)
   }
 
   running.totals.joined(0).squares
@@ -58,16 +61,16 @@ inline fn total_short(xs: [F64], square: fn(F64) -> F64) -> Totals {
 }
 
 // With so few rows, it's cheaper to track each lane's largest entry than to look for it afterward.
-simd fn sweep_one_block(xs: [F64]) -> Totals {
-  require lanes <= xs.size <= block_size
+simd fn sweep_few_rows(xs: [F64]) -> Totals {
+  require lanes <= xs.size <= few_rows_size
 
   var running = RunningTotals {}, start: Size = 0
   while start + lanes <= xs.size {
-    running.add(total_row(xs[start..start + lanes], x => x * x), start)
+    running.add_row(xs[start..start + lanes], start)
     start += lanes
   }
 
-  running.add(total_row(partial_row(xs), x => x * x), start)
+  if start < xs.size { running.add_row(partial_row(xs), start) }
   running.totals.joined(running.earliest_largest())
 }
 
@@ -76,7 +79,10 @@ simd fn sweep_blocks(xs: [F64]) -> Totals {
   require xs.size >= lanes
 
   var running = RunningTotals {}
-  for start in 0..xs.size by block_size { running.add(total_block(xs, start, x => x * x), start) }
+  for start in 0..xs.size by block_size {
+    running.add_block(total_block(xs, start, x => x * x), start)
+  }
+
   running.finish_blocks(xs)
 }
 
@@ -99,7 +105,7 @@ fn sweep_in_parallel(xs: [F64]) -> Totals {
 simd fn block_at(xs: [F64], start: Size) -> LaneTotals { total_block(xs, start, x => x * x) }
 
 simd fn RunningTotals.add_blocks(edit self, blocks: [LaneTotals], start: Size) {
-  for i, block in blocks { @add(block, start + i * block_size) }
+  for i, block in blocks { @add_block(block, start + i * block_size) }
 }
 
 type LaneTotals {
@@ -108,18 +114,15 @@ type LaneTotals {
   largest: Row = [0.0; lanes],
 }
 
-inline fn total_row(row: [F64], square: fn(F64) -> F64) -> LaneTotals {
+inline fn LaneTotals.add_row(edit self, row: [F64], square: fn(F64) -> F64) {
   require row.size == lanes
 
-  var totals = LaneTotals {}
   for k in 0..lanes {
     magnitude = row[k].abs()
-    totals.magnitudes[k] = magnitude
-    totals.squares[k] = square(magnitude)
-    totals.largest[k] = magnitude
+    @magnitudes[k] += magnitude
+    @squares[k] += square(magnitude)
+    @largest[k] = larger(magnitude, @largest[k])
   }
-
-  totals
 }
 
 // One page ahead, since the processor stops fetching by itself at the edge of each.
@@ -133,11 +136,11 @@ inline fn total_block(xs: [F64], start: Size, square: fn(F64) -> F64) -> LaneTot
   while at + lanes <= end {
     xs.prefetch(at + prefetch_distance)
     xs.prefetch(at + prefetch_distance + lanes / 2)
-    totals.add(total_row(xs[at..at + lanes], square))
+    totals.add_row(xs[at..at + lanes], square)
     at += lanes
   }
 
-  if at < end { totals.add(total_row(partial_row(xs), square)) }
+  if at < end { totals.add_row(partial_row(xs), square) }
   totals
 }
 
@@ -145,23 +148,24 @@ inline fn total_block(xs: [F64], start: Size, square: fn(F64) -> F64) -> LaneTot
 inline fn partial_row(xs: [F64]) -> Row {
   require xs.size >= lanes
 
+  // Only half a row is shuffled, since a whole one is slow on AVX2.
   count = xs.size % lanes
-  var last = [0.0; lanes], row = [0.0; lanes]
-  for k in 0..lanes { last[k] = xs[xs.size - lanes + k] }
-  for k in 0..lanes { row[k] = last[(k - count) & (lanes - 1)] }
-  for k in 0..lanes {
-    row[k] = if k < count { row[k] } else { 0.0 }
+  odd = count % half
+  var last = [0.0; half], piece = [0.0; half], row = [0.0; lanes]
+  for k in 0..half { last[k] = xs[xs.size - half + k] }
+  for k in 0..half { piece[k] = last[(k - odd) & (half - 1)] }
+  for k in 0..half {
+    piece[k] = if k < odd { piece[k] } else { 0.0 }
+  }
+
+  if count < half {
+    for k in 0..half { row[k] = piece[k] }
+  } else {
+    for k in 0..half { row[k] = xs[xs.size - count + k] }
+    for k in 0..half { row[half + k] = piece[k] }
   }
 
   row
-}
-
-inline fn LaneTotals.add(edit self, more: LaneTotals) {
-  for k in 0..lanes {
-    @magnitudes[k] += more.magnitudes[k]
-    @squares[k] += more.squares[k]
-    @largest[k] = larger(more.largest[k], @largest[k])
-  }
 }
 
 // Unlike `max`, this is one instruction. It ignores an `a` that's NaN.
@@ -183,12 +187,26 @@ inline fn LaneTotals.joined(self, largest_at: Size) -> Totals {
 // The totals so far, and the start of the row or block in which each lane first had its largest.
 type RunningTotals { totals: LaneTotals = LaneTotals {}, starts: [Int; lanes] = [0; lanes] }
 
-inline fn RunningTotals.add(edit self, more: LaneTotals, start: Size) {
-  for k in 0..lanes {
-    @starts[k] = if more.largest[k] > @totals.largest[k] { start } else { @starts[k] }
-  }
+// It's all one loop because separate ones would need more registers than AVX2 has.
+inline fn RunningTotals.add_row(edit self, row: [F64], start: Size) {
+  require row.size == lanes
 
-  @totals.add(more)
+  for k in 0..lanes {
+    magnitude = row[k].abs()
+    @starts[k] = if magnitude > @totals.largest[k] { start } else { @starts[k] }
+    @totals.largest[k] = larger(magnitude, @totals.largest[k])
+    @totals.magnitudes[k] += magnitude
+    @totals.squares[k] += magnitude * magnitude
+  }
+}
+
+inline fn RunningTotals.add_block(edit self, block: LaneTotals, start: Size) {
+  for k in 0..lanes {
+    @starts[k] = if block.largest[k] > @totals.largest[k] { start } else { @starts[k] }
+    @totals.largest[k] = larger(block.largest[k], @totals.largest[k])
+    @totals.magnitudes[k] += block.magnitudes[k]
+    @totals.squares[k] += block.squares[k]
+  }
 }
 
 // Of the lanes that tie for the largest magnitude, the lowest sum of a lane's start and its number.
@@ -213,8 +231,10 @@ inline fn RunningTotals.earliest_largest(self) -> Size {
 }
 
 inline fn RunningTotals.finish_blocks(self, xs: [F64]) -> Totals {
-  start = @earliest_largest() / block_size * block_size
-  block = xs[start..min(start + block_size, xs.size)]
-  within = if block.size < lanes { total_short(block, x => x) } else { sweep_one_block(block) }
-  @totals.joined(start + within.largest_at)
+  earliest = @earliest_largest()
+  largest = @totals.largest[earliest % lanes]
+
+  // It's only missing when every entry is NaN.
+  offset = xs[earliest..].find_where(x => x.abs() == largest) else 0
+  @totals.joined(earliest + offset)
 }
