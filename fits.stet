@@ -1,7 +1,6 @@
 // Estimates the iterations that remain in constant time, from running sums of rough logarithms.
 // It only answers when its error is too small to change the answer of a full least-squares fit.
 
-import hint
 import ./rings { Ring }
 
 // A logarithm in units of 2^-32. Whole numbers can be taken out of a sum without leaving an error.
@@ -98,7 +97,7 @@ const rounder = 1.5.ldexp(20)
 
 // For a positive, finite number.
 inline fn rough_log(x: F64) -> RoughLog {
-  log = if x >= F64.smallest_normal() { log_from_anchor(x) } else { log_of_subnormal(x) }
+  log = if x >= F64.smallest_normal() { log_from_anchor(x) } else { x.ln() }
   Int.wrap((log + rounder).bits() -% rounder.bits())
 }
 
@@ -111,9 +110,4 @@ inline fn log_from_anchor(x: F64) -> F64 {
   excess = F64.from_bits(fraction | 1.0.bits()) * anchor.inverse - 1.0
   (F64(exponent) * log_of_two + anchor.log + excess)
     + excess * excess * (excess * (1.0 / 3.0) - 0.5)
-}
-
-fn log_of_subnormal(x: F64) -> F64 {
-  hint.no_inline()
-  x.ln()
 }

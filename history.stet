@@ -4,7 +4,6 @@
 // window is seen to be falling as soon as its newer half begins. It's then *cleared*, and is never
 // studied.
 
-import hint
 import ./fits { Fit }
 import ./followers { Followers }
 import ./groups { Norm }
@@ -104,7 +103,6 @@ pub inline fn History.diagnose(edit self, answer_max: F64, thresholds: Threshold
 fn History.study(edit self, answer_max: F64, thresholds: Thresholds) -> Status {
   claim result is :running | :stalled | :oscillating
 
-  hint.no_inline()
   @update_logs()
   residual = trends.trend(@logs, @norm, thresholds)
   if residual == :falling { return :running }
@@ -146,7 +144,6 @@ pub inline fn History.remaining(edit self, log_limit: F64, thresholds: Threshold
 }
 
 fn History.fit_in_full(edit self, log_limit: F64, span: Size) -> Int? {
-  hint.no_inline()
   @update_logs()
   trends.remaining(@logs.last_items(span), @norm, log_limit)
 }

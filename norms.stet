@@ -2,7 +2,6 @@
 
 pub module
 
-import hint
 import math
 import ./kernels/sweep { Totals, scaled_squares, sweep }
 
@@ -46,8 +45,6 @@ pub fn measure(xs: [F64]) -> Norms {
 }
 
 fn measure_extreme(xs: [F64], totals: Totals) -> Norms {
-  hint.no_inline()
-
   // Magnitudes can't cancel, so their sum is only NaN if one of them is.
   position = if totals.magnitudes.is_nan() { first_nan(xs) } else { totals.largest_at }
   worst = Entry { position, value: xs[position] }

@@ -1,7 +1,5 @@
 // The thresholds that a caller can change.
 
-import hint
-
 pub data Options {
   // How many iterations of each group are studied. It's at least 4.
   window: Size = 50,
@@ -57,12 +55,7 @@ const margin = 1e-11
 pub fn Thresholds.is_clear_progress(self, from: F64, to: F64) -> Bool { to < from * @kept_low }
 
 pub inline fn Thresholds.is_progress(self, from: F64, to: F64) -> Bool {
-  @is_clear_progress(from, to) or (to <= from * @kept_high and log_fall(from, to) > @log_progress)
-}
-
-fn log_fall(from: F64, to: F64) -> F64 {
-  hint.no_inline()
-  from.ln() - to.ln()
+  @is_clear_progress(from, to) or (to <= from * @kept_high and from.ln() - to.ln() > @log_progress)
 }
 
 test "progress is judged as its logarithms would, even right at the threshold" (x: F64, nudge: i8) {
