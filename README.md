@@ -86,15 +86,32 @@ estimate assumes a steady rate, so it's too high for Newton's method.
 
 ## Speed
 `measure` reads a vector once, or twice if its largest entry is outside about 1e-135 to 1e135. A sum
-that overflows is redone exactly, which is slower. `observe` measures both vectors, keeps no copy of
-them, and adds about 350 ns for each group. These times are from bench/main.stet, on one Zen 5 core.
+that overflows is redone exactly, which is slower. `observe` measures both vectors and keeps no copy
+of them. It adds under 100 ns for a group whose largest residual keeps falling, and about 400 ns for
+one whose window has to be studied.
+
+`observe` uses several cores from 131,072 variables up, and `measure` does from 524,288 entries. The
+answers are the same to the last bit on any number of cores. `STET_CORES` limits how many a program
+uses. A monitor keeps about 5 KB for each group with the default window, or 7 KB once that has been
+studied, and the threads take about 2 MB.
+
+These are the best times from bench/main.stet, on a shared Xeon with four cores.
 
 | Entries | A plain loop | `measure`, AVX2 | `measure`, AVX-512 |
 |-:|-:|-:|-:|
-| 3 | 3 ns | 9 ns | 9 ns |
-| 4,000 | 3.6 µs | 0.54 µs | 0.32 µs |
-| 100,000 | 93 µs | 13 µs | 7.8 µs |
-| 20,000,000 | 19 ms | 7 ms | 7 ms |
+| 3 | 5 ns | 7 ns | 7 ns |
+| 100 | 130 ns | 67 ns | 36 ns |
+| 4,000 | 7.3 µs | 0.84 µs | 0.58 µs |
+| 100,000 | 180 µs | 17 µs | 12 µs |
+| 20,000,000 | 35 ms | 4 ms | 4 ms |
+
+bench/jobs.stet times the package's share of whole solves. These are averages on the same machine.
+
+| Job | In all | For each call |
+|-|-:|-:|
+| `flow`: 3,000 iterations of 1,256,000 variables in eight groups | 1.6 s | 0.54 ms |
+| The same on one core | 3.1 s | 1.0 ms |
+| `small`: 20,000 solves of 265 variables in four groups | 2.3 s | 0.73 µs |
 
 ## What's proved
 These hold for every call that returns. They take the norms from `measure`, which is only tested.
@@ -116,4 +133,6 @@ These hold for every call that returns. They take the norms from `measure`, whic
 - Stalls, oscillations, growth, the estimate and the choice among groups of the same status, on
   made-up histories and on Newton's method, Jacobi, Gauss-Seidel, over-relaxation and conjugate
   gradients.
+- The shortcuts change no answer. Statuses, estimates and the lagging group are compared with a
+  plain history on real and drawn solves, and unscaled sums with a plain loop, to the last bit.
 - Bad groups and options are refused. Indexes are checked at run time.
