@@ -23,9 +23,9 @@ pub fn Norms.has_finite_entries(self) -> Bool { @max.is_finite() }
 
 // Measures a vector, normally in one pass over its memory.
 pub fn measure(xs: [F64]) -> Norms {
-  tested claim result.has_finite_entries() == xs.all(x => x.is_finite())
-  tested claim (result.worst is none) == xs.is_empty()
-  tested claim if result.worst is some(worst) {
+  claim result.has_finite_entries() == xs.all(x => x.is_finite())
+  claim (result.worst is none) == xs.is_empty()
+  claim if result.worst is some(worst) {
     is_worst(xs, worst.position)
       and identical(worst.value, xs[worst.position])
       and identical(result.max, worst.value.abs())

@@ -2,6 +2,8 @@
 
 import parallel
 
+part sweep_proofs
+
 // Sixteen lanes hide the latency of an addition, and still fit AVX2's registers.
 const lanes = 16
 const half = lanes / 2
@@ -18,10 +20,41 @@ pub data Totals {
   largest_at: Size,
 }
 
+// The sum of the magnitudes shows whether there's a NaN. If there's none, the position is right.
+pub spec fn Totals.finds_worst(self, xs: [F64]) -> Bool {
+  @largest_at < xs.size
+    and @magnitudes.is_nan() == has_nan(xs)
+    and (has_nan(xs) or is_first_largest(xs, @largest_at))
+}
+
+pub spec fn has_nan(xs: [F64]) -> Bool {
+  any x in xs { x.is_nan() }
+}
+
+pub spec fn is_first_largest(xs: [F64], at: Int) -> Bool {
+  0 <= at < xs.size and xs[at].abs() == peak(xs) and every i in 0..at { xs[i].abs() < peak(xs) }
+}
+
+// The largest magnitude, leaving out any NaN.
+pub spec fn peak(xs: [F64]) -> F64 {
+  opaque
+
+  claim result >= 0.0
+  claim every x in xs { not x.abs() > result }
+  claim result == 0.0 or any x in xs { x.abs() == result }
+
+  last = xs.last() else return 0.0
+  rest = peak(xs[..xs.size - 1])
+  if last.abs() > rest { last.abs() } else { rest }
+}
+
 const few_rows_size = 16 * lanes
 
 // These all add in the same order, and each is the fastest for its sizes.
 pub inline fn sweep(xs: [F64]) -> Totals {
+  proved require not xs.is_empty()
+  claim result.finds_worst(xs)
+
   if xs.size < lanes {
     total_short(xs, x => x * x)
   } else if xs.size <= few_rows_size {
@@ -42,7 +75,9 @@ pub simd fn scaled_squares(xs: [F64], scale: F64) -> F64 {
 
   var running = RunningTotals {}
   for start in 0..xs.size by block_size {
-    running.add_block(total_block(xs, start, x => (x * scale) * (x * scale)), start)
+    invariant running.has_swept(xs, start)
+
+    running.add_block(total_block(xs, start, x => (x * scale) * (x * scale)), xs, start)
   }
 
   running.totals.joined(0).squares
@@ -50,8 +85,24 @@ pub simd fn scaled_squares(xs: [F64], scale: F64) -> F64 {
 
 // Filling and folding the lanes would take longer than this, for the same answer.
 inline fn total_short(xs: [F64], square: fn(F64) -> F64) -> Totals {
+  claim xs.is_empty() or result.finds_worst(xs)
+
   var totals = Totals { magnitudes: 0.0, squares: 0.0, largest_at: 0 }, largest = 0.0
   for at, x in xs {
+    invariant if totals.magnitudes.is_nan() { has_nan(xs) } else { totals.magnitudes >= 0.0 }
+    invariant every i in 0..at {
+      includes(totals.magnitudes, xs[i].abs()) and not xs[i].abs() > largest
+    }
+
+    invariant 0.0 <= largest <= peak(xs)
+    invariant if largest == 0.0 {
+      totals.largest_at == 0
+    } else {
+      totals.largest_at < at and xs[totals.largest_at].abs() == largest
+    }
+
+    invariant every i in 0..totals.largest_at { not xs[i].abs() >= largest }
+
     totals.magnitudes += x.abs()
     totals.squares += square(x)
     if x.abs() > largest { (largest, totals.largest_at) = (x.abs(), at) }
@@ -63,24 +114,31 @@ inline fn total_short(xs: [F64], square: fn(F64) -> F64) -> Totals {
 // With so few rows, it's cheaper to track each lane's largest entry than to look for it afterward.
 simd fn sweep_few_rows(xs: [F64]) -> Totals {
   require lanes <= xs.size <= few_rows_size
+  claim result.finds_worst(xs)
 
   var running = RunningTotals {}, start: Size = 0
   while start + lanes <= xs.size {
-    running.add_row(xs[start..start + lanes], start)
+    invariant start % lanes == 0 and start <= xs.size
+    invariant running.has_swept(xs, start) and running.has_rows_of(xs)
+
+    running.add_row(xs[start..start + lanes], xs, start)
     start += lanes
   }
 
-  if start < xs.size { running.add_row(partial_row(xs), start) }
+  if start < xs.size { running.add_row(partial_row(xs), xs, start) }
   running.totals.joined(running.earliest_largest())
 }
 
 // This only remembers which block had each lane's largest entry, and then looks at that one again.
 simd fn sweep_blocks(xs: [F64]) -> Totals {
   require xs.size >= lanes
+  claim result.finds_worst(xs)
 
   var running = RunningTotals {}
   for start in 0..xs.size by block_size {
-    running.add_block(total_block(xs, start, x => x * x), start)
+    invariant running.has_swept(xs, start)
+
+    running.add_block(total_block(xs, start, x => x * x), xs, start)
   }
 
   running.finish_blocks(xs)
@@ -93,19 +151,38 @@ const batch_size = 1024 * block_size
 // Threads total the blocks, which are then added in order, so the number of cores changes nothing.
 // Going a batch at a time keeps the totals' memory small.
 fn sweep_in_parallel(xs: [F64]) -> Totals {
+  require xs.size >= lanes
+  claim result.finds_worst(xs)
+
   var running = RunningTotals {}
   for start in 0..xs.size by batch_size {
+    invariant running.has_swept(xs, start)
+
     count = min(batch_size, xs.size - start).ceil_div(block_size)
-    running.add_blocks(parallel.filled_by(count, i => block_at(xs, start + i * block_size)), start)
+    blocks = parallel.filled_by(count, i => block_at(xs, start + i * block_size))
+    running.add_blocks(blocks, xs, start)
   }
 
   running.finish_blocks(xs)
 }
 
-simd fn block_at(xs: [F64], start: Size) -> LaneTotals { total_block(xs, start, x => x * x) }
+simd fn block_at(xs: [F64], start: Size) -> LaneTotals {
+  proved require xs.size >= lanes and start % lanes == 0 and start < xs.size
+  claim result.is_block_of(xs, start)
 
-simd fn RunningTotals.add_blocks(edit self, blocks: [LaneTotals], start: Size) {
-  for i, block in blocks { @add_block(block, start + i * block_size) }
+  total_block(xs, start, x => x * x)
+}
+
+simd fn RunningTotals.add_blocks(edit self, blocks: [LaneTotals], xs: [F64], start: Size) {
+  proved require start % lanes == 0 and @has_swept(xs, start)
+  proved require every i, block in blocks { block.is_block_of(xs, start + i * block_size) }
+  claim @has_swept(xs, start + blocks.size * block_size)
+
+  for i, block in blocks {
+    invariant @has_swept(xs, start + i * block_size)
+
+    @add_block(block, xs, start + i * block_size)
+  }
 }
 
 type LaneTotals {
@@ -116,6 +193,7 @@ type LaneTotals {
 
 inline fn LaneTotals.add_row(edit self, row: [F64], square: fn(F64) -> F64) {
   require row.size == lanes
+  claim every k in 0..lanes { @has_added(old self, k, row[k].abs(), row[k].abs()) }
 
   for k in 0..lanes {
     magnitude = row[k].abs()
@@ -130,23 +208,37 @@ const prefetch_distance = 512
 
 inline fn total_block(xs: [F64], start: Size, square: fn(F64) -> F64) -> LaneTotals {
   require xs.size >= lanes
+  proved require start % lanes == 0 and start < xs.size
+  claim result.is_block_of(xs, start)
 
   end = min(start + block_size, xs.size)
   var totals = LaneTotals {}, at = start
   while at + lanes <= end {
+    invariant at % lanes == 0 and start <= at <= end
+    invariant totals.covers(xs, start, at)
+
     xs.prefetch(at + prefetch_distance)
     xs.prefetch(at + prefetch_distance + lanes / 2)
+    spec before = totals
     totals.add_row(xs[at..at + lanes], square)
+    proof row_is_covered(before, totals, xs[at..at + lanes], xs, start, at)
     at += lanes
   }
 
-  if at < end { totals.add_row(partial_row(xs), square) }
+  if at < end {
+    spec before = totals
+    row = partial_row(xs)
+    totals.add_row(row, square)
+    proof row_is_covered(before, totals, row, xs, start, at)
+  }
+
   totals
 }
 
 // The entries after the last whole row, padded with zeros, which change none of the totals.
 inline fn partial_row(xs: [F64]) -> Row {
   require xs.size >= lanes
+  claim is_row_of(result, xs, xs.size - xs.size % lanes)
 
   // Only half a row is shuffled, since a whole one is slow on AVX2.
   count = xs.size % lanes
@@ -175,6 +267,9 @@ inline fn larger(a: F64, b: F64) -> F64 {
 
 // Adds up the lanes in order, with the two sums side by side.
 inline fn LaneTotals.joined(self, largest_at: Size) -> Totals {
+  claim result.largest_at == largest_at
+  claim identical(result.magnitudes, sum_of_lanes(@magnitudes, lanes))
+
   var pairs = [[0.0; 2]; lanes], sums = [0.0; 2]
   for k in 0..lanes { pairs[k] = [@magnitudes[k], @squares[k]] }
   for k in 0..lanes {
@@ -188,8 +283,13 @@ inline fn LaneTotals.joined(self, largest_at: Size) -> Totals {
 type RunningTotals { totals: LaneTotals = LaneTotals {}, starts: [Int; lanes] = [0; lanes] }
 
 // It's all one loop because separate ones would need more registers than AVX2 has.
-inline fn RunningTotals.add_row(edit self, row: [F64], start: Size) {
+inline fn RunningTotals.add_row(edit self, row: [F64], xs: [F64], start: Size) {
   require row.size == lanes
+  proved require start % lanes == 0 and is_row_of(row, xs, start)
+  proved require @has_swept(xs, start) and @has_rows_of(xs)
+  claim @has_swept(xs, start + lanes) and @has_rows_of(xs) by {
+    row_is_swept(old self, self, row, xs, start)
+  }
 
   for k in 0..lanes {
     magnitude = row[k].abs()
@@ -200,7 +300,10 @@ inline fn RunningTotals.add_row(edit self, row: [F64], start: Size) {
   }
 }
 
-inline fn RunningTotals.add_block(edit self, block: LaneTotals, start: Size) {
+inline fn RunningTotals.add_block(edit self, block: LaneTotals, xs: [F64], start: Size) {
+  proved require start % lanes == 0 and block.is_block_of(xs, start) and @has_swept(xs, start)
+  claim @has_swept(xs, start + block_size) by { block_is_swept(old self, self, block, xs, start) }
+
   for k in 0..lanes {
     @starts[k] = if block.largest[k] > @totals.largest[k] { start } else { @starts[k] }
     @totals.largest[k] = larger(block.largest[k], @totals.largest[k])
@@ -211,6 +314,12 @@ inline fn RunningTotals.add_block(edit self, block: LaneTotals, start: Size) {
 
 // Of the lanes that tie for the largest magnitude, the lowest sum of a lane's start and its number.
 inline fn RunningTotals.earliest_largest(self) -> Size {
+  proved require every k in 0..lanes {
+    @totals.largest[k] >= 0.0 and 0 <= @starts[k] < 1 << 56 and @starts[k] % lanes == 0
+  }
+
+  claim @is_earliest_largest(result)
+
   // Each step halves the number of different values, until every lane has the largest.
   var eight = [0.0; 8], four = [0.0; 8], two = [0.0; 8], one = [0.0; 8]
   for k in 0..8 {
@@ -221,8 +330,19 @@ inline fn RunningTotals.earliest_largest(self) -> Size {
   for k in 0..8 { two[k] = larger(four[k], four[k ^ 2]) }
   for k in 0..8 { one[k] = larger(two[k], two[k ^ 1]) }
 
+  prove every k in 0..8 { one[k] == one[0] } by { cases k }
+  prove every k in 0..lanes { @totals.largest[k] <= one[0] } by { cases k }
+  prove any k in 0..lanes { @totals.largest[k] == one[0] }
+
   var first = Int.max_value()
   for k in 0..lanes {
+    invariant every j in 0..k { @totals.largest[j] != one[0] or first <= @starts[j] + j }
+    invariant first == Int.max_value()
+      or (first >= 0
+        and first == @starts[first % lanes] + first % lanes
+        and @totals.largest[first % lanes] == one[0])
+
+    prove (@starts[k] | k) == @starts[k] + k
     is_tied = @totals.largest[k] == one[k & 7]
     first = min(first, if is_tied { @starts[k] | k } else { Int.max_value() })
   }
@@ -231,6 +351,9 @@ inline fn RunningTotals.earliest_largest(self) -> Size {
 }
 
 inline fn RunningTotals.finish_blocks(self, xs: [F64]) -> Totals {
+  proved require @has_swept(xs, xs.size)
+  claim result.finds_worst(xs)
+
   earliest = @earliest_largest()
   largest = @totals.largest[earliest % lanes]
 
