@@ -3,7 +3,8 @@
 pub module
 
 import math
-import ./kernels/sweep { Totals, scaled_squares, sweep }
+import ./kernels/ceilings
+import ./kernels/sweep { Totals, scaled_squares, sweep, unscaled, peak }
 
 // An entry of a vector, with its sign.
 pub data Entry { position: Size, value: F64 }
@@ -31,12 +32,37 @@ pub fn measure(xs: [F64]) -> Norms {
       and identical(result.max, worst.value.abs())
   }
 
+  // With no entry near the largest float, neither sum overflows or vanishes, at any length.
+  claim if xs.all(x => x.abs() <= 1e270) {
+    result.l1.is_finite()
+      and result.l2.is_finite()
+      and result.max <= result.l1
+      and if result.max == 0.0 { result.l1 == 0.0 and result.l2 == 0.0 } else { result.l2 > 0.0 }
+  }
+
+  // Otherwise a sum of finite entries only overflows if it does so without rounding too.
+  claim if xs.all(x => x.is_finite()) {
+    (result.l1.is_finite() or not exact_l1(xs).is_finite())
+      and (result.l2.is_finite() or not exact_l2(xs, scale_down).is_finite())
+  }
+
+  claim result.has_finite_entries()
+    or (identical(result.l1, result.max) and identical(result.l2, result.max))
+
   tested claim result.max.is_nan() or (result.max <= result.l1 and result.max <= result.l2)
 
   if xs.is_empty() { return Norms { l1: 0.0, l2: 0.0, max: 0.0, worst: none } }
   totals = sweep(xs)
   worst = Entry { position: totals.largest_at, value: xs[totals.largest_at] }
   largest = worst.value.abs()
+  proof {
+    if not xs.any(x => x.is_nan()) {
+      roots_are_in_range(peak(xs), totals.squares, unscaled)
+      roots_are_in_range(peak(xs), scaled_squares(xs, scale_up), scale_up)
+      roots_are_in_range(peak(xs), scaled_squares(xs, scale_down), scale_down)
+    }
+  }
+
   if totals.magnitudes.is_nan() or not tiny <= largest <= huge {
     return measure_extreme(xs, totals)
   }
@@ -96,3 +122,24 @@ spec fn is_worst(xs: [F64], at: Int) -> Bool {
 }
 
 spec fn is_worse(a: F64, b: F64) -> Bool { a.abs() > b.abs() or (a.is_nan() and not b.is_nan()) }
+
+// Each scale suits the vectors that it's used for.
+proof fn roots_are_in_range(largest: F64, squares: F64, scale: F64?) {
+  require ceilings.is_scale(scale)
+  require ceilings.square(largest, scale)
+    <= squares
+    <= ceilings.ceiling(ceilings.square(largest, scale), :whole)
+  claim if scale == unscaled and tiny <= largest <= huge { 0.0 < squares.sqrt() < F64.infinity() }
+  claim if (scale == scale_up and 0.0 < largest < tiny)
+      or (scale == scale_down and huge < largest <= 1e270) {
+    0.0 < squares.sqrt() / (scale else 1.0) < F64.infinity()
+  }
+
+  if scale == unscaled and tiny <= largest <= huge {
+    ceilings.root_is_between(tiny, largest, huge, squares, unscaled)
+  } else if scale == scale_up and 0.0 < largest < tiny {
+    ceilings.root_is_between(5e-324, largest, tiny, squares, scale_up)
+  } else if scale == scale_down and huge < largest <= 1e270 {
+    ceilings.root_is_between(huge, largest, 1e270, squares, scale_down)
+  }
+}

@@ -211,3 +211,28 @@ test "rounding doesn't overflow a Euclidean norm that fits" {
   expect scaled_squares(xs, scale_down).sqrt() / scale_down == F64.infinity()
   expect measure(xs).l2 == F64.max_value()
 }
+
+// The largest float is this many of its last places. Whole numbers of those add up exactly.
+const most_places = (1 << 53) - 1
+
+fn in_last_places(count: Int) -> F64 { F64(count).ldexp(971) }
+
+test "drawn entries whose absolute sum just fits don't overflow it" (seed: u32) {
+  var rng = random.new(Int(seed))
+  quarters = List.filled_by(sim.one_of(edge_sizes), _ => 2 + rng.below(2))
+  var xs = quarters.map(count => -in_last_places(count) / 4.0)
+  xs.insert(rng.below(min(xs.size, 16)), in_last_places(most_places - quarters.sum().ceil_div(4)))
+  expect is_close(measure(xs).l1, F64.max_value(), xs.size)
+}
+
+test "drawn entries whose Euclidean norm just fits don't overflow it" (seed: u32) {
+  // Each square is just over half a last place of the sum, so that adding it rounds up.
+  var rng = random.new(Int(seed))
+  counts = List.filled_by(sim.one_of(edge_sizes), _ => (1 << 26) + rng.below(1 << 22))
+
+  // Taking a last place off the largest entry takes over 2^54 - 2^20 off its square.
+  spare = counts.sum(count => (count * count).ceil_div(1 << 20)).ceil_div((1 << 34) - 1)
+  var xs = counts.map(count => -in_last_places(count))
+  xs.insert(rng.below(min(xs.size, 16)), in_last_places(most_places - spare))
+  expect is_close(measure(xs).l2, F64.max_value(), xs.size)
+}

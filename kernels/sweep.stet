@@ -1,6 +1,7 @@
 // The vector loops. Entry i goes to lane i % lanes on every processor, so all of them round alike.
 
 import parallel
+import ./ceilings { Stage, ceiling, is_scale, square }
 
 part sweep_proofs
 
@@ -27,6 +28,19 @@ pub spec fn Totals.finds_worst(self, xs: [F64]) -> Bool {
     and (has_nan(xs) or is_first_largest(xs, @largest_at))
 }
 
+// Each sum is at least any one of its terms, and at most the ceiling for its largest.
+pub spec fn Totals.has_sums_of(self, xs: [F64], scale: F64?) -> Bool {
+  is_sum(@magnitudes, xs, peak(xs)) and is_sum_of_squares(@squares, xs, scale)
+}
+
+pub spec fn is_sum_of_squares(sum: F64, xs: [F64], scale: F64?) -> Bool {
+  is_sum(sum, xs, square(peak(xs), scale))
+}
+
+spec fn is_sum(sum: F64, xs: [F64], largest_term: F64) -> Bool {
+  has_nan(xs) or largest_term <= sum <= ceiling(largest_term, :whole)
+}
+
 pub spec fn has_nan(xs: [F64]) -> Bool {
   any x in xs { x.is_nan() }
 }
@@ -50,13 +64,16 @@ pub spec fn peak(xs: [F64]) -> F64 {
 
 const few_rows_size = 16 * lanes
 
+// A scale of 1 wouldn't do, since the compiler would keep the multiplication.
+pub const unscaled: F64? = none
+
 // These all add in the same order, and each is the fastest for its sizes.
 pub inline fn sweep(xs: [F64]) -> Totals {
   proved require not xs.is_empty()
-  claim result.finds_worst(xs)
+  claim result.finds_worst(xs) and result.has_sums_of(xs, unscaled)
 
   if xs.size < lanes {
-    total_short(xs, x => x * x)
+    total_short(xs, unscaled)
   } else if xs.size <= few_rows_size {
     sweep_few_rows(xs)
   } else if xs.size < parallel_size {
@@ -69,29 +86,36 @@ pub inline fn sweep(xs: [F64]) -> Totals {
 // Multiplies each entry by `scale` before squaring it. It's separate so that `sweep` doesn't pay
 // for the multiplication.
 pub simd fn scaled_squares(xs: [F64], scale: F64) -> F64 {
-  if xs.size < lanes {
-    return total_short(xs, x => (x * scale) * (x * scale)).squares
-  }
+  proved require is_scale(scale)
+  claim is_sum_of_squares(result, xs, scale)
+
+  if xs.size < lanes { return total_short(xs, scale).squares }
 
   var running = RunningTotals {}
   for start in 0..xs.size by block_size {
-    invariant running.has_swept(xs, start)
+    invariant running.has_swept(xs, scale, start)
 
-    running.add_block(total_block(xs, start, x => (x * scale) * (x * scale)), xs, start)
+    running.add_block(total_block(xs, scale, start), xs, scale, start)
   }
 
+  proof lanes_are_joined(running, xs, scale)
   running.totals.joined(0).squares
 }
 
 // Filling and folding the lanes would take longer than this, for the same answer.
-inline fn total_short(xs: [F64], square: fn(F64) -> F64) -> Totals {
+inline fn total_short(xs: [F64], scale: F64?) -> Totals {
+  proved require is_scale(scale)
   claim xs.is_empty() or result.finds_worst(xs)
+  claim result.has_sums_of(xs, scale)
 
   var totals = Totals { magnitudes: 0.0, squares: 0.0, largest_at: 0 }, largest = 0.0
   for at, x in xs {
-    invariant if totals.magnitudes.is_nan() { has_nan(xs) } else { totals.magnitudes >= 0.0 }
+    invariant is_in_range(totals.magnitudes, xs, peak(xs), :block)
+    invariant is_in_range(totals.squares, xs, square(peak(xs), scale), :block)
     invariant every i in 0..at {
-      includes(totals.magnitudes, xs[i].abs()) and not xs[i].abs() > largest
+      includes(totals.magnitudes, xs[i].abs())
+        and includes(totals.squares, square(xs[i].abs(), scale))
+        and not xs[i].abs() > largest
     }
 
     invariant 0.0 <= largest <= peak(xs)
@@ -103,8 +127,18 @@ inline fn total_short(xs: [F64], square: fn(F64) -> F64) -> Totals {
 
     invariant every i in 0..totals.largest_at { not xs[i].abs() >= largest }
 
+    proof entry_fits(xs, scale, x)
+    proof sum_grows(totals.magnitudes, x.abs(), xs, peak(xs), :block, :term)
+    proof sum_grows(
+      totals.squares,
+      square(x.abs(), scale),
+      xs,
+      square(peak(xs), scale),
+      :block,
+      :term,
+    )
     totals.magnitudes += x.abs()
-    totals.squares += square(x)
+    totals.squares += square(x.abs(), scale)
     if x.abs() > largest { (largest, totals.largest_at) = (x.abs(), at) }
   }
 
@@ -114,31 +148,32 @@ inline fn total_short(xs: [F64], square: fn(F64) -> F64) -> Totals {
 // With so few rows, it's cheaper to track each lane's largest entry than to look for it afterward.
 simd fn sweep_few_rows(xs: [F64]) -> Totals {
   require lanes <= xs.size <= few_rows_size
-  claim result.finds_worst(xs)
+  claim result.finds_worst(xs) and result.has_sums_of(xs, unscaled)
 
   var running = RunningTotals {}, start: Size = 0
   while start + lanes <= xs.size {
     invariant start % lanes == 0 and start <= xs.size
-    invariant running.has_swept(xs, start) and running.has_rows_of(xs)
+    invariant running.has_swept(xs, unscaled, start) and running.has_rows_of(xs)
 
     running.add_row(xs[start..start + lanes], xs, start)
     start += lanes
   }
 
   if start < xs.size { running.add_row(partial_row(xs), xs, start) }
+  proof lanes_are_joined(running, xs, unscaled)
   running.totals.joined(running.earliest_largest())
 }
 
 // This only remembers which block had each lane's largest entry, and then looks at that one again.
 simd fn sweep_blocks(xs: [F64]) -> Totals {
   require xs.size >= lanes
-  claim result.finds_worst(xs)
+  claim result.finds_worst(xs) and result.has_sums_of(xs, unscaled)
 
   var running = RunningTotals {}
   for start in 0..xs.size by block_size {
-    invariant running.has_swept(xs, start)
+    invariant running.has_swept(xs, unscaled, start)
 
-    running.add_block(total_block(xs, start, x => x * x), xs, start)
+    running.add_block(total_block(xs, unscaled, start), xs, unscaled, start)
   }
 
   running.finish_blocks(xs)
@@ -152,11 +187,11 @@ const batch_size = 1024 * block_size
 // Going a batch at a time keeps the totals' memory small.
 fn sweep_in_parallel(xs: [F64]) -> Totals {
   require xs.size >= lanes
-  claim result.finds_worst(xs)
+  claim result.finds_worst(xs) and result.has_sums_of(xs, unscaled)
 
   var running = RunningTotals {}
   for start in 0..xs.size by batch_size {
-    invariant running.has_swept(xs, start)
+    invariant running.has_swept(xs, unscaled, start)
 
     count = min(batch_size, xs.size - start).ceil_div(block_size)
     blocks = parallel.filled_by(count, i => block_at(xs, start + i * block_size))
@@ -168,20 +203,23 @@ fn sweep_in_parallel(xs: [F64]) -> Totals {
 
 simd fn block_at(xs: [F64], start: Size) -> LaneTotals {
   proved require xs.size >= lanes and start % lanes == 0 and start < xs.size
-  claim result.is_block_of(xs, start)
+  claim result.is_block_of(xs, unscaled, start)
 
-  total_block(xs, start, x => x * x)
+  total_block(xs, unscaled, start)
 }
 
 simd fn RunningTotals.add_blocks(edit self, blocks: [LaneTotals], xs: [F64], start: Size) {
-  proved require start % lanes == 0 and @has_swept(xs, start)
-  proved require every i, block in blocks { block.is_block_of(xs, start + i * block_size) }
-  claim @has_swept(xs, start + blocks.size * block_size)
+  proved require start % lanes == 0 and @has_swept(xs, unscaled, start)
+  proved require every i, block in blocks {
+    block.is_block_of(xs, unscaled, start + i * block_size)
+  }
+
+  claim @has_swept(xs, unscaled, start + blocks.size * block_size)
 
   for i, block in blocks {
-    invariant @has_swept(xs, start + i * block_size)
+    invariant @has_swept(xs, unscaled, start + i * block_size)
 
-    @add_block(block, xs, start + i * block_size)
+    @add_block(block, xs, unscaled, start + i * block_size)
   }
 }
 
@@ -191,14 +229,14 @@ type LaneTotals {
   largest: Row = [0.0; lanes],
 }
 
-inline fn LaneTotals.add_row(edit self, row: [F64], square: fn(F64) -> F64) {
+inline fn LaneTotals.add_row(edit self, row: [F64], scale: F64?) {
   require row.size == lanes
-  claim every k in 0..lanes { @has_added(old self, k, row[k].abs(), row[k].abs()) }
+  claim every k in 0..lanes { @has_added(old self, k, lane_of(row[k], scale)) }
 
   for k in 0..lanes {
     magnitude = row[k].abs()
     @magnitudes[k] += magnitude
-    @squares[k] += square(magnitude)
+    @squares[k] += square(magnitude, scale)
     @largest[k] = larger(magnitude, @largest[k])
   }
 }
@@ -206,30 +244,30 @@ inline fn LaneTotals.add_row(edit self, row: [F64], square: fn(F64) -> F64) {
 // One page ahead, since the processor stops fetching by itself at the edge of each.
 const prefetch_distance = 512
 
-inline fn total_block(xs: [F64], start: Size, square: fn(F64) -> F64) -> LaneTotals {
+inline fn total_block(xs: [F64], scale: F64?, start: Size) -> LaneTotals {
   require xs.size >= lanes
-  proved require start % lanes == 0 and start < xs.size
-  claim result.is_block_of(xs, start)
+  proved require is_scale(scale) and start % lanes == 0 and start < xs.size
+  claim result.is_block_of(xs, scale, start)
 
   end = min(start + block_size, xs.size)
   var totals = LaneTotals {}, at = start
   while at + lanes <= end {
     invariant at % lanes == 0 and start <= at <= end
-    invariant totals.covers(xs, start, at)
+    invariant totals.covers(xs, scale, start, at, :block)
 
     xs.prefetch(at + prefetch_distance)
     xs.prefetch(at + prefetch_distance + lanes / 2)
     spec before = totals
-    totals.add_row(xs[at..at + lanes], square)
-    proof row_is_covered(before, totals, xs[at..at + lanes], xs, start, at)
+    totals.add_row(xs[at..at + lanes], scale)
+    proof row_is_covered(before, totals, xs[at..at + lanes], xs, scale, start, at, :block)
     at += lanes
   }
 
   if at < end {
     spec before = totals
     row = partial_row(xs)
-    totals.add_row(row, square)
-    proof row_is_covered(before, totals, row, xs, start, at)
+    totals.add_row(row, scale)
+    proof row_is_covered(before, totals, row, xs, scale, start, at, :block)
   }
 
   totals
@@ -269,6 +307,7 @@ inline fn larger(a: F64, b: F64) -> F64 {
 inline fn LaneTotals.joined(self, largest_at: Size) -> Totals {
   claim result.largest_at == largest_at
   claim identical(result.magnitudes, sum_of_lanes(@magnitudes, lanes))
+  claim identical(result.squares, sum_of_lanes(@squares, lanes))
 
   var pairs = [[0.0; 2]; lanes], sums = [0.0; 2]
   for k in 0..lanes { pairs[k] = [@magnitudes[k], @squares[k]] }
@@ -286,8 +325,8 @@ type RunningTotals { totals: LaneTotals = LaneTotals {}, starts: [Int; lanes] = 
 inline fn RunningTotals.add_row(edit self, row: [F64], xs: [F64], start: Size) {
   require row.size == lanes
   proved require start % lanes == 0 and is_row_of(row, xs, start)
-  proved require @has_swept(xs, start) and @has_rows_of(xs)
-  claim @has_swept(xs, start + lanes) and @has_rows_of(xs) by {
+  proved require @has_swept(xs, unscaled, start) and @has_rows_of(xs)
+  claim @has_swept(xs, unscaled, start + lanes) and @has_rows_of(xs) by {
     row_is_swept(old self, self, row, xs, start)
   }
 
@@ -296,13 +335,23 @@ inline fn RunningTotals.add_row(edit self, row: [F64], xs: [F64], start: Size) {
     @starts[k] = if magnitude > @totals.largest[k] { start } else { @starts[k] }
     @totals.largest[k] = larger(magnitude, @totals.largest[k])
     @totals.magnitudes[k] += magnitude
-    @totals.squares[k] += magnitude * magnitude
+    @totals.squares[k] += square(magnitude, unscaled)
   }
 }
 
-inline fn RunningTotals.add_block(edit self, block: LaneTotals, xs: [F64], start: Size) {
-  proved require start % lanes == 0 and block.is_block_of(xs, start) and @has_swept(xs, start)
-  claim @has_swept(xs, start + block_size) by { block_is_swept(old self, self, block, xs, start) }
+inline fn RunningTotals.add_block(
+  edit self,
+  block: LaneTotals,
+  xs: [F64],
+  scale: F64?,
+  start: Size,
+) {
+  proved require start % lanes == 0
+    and block.is_block_of(xs, scale, start)
+    and @has_swept(xs, scale, start)
+  claim @has_swept(xs, scale, start + block_size) by {
+    block_is_swept(old self, self, block, xs, scale, start)
+  }
 
   for k in 0..lanes {
     @starts[k] = if block.largest[k] > @totals.largest[k] { start } else { @starts[k] }
@@ -351,13 +400,14 @@ inline fn RunningTotals.earliest_largest(self) -> Size {
 }
 
 inline fn RunningTotals.finish_blocks(self, xs: [F64]) -> Totals {
-  proved require @has_swept(xs, xs.size)
-  claim result.finds_worst(xs)
+  proved require @has_swept(xs, unscaled, xs.size)
+  claim result.finds_worst(xs) and result.has_sums_of(xs, unscaled)
 
   earliest = @earliest_largest()
   largest = @totals.largest[earliest % lanes]
 
   // It's only missing when every entry is NaN.
   offset = xs[earliest..].find_where(x => x.abs() == largest) else 0
+  proof lanes_are_joined(self, xs, unscaled)
   @totals.joined(earliest + offset)
 }
