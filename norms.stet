@@ -24,6 +24,8 @@ pub fn Norms.has_finite_entries(self) -> Bool { @max.is_finite() }
 
 // Measures a vector, normally in one pass over its memory.
 pub fn measure(xs: [F64]) -> Norms {
+  claim never panics
+  claim terminates
   claim result.has_finite_entries() == xs.all(x => x.is_finite())
   claim (result.worst is none) == xs.is_empty()
   claim if result.worst is some(worst) {

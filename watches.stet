@@ -35,7 +35,12 @@ pub fn Watch.part_of(self, vector: [F64]) -> [F64] {
 pub data Measured { answer: Norms, residual: Norms }
 
 pub spec fn Measured.is_of(self, answer: [F64], residual: [F64]) -> Bool {
-  identical(@answer, measure(answer)) and identical(@residual, measure(residual))
+  are_norms_of(@answer, answer) and are_norms_of(@residual, residual)
+}
+
+// This repeats some of `measure`'s claims, since a proof only gets those where code has called it.
+spec fn are_norms_of(found: Norms, xs: [F64]) -> Bool {
+  identical(found, measure(xs)) and found.has_finite_entries() == xs.all(x => x.is_finite())
 }
 
 // The vectors hold just this group's entries.
@@ -119,8 +124,8 @@ spec fn chosen_norm(tolerance: Tolerance, residual: [F64]) -> F64 {
 }
 
 pub spec fn Watch.finds_finite(self, answer: [F64], residual: [F64]) -> Bool {
-  measure(answer).max.is_finite()
-    and measure(residual).max.is_finite()
+  answer.all(x => x.is_finite())
+    and residual.all(x => x.is_finite())
     and chosen_norm(@group.tolerance, residual).is_finite()
 }
 
