@@ -87,13 +87,19 @@ pub fn Monitor.observe(edit self, answer: [F64], residual: [F64]) -> Report fail
   claim fails == (answer.size != @size or residual.size != @size)
   claim if fails { identical(self, old self) }
   claim @size == old @size and @watches.size == (old @watches).size
+  claim identical(@thresholds, old @thresholds)
+  claim if succeeds {
+    result.iteration == old @iteration and @iteration == old @iteration + 1
+  }
+
+  claim if succeeds { (result.remaining == 0) == (result.status == :converged) }
   claim if succeeds {
     result.is_consistent() and result.groups.size == @watches.size
   }
 
   claim if succeeds {
     every i, watch in @watches {
-      is_judged(watch, (old @watches)[i], result.groups[i], answer, residual)
+      is_judged(watch, (old @watches)[i], result.groups[i], answer, residual, (old self).context())
     }
   }
 
@@ -115,19 +121,14 @@ pub fn Monitor.observe(edit self, answer: [F64], residual: [F64]) -> Report fail
     fail WrongSize { expected: @size, answer: answer.size, residual: residual.size }
   }
 
-  context = Context {
-    iteration: @iteration,
-    baseline: largest_first_miss(@watches),
-    thresholds: @thresholds,
-  }
-
+  context = @context()
   measured = measure_groups(@watches, answer, residual)
   var found = List<GroupReport>()
   found.reserve_exact(@watches.size)
   for at, edit watch in @watches {
     invariant found.size == at and @watches.size == (old @watches).size
     invariant every i in 0..at {
-      is_judged(@watches[i], (old @watches)[i], found[i], answer, residual)
+      is_judged(@watches[i], (old @watches)[i], found[i], answer, residual, context)
     }
 
     invariant every i in at..@watches.size { identical(@watches[i], (old @watches)[i]) }
@@ -137,6 +138,10 @@ pub fn Monitor.observe(edit self, answer: [F64], residual: [F64]) -> Report fail
 
   @iteration += 1
   summarize(context.iteration, found)
+}
+
+fn Monitor.context(self) -> Context {
+  Context { iteration: @iteration, baseline: largest_first_miss(@watches), thresholds: @thresholds }
 }
 
 // With fewer variables, waking the threads costs about as much as they save.
@@ -172,6 +177,7 @@ spec fn is_judged(
   report: GroupReport,
   answer: [F64],
   residual: [F64],
+  context: Context,
 ) -> Bool {
   (start, end) = (watch.start, watch.end)
   start <= end
@@ -179,11 +185,15 @@ spec fn is_judged(
     and end <= residual.size
     and watch.continues(before, answer[start..end], residual[start..end])
     and watch.is_reported_by(report, answer[start..end], residual[start..end])
+    and watch.tells_of_blow_up(before, report, answer[start..end], residual[start..end], context)
 }
 
 // Growth is measured from this and not from a group's own start, since a group may begin almost
 // exact, and only be disturbed when the others move.
 fn largest_first_miss(all: [Watch]) -> F64 {
+  claim every watch in all { (watch.first_miss else 0.0) <= result }
+  claim result == 0.0 or any watch in all { watch.first_miss == result }
+
   var largest = 0.0
   for watch in all {
     if watch.first_miss is some(miss) and miss > largest { largest = miss }

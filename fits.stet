@@ -56,6 +56,8 @@ pub type Estimate = iterations(Int) | no_estimate | too_close_to_call
 
 // How long the line takes to fall from the latest residual to the limit.
 pub inline fn Fit.estimate(self, log_limit: F64) -> Estimate {
+  claim if result is :iterations(needed) { needed >= 1 }
+
   if log_limit == -F64.infinity() { return :no_estimate }
   if @next_iteration < @usable_from { return :too_close_to_call }
   if @logs.size() < 2 { return :no_estimate }

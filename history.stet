@@ -136,6 +136,8 @@ table verdict(residual: Trend, answer_norm: Motion, variable: Motion) -> Status 
 
 // How many more iterations would bring the residual down to its limit, if it kept its recent rate.
 pub inline fn History.remaining(edit self, log_limit: F64, thresholds: Thresholds) -> Int? {
+  claim (result else 1) >= 1
+
   match @fit.estimate(log_limit) {
     :iterations(count) => count
     :no_estimate => none

@@ -2,6 +2,7 @@
 
 import ./norms { Norms }
 
+// Each is graver than the one before.
 pub type Status = converged | running | stalled | oscillating | blown_up
 
 pub data GroupReport {
@@ -16,6 +17,14 @@ pub data GroupReport {
   remaining: Int?,
 }
 
+pub spec fn GroupReport.has_fitting_estimate(self) -> Bool {
+  match @status {
+    :converged => @remaining == 0
+    :running => (@remaining else 1) >= 1
+    :stalled | :oscillating | :blown_up => @remaining is none
+  }
+}
+
 pub data Report {
   iteration: Int,   // How many iterations came before this one.
   status: Status,   // The lagging group's status, or `converged` if there's none.
@@ -25,18 +34,29 @@ pub data Report {
 }
 
 // The whole has converged only if every group has. Otherwise it takes its status and estimate from
-// the lagging group, and no group's status is graver.
+// the lagging group, and no group is worse off.
 pub spec fn Report.is_consistent(self) -> Bool {
   (@status == :converged) == (every group in @groups { group.status == :converged })
     and (@status == :converged) == (@lagging is none)
-    and (every group in @groups { severity(group.status) <= severity(@status) })
+    and (@status != :converged or @remaining == 0)
+    and (every group in @groups { group.is_no_worse_than(@status, @remaining) })
     and (@lagging is none or any group in @groups {
       @lagging == group.name and @status == group.status and @remaining == group.remaining
     })
 }
 
+// Its status is no graver. If that's the same, its estimate is no longer, and none is the longest.
+spec fn GroupReport.is_no_worse_than(self, status: Status, remaining: Int?) -> Bool {
+  if @status == status {
+    most = remaining else return true
+    status == :converged or (@remaining is some(count) and count <= most)
+  } else {
+    Int(@status) < Int(status)
+  }
+}
+
 pub fn summarize(iteration: Int, take groups: List<GroupReport>) -> Report {
-  claim identical(result.groups, old groups)
+  claim identical(result.groups, old groups) and result.iteration == iteration
   claim result.is_consistent()
 
   at = find_lagging(groups)
@@ -50,8 +70,9 @@ pub fn summarize(iteration: Int, take groups: List<GroupReport>) -> Report {
 fn find_lagging(groups: [GroupReport]) -> Size? {
   claim (result is none) == every group in groups { group.status == :converged }
   claim if result is some(at) {
-    at < groups.size
-      and every group in groups { severity(group.status) <= severity(groups[at].status) }
+    at < groups.size and every group in groups {
+      group.is_no_worse_than(groups[at].status, groups[at].remaining)
+    }
   }
 
   var lagging: Size? = none

@@ -53,6 +53,8 @@ fn track_of(samples: [LogSample], value: fn(LogSample) -> F64) -> Track {
 // How many more iterations would bring the residual down to its limit, if it kept its recent rate.
 // There's no estimate if it isn't falling, or would never get there.
 pub fn remaining(recent: [LogSample], norm: Norm, log_limit: F64) -> Int? {
+  claim (result else 1) >= 1
+
   if recent.size < 2 { return none }
   slope = fitted_slope(recent, norm)
   if not slope < 0.0 { return none }

@@ -16,6 +16,7 @@ pub type Watch {
   history: History,
 }
   claim @group.tolerance.is_valid()
+  claim if @first_miss is some(first) { first.is_finite() }
 
 // What all the groups share at one iteration. Growth is measured from `baseline`.
 pub data Context { iteration: Int, baseline: F64, thresholds: Thresholds }
@@ -54,6 +55,7 @@ pub fn Watch.observe(
   proved require measured.is_of(answer, residual)
   claim @continues(old self, answer, residual)
   claim @is_reported_by(result, answer, residual)
+  claim @tells_of_blow_up(old self, result, answer, residual, context)
 
   (answer_norms, residual_norms) = (measured.answer, measured.residual)
   miss = @group.tolerance.norm.of(residual_norms)
@@ -160,4 +162,36 @@ pub spec fn Watch.is_reported_by(
     and identical(report.residual, measure(residual))
     and (report.status == :converged) == @is_satisfied_by(answer, residual)
     and (@finds_finite(answer, residual) or report.status == :blown_up)
+    and identical(report.miss, chosen_norm(@group.tolerance, residual))
+    and @has_limit(report.limit)
+    and (report.status == :converged)
+      == (@finds_finite(answer, residual) and report.miss <= report.limit)
+    and report.has_fitting_estimate()
+}
+
+// The limit is the looser of the two tolerances.
+spec fn Watch.has_limit(self, limit: F64) -> Bool {
+  Tolerance { absolute, relative, .. } = @group.tolerance
+  first = @first_miss else return limit == absolute
+  limit >= absolute
+    and limit >= relative * first
+    and (limit == absolute or limit == relative * first)
+}
+
+// A finite group only blows up by missing its tolerance and growing too much, which it can't do at
+// its first finite iteration.
+pub spec fn Watch.tells_of_blow_up(
+  self,
+  before: Watch,
+  report: GroupReport,
+  answer: [F64],
+  residual: [F64],
+  context: Context,
+) -> Bool {
+  (report.status == :blown_up)
+    == (not @finds_finite(answer, residual)
+      or (before.first_miss is not none
+        and report.miss > report.limit
+        and report.miss / context.thresholds.max_growth
+          > max(context.baseline, @group.tolerance.absolute)))
 }
