@@ -4,7 +4,10 @@
 import ./rings { Ring }
 
 // A logarithm in units of 2^-32. Whole numbers can be taken out of a sum without leaving an error.
-type RoughLog = Int
+type RoughLog = Int where -largest_log <= it <= largest_log
+
+// No float has a logarithm beyond 745 either way.
+const largest_log = 1024 << 32
 
 const unit = 1.0.ldexp(-32)
 
@@ -27,10 +30,19 @@ pub type Fit {
   next_iteration: Int = 0,
   usable_from: Int = 0,
 }
+  claim @logs.capacity == @span
+  // However long a solve runs, the sums are exactly those of the logarithms in the span.
+  claim @total == @logs.in_order().sum() and @moment == moment_of(@logs.in_order())
 
-pub fn Fit.new(span: Size) -> Fit { Fit { span, logs: Ring.new(span) } }
+pub fn Fit.new(span: Size) -> Fit {
+  proved require span > 0
+
+  Fit { span, logs: Ring.new(span) }
+}
 
 pub inline fn Fit.add(edit self, iteration: Int, miss: F64) {
+  claim never panics
+
   if @span > most_samples or iteration > most_iterations {
     @usable_from = Int.max_value()
     return
@@ -41,6 +53,14 @@ pub inline fn Fit.add(edit self, iteration: Int, miss: F64) {
   @next_iteration = iteration + 1
 
   log = rough_log(miss)
+  spec all = @logs.in_order() + [log]
+  proof moment_gains(@logs.in_order(), log)
+  proof moment_loses(all)
+  proof sums_fit(@logs.in_order())
+  proof sums_fit(all)
+  proof sums_fit(all[1..])
+  prove count == 0 or all[1..] == @logs.in_order()[1..] + [log]
+
   @moment += count * log - @total
   @total += log
   if count == @span {
@@ -94,13 +114,13 @@ fn make_anchors() -> [Anchor; 128] {
   all
 }
 
-// Adding this to a logarithm leaves a float whose last place is one unit.
+// Adding this to a logarithm leaves a float whose last 43 bits are its units, with their sign.
 const rounder = 1.5.ldexp(20)
 
 // For a positive, finite number.
 inline fn rough_log(x: F64) -> RoughLog {
   log = if x >= F64.smallest_normal() { log_from_anchor(x) } else { x.ln() }
-  Int.wrap((log + rounder).bits() -% rounder.bits())
+  Int.wrap((log + rounder).bits() <<% 21) >> 21
 }
 
 // The number is within 2^-8 of an anchor, so three terms of the series are good to 2^-34.
@@ -112,4 +132,43 @@ inline fn log_from_anchor(x: F64) -> F64 {
   excess = F64.from_bits(fraction | 1.0.bits()) * anchor.inverse - 1.0
   (F64(exponent) * log_of_two + anchor.log + excess)
     + excess * excess * (excess * (1.0 / 3.0) - 0.5)
+}
+
+// The middle is at (size - 1) / 2.
+spec fn moment_of(logs: [RoughLog]) -> Int {
+  opaque
+
+  2 * weighted_by_position(logs) - (logs.size - 1) * logs.sum()
+}
+
+spec fn weighted_by_position(logs: [RoughLog]) -> Int {
+  last = logs.last() else return 0
+  weighted_by_position(logs[..logs.size - 1]) + (logs.size - 1) * last
+}
+
+proof fn moment_gains(logs: [RoughLog], log: RoughLog) {
+  claim moment_of(logs + [log]) == moment_of(logs) + logs.size * log - logs.sum()
+}
+
+proof fn moment_loses(logs: [RoughLog]) {
+  require logs.size > 0
+  claim weighted_by_position(logs[1..]) == weighted_by_position(logs) - logs[1..].sum()
+  claim moment_of(logs[1..]) == moment_of(logs) + (logs.size - 1) * logs[0] - logs[1..].sum()
+
+  if logs.size > 1 { moment_loses(logs[..logs.size - 1]) }
+  prove logs.sum() == logs[0] + logs[1..].sum()
+}
+
+proof fn sums_fit(logs: [RoughLog]) {
+  require logs.size <= most_samples + 1
+  claim logs.sum().abs() <= logs.size * largest_log
+  claim moment_of(logs).abs() <= logs.size * (logs.size - 1) * largest_log
+  claim moment_of(logs).abs() <= (most_samples + 1) * most_samples * largest_log
+
+  if logs.last() is some(last) {
+    rest = logs[..logs.size - 1]
+    sums_fit(rest)
+    moment_gains(rest, last)
+    prove logs == rest + [last]
+  }
 }

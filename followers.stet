@@ -4,6 +4,7 @@
 
 import cpu/simd
 import cpu/simd512
+import ./options { Window }
 import ./tracks { Track }
 import ./rings { Ring }
 
@@ -21,7 +22,7 @@ type Row {
 // The newest row has `filled` followers, and the others are full.
 pub type Followers { rows: Ring<Row>, filled: Int where 0 <= it <= lanes = lanes }
 
-pub fn Followers.new(window: Size) -> Followers {
+pub fn Followers.new(window: Window) -> Followers {
   Followers { rows: Ring.new(1 + (window - 1).ceil_div(lanes)) }
 }
 

@@ -8,7 +8,7 @@ import ./fits { Fit }
 import ./followers { Followers }
 import ./groups { Norm }
 import ./norms { Norms }
-import ./options { Thresholds }
+import ./options { Thresholds, Window }
 import ./reports { Status }
 import ./rings { Ring }
 import ./tracks { Motion, Track }
@@ -40,7 +40,7 @@ pub type History {
   count_at_logs: Size = 0,
 }
 
-pub fn History.new(norm: Norm, window: Size) -> History {
+pub fn History.new(norm: Norm, window: Window) -> History {
   History { norm, samples: Ring.new(window), fit: Fit(window / 2), followers: Followers(window) }
 }
 

@@ -26,9 +26,11 @@ pub fn Options.first_invalid(self) -> Text? {
 // How far a residual's logarithm has to fall to count as progress.
 pub fn Options.log_progress(self) -> F64 { -(-@min_progress).log1p() }
 
+pub type Window = Size where it >= 4
+
 // The options, with what's worked out from them just once.
 pub data Thresholds {
-  window: Size,
+  window: Window,
   noise: F64,
   max_growth: F64,
   log_progress: F64,  // How far a residual's logarithm has to fall to count as progress.
@@ -39,6 +41,8 @@ pub data Thresholds {
 }
 
 pub fn Thresholds.new(options: Options) -> Thresholds {
+  require options.window >= 4
+
   Thresholds {
     window: options.window,
     noise: options.noise,

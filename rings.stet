@@ -1,8 +1,21 @@
 // Keeps the last few items that it was given, without ever moving them.
 
-pub type Ring<T: Plain> { capacity: Size, items: List<T> = [], next: Size = 0 }
+pub type Ring<T: Plain> { pub readonly capacity: Size, items: List<T> = [], next: Size = 0 }
+  claim @capacity > 0 and @next <= @items.size <= @capacity
+  claim @next == @items.size or (@next > 0 and @items.size == @capacity)
 
-pub fn Ring.new(capacity: Size) -> Ring<T> { Ring { capacity } }
+pub fn Ring.new(capacity: Size) -> Ring<T> {
+  proved require capacity > 0
+
+  Ring { capacity }
+}
+
+// The items, oldest first.
+pub spec fn Ring.in_order(self) -> [T] {
+  claim result.size == @size()
+
+  @items[@next..] + @items[..@next]
+}
 
 pub fn Ring.size(self) -> Size { @items.size }
 
@@ -14,6 +27,10 @@ const first_allocation = 64
 
 // Once the ring is full, this replaces the oldest item.
 pub inline fn Ring.push(edit self, item: T) {
+  spec before = (old self).in_order()
+  spec kept = if before.size == old @capacity { before[1..] } else { before }
+  claim identical(@in_order(), kept + [item])
+
   if @has_finished_lap() { @next = 0 }
   if @next < @items.size {
     @items[@next] = item
@@ -26,9 +43,15 @@ pub inline fn Ring.push(edit self, item: T) {
 }
 
 // The newest item's age is 0.
-pub inline fn Ring.aged(self, age: Size) -> edit T {
+pub inline fn Ring.aged(self, age: Size) -> edit T { @items[@slot_of(age)] }
+
+inline fn Ring.slot_of(self, age: Size) -> Int {
+  claim if age < @size() {
+    0 <= result < @size() and identical(@items[result], @in_order()[@size() - 1 - age])
+  }
+
   at = @next - 1 - age
-  @items[if at < 0 { at + @capacity } else { at }]
+  if at < 0 { at + @capacity } else { at }
 }
 
 test "a ring keeps its last items" (items: List<Int>, extra: u8) {

@@ -3,7 +3,7 @@
 import ./groups { Group, Tolerance }
 import ./history { History, Step }
 import ./norms { Norms, measure }
-import ./options { Thresholds }
+import ./options { Thresholds, Window }
 import ./reports { GroupReport, Status }
 
 // One group, where its variables are, and what's remembered about it.
@@ -21,7 +21,7 @@ pub type Watch {
 // What all the groups share at one iteration. Growth is measured from `baseline`.
 pub data Context { iteration: Int, baseline: F64, thresholds: Thresholds }
 
-pub fn Watch.new(take group: Group, start: Size, end: Size, window: Size) -> Watch {
+pub fn Watch.new(take group: Group, start: Size, end: Size, window: Window) -> Watch {
   proved require group.tolerance.is_valid()
 
   Watch { group, start, end, history: History(group.tolerance.norm, window) }
