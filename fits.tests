@@ -1,3 +1,7 @@
+import random
+import sim
+import ./trends { LogSample }
+
 fn is_within_a_unit(x: F64) -> Bool { (F64(rough_log(x)) * unit).is_near(x.ln(), unit) }
 
 test "a rough logarithm is within a unit of the true one" (x: F64) {
@@ -25,4 +29,66 @@ test estimate_after {
   [8.0, 4.0, 2.0], 0.25     => :too_close_to_call
   [2.0, 2.0, 2.0], 0.3      => :too_close_to_call
   [2.0, 4.0, 8.0], 0.3      => :no_estimate
+}
+
+// The running sums, beside the samples that a full fit needs.
+type BothFits { fit: Fit, samples: List<LogSample> = [] }
+
+fn BothFits.add(edit self, iteration: Int, miss: F64) {
+  @fit.add(iteration, miss)
+  @samples.push(LogSample { iteration, log_norms: [miss.ln(); 3] })
+}
+
+// Returns whether the running sums gave an answer.
+fn BothFits.compare(self, log_limit: F64) -> Bool {
+  estimate = @fit.estimate(log_limit)
+  if estimate == :too_close_to_call { return false }
+  expect estimate
+    == if @in_full(log_limit) is some(count) { :iterations(count) } else { :no_estimate }
+  true
+}
+
+fn BothFits.in_full(self, log_limit: F64) -> Int? {
+  trends.remaining(@samples.last_items(@fit.span), :l2, log_limit)
+}
+
+// An error only shows where the estimate is about to change, so this closes in on such a limit.
+fn BothFits.compare_near_step(self, count: Int) {
+  latest = @samples[@samples.size - 1].log_norms[0]
+  _ = @compare(latest - 1.0)
+  roughly = @in_full(latest - 1e3) else return
+  far = 1e18 / F64(roughly)
+  rate = far / F64(@in_full(latest - far) else panic("a falling line has no estimate"))
+  distance = rate * F64(count)
+  for digits in 1..40 by 2 {
+    for sign in [-1.0, 1.0] {
+      _ = @compare(latest - distance * (1.0 + sign.ldexp(-digits)))
+    }
+  }
+}
+
+test "at any span, the running sums agree with the full fit right up to each step" (seed: u32) {
+  set_time_limit(120s)
+  var rng = random.new(Int(seed))
+  span = sim.one_of([2 + rng.below(40), 2 + rng.below(1023), 1023, 1024, 1025])
+  rate = sim.one_of([0.0, 1e-11, 1e-8, 1e-5, 0.01, 0.3, -0.01])
+  jitter = sim.one_of([0.0, 1e-9, 0.5, 1500.0])
+  top = sim.one_of([709.0, 0.0, -700.0])
+  var both = BothFits { fit: Fit(span) }
+  var iteration = sim.one_of([0, 0, (1 << 42) - 2 * span])
+  for k in 0..3 * span {
+    iteration += if rng.below(4 * span) == 0 { 2 + rng.below(span) } else { 1 }
+    miss = (top - rate * F64(k) + jitter * (rng.float() - 0.5)).exp()
+    both.add(iteration, miss.clamp(5e-324, F64.max_value()))
+    if rng.below(span) < 3 { both.compare_near_step(sim.one_of([1, 30, 1000, 1_000_000])) }
+  }
+}
+
+test "at the widest span, the running sums answer for a fall across every float" {
+  var both = BothFits { fit: Fit(1024) }
+  for k in 0..2048 {
+    both.add(k, if k < 1536 { F64.max_value() } else { 1e-323 })
+  }
+
+  expect both.compare(5e-324.ln()) and both.compare(-2000.0)
 }

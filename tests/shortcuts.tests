@@ -42,21 +42,20 @@ fn any_options() -> Options {
   }
 }
 
-test "drawn solves get the plain monitor's answers" (seed: u32) {
+fn compare_drawn_solve(options: Options, group_count: Size, iterations: Size, seed: u32) {
   scale = 1.0.ldexp(sim.one_of([0, 0, 0, -1000, -1060, 1021]))
-  groups = List.filled_by(1 + Sim.below(3), i => {
+  groups = List.filled_by(group_count, i => {
     relative = sim.one_of([0.0, 0.7, 1.0.ldexp(-20), 1.0.ldexp(-200)])
     tolerance = Tolerance { relative, norm: sim.one_of(Norm.all) }
     Group { name: "group {i}", size: sim.one_of([1, 2, 3, 5, 9, 20]), tolerance }
   })
 
-  options = any_options()
   var monitor = CheckedMonitor(groups, options), rng = random.new(Int(seed))
   var fields = groups.map(group => {
     Field { phase: any_phase(), error: scale, answer: List.filled(group.size, 1.0) }
   })
 
-  for _ in 0..60 + 4 * options.window {
+  for _ in 0..iterations {
     var answer = List<F64>(), residual = List<F64>()
     for edit field in fields {
       if rng.below(options.window) == 0 { field.phase = any_phase() }
@@ -64,9 +63,33 @@ test "drawn solves get the plain monitor's answers" (seed: u32) {
       answer.extend(field.answer)
     }
 
-    if rng.below(200) == 0 { residual[rng.below(residual.size)] = F64.nan() }
+    // A blow-up empties the window, so a wide one needs longer between them.
+    if rng.below(if options.window <= 70 { 200 } else { 3 * iterations }) == 0 {
+      residual[rng.below(residual.size)] = F64.nan()
+    }
+
     _ = monitor.observe(answer, residual)
   }
+}
+
+test "drawn solves get the plain monitor's answers" (seed: u32) {
+  options = any_options()
+  compare_drawn_solve(options, 1 + Sim.below(3), 60 + 4 * options.window, seed)
+}
+
+// The plain monitor is slow here, so each solve ends soon after the fitted half window has filled.
+test "drawn solves get the plain monitor's estimates in wide windows" (seed: u32) {
+  set_time_limit(120s)
+  window = sim.one_of([71 + Sim.below(200), 71 + Sim.below(1977), 2048 + Sim.below(3)])
+  compare_drawn_solve(Options { ..any_options(), window }, 1, window / 2 + 200, seed)
+}
+
+test "the widest window that has running sums follows a solve into a stall" {
+  set_time_limit(120s)
+  group = Group { name: "x", size: 1, tolerance: Tolerance { absolute: 1e-30 } }
+  var monitor = CheckedMonitor([group], Options { window: 2049 })
+  statuses = List.filled_by(2400, k => monitor.observe([1.0], [0.99.powi(min(k, 300))]).status)
+  expect statuses.find(:stalled) == 300 + 2048
 }
 
 test "any floats get the plain monitor's answers" (points: List<(F64, F64, F64)>, extra: u8) {
