@@ -48,6 +48,7 @@ WrongSize is Shown {
 pub type Monitor { watches: List<Watch>, size: Size, thresholds: Thresholds, iteration: Int = 0 }
   // No variable escapes being checked.
   claim covers(@watches, @size)
+  claim every watch in @watches { watch.goes_by(@thresholds) }
 
 spec fn covers(all: [Watch], size: Int) -> Bool {
   (if all.size == 0 { size == 0 } else { all[0].start == 0 and all[all.size - 1].end == size })
@@ -62,9 +63,11 @@ pub fn Monitor.new(groups_in_order: [Group], options: Options = Options {}) -> M
     fails SetupError {
   claim if succeeds {
     result.watches.size == groups_in_order.size and every i, watch in result.watches {
-      identical(watch.group, groups_in_order[i]) and watch.first_miss is none
+      identical(watch.group, groups_in_order[i]) and watch.is_new()
     }
   }
+
+  claim if succeeds { result.thresholds.follows(options) }
 
   if options.first_invalid() is some(name) { fail :bad_option(name) }
   if groups_in_order.is_empty() { fail :no_groups }
@@ -186,6 +189,8 @@ spec fn is_judged(
     and watch.continues(before, answer[start..end], residual[start..end])
     and watch.is_reported_by(report, answer[start..end], residual[start..end])
     and watch.tells_of_blow_up(before, report, answer[start..end], residual[start..end], context)
+    and watch.tells_of_trend(before, report, context.thresholds)
+    and watch.goes_by(context.thresholds)
 }
 
 // Growth is measured from this and not from a group's own start, since a group may begin almost

@@ -9,10 +9,13 @@ import ./followers { Followers }
 import ./groups { Norm }
 import ./norms { Norms }
 import ./options { Thresholds, Window }
+import ./progress { is_fair_verdict, log_in, logs_in }
 import ./reports { Status }
 import ./rings { Ring }
 import ./tracks { Motion, Track }
 import ./trends { LogSample, Trend }
+
+part history_proofs
 
 // Only iterations that missed their tolerance are sampled.
 type Sample {
@@ -25,6 +28,8 @@ type Sample {
 pub type History {
   norm: Norm,  // The one that the tolerance names.
   samples: Ring<Sample>,
+  // Every sample's, by its number.
+  pub readonly residuals: ProofOnly<List<Norms>> = proof_only([]),
   count: Size = 0,
   first_open: Size = 0,  // Every window before this one is cleared, or has ended.
   // The lowest `max` norm in this lap of the ring, and in the one before.
@@ -38,6 +43,15 @@ pub type History {
   // The window as it was when it was last studied, oldest first, and the count at that time.
   logs: List<LogSample> = [],
   count_at_logs: Size = 0,
+}
+  claim @residuals.size == @count and @first_open <= @count
+  claim are_latest(@samples.in_order(), @residuals, @samples.capacity)
+  claim are_logs_until(@logs, @residuals, @count_at_logs)
+    and @logs.size == min(@count_at_logs, @samples.capacity)
+
+// A history has to be given the same thresholds throughout.
+pub spec fn History.goes_by(self, thresholds: Thresholds) -> Bool {
+  @samples.capacity == thresholds.window
 }
 
 pub fn History.new(norm: Norm, window: Window) -> History {
@@ -55,6 +69,9 @@ pub data Step {
 }
 
 pub inline fn History.record(edit self, step: Step, thresholds: Thresholds) {
+  proved require @goes_by(thresholds)
+  claim @goes_by(thresholds) and identical(@residuals, old @residuals + [step.residual_norms])
+
   residual = step.residual_norms
   if @samples.has_finished_lap() { (@last_lap_low, @lap_low) = (@lap_low, F64.infinity()) }
   @lap_low = lower(residual.max, @lap_low)
@@ -67,6 +84,7 @@ pub inline fn History.record(edit self, step: Step, thresholds: Thresholds) {
   })
 
   @count += 1
+  @residuals = proof_only(@residuals + [residual])
   if thresholds.is_progress(@lowest_miss, step.miss) {
     (@lowest_miss, @count_at_lowest) = (step.miss, @count)
   }
@@ -95,15 +113,22 @@ inline fn History.clear_windows(edit self, largest: F64, thresholds: Thresholds)
 
 // Nothing is held against a solver until it has had a whole window.
 pub inline fn History.diagnose(edit self, answer_max: F64, thresholds: Thresholds) -> Status {
+  proved require @goes_by(thresholds)
+  claim @goes_by(thresholds) and identical(@residuals, old @residuals)
+  claim is_fair_verdict(result, @residuals, thresholds)
   claim result is :running | :stalled | :oscillating
 
   if @count - @first_open < thresholds.window { :running } else { @study(answer_max, thresholds) }
 }
 
 fn History.study(edit self, answer_max: F64, thresholds: Thresholds) -> Status {
+  proved require @goes_by(thresholds) and @count >= thresholds.window
+  claim @goes_by(thresholds) and identical(@residuals, old @residuals)
+  claim is_fair_verdict(result, @residuals, thresholds)
   claim result is :running | :stalled | :oscillating
 
   @update_logs()
+  proof logs_match(@logs, @residuals)
   residual = trends.trend(@logs, @norm, thresholds)
   if residual == :falling { return :running }
 
@@ -136,6 +161,8 @@ table verdict(residual: Trend, answer_norm: Motion, variable: Motion) -> Status 
 
 // How many more iterations would bring the residual down to its limit, if it kept its recent rate.
 pub inline fn History.remaining(edit self, log_limit: F64, thresholds: Thresholds) -> Int? {
+  proved require @goes_by(thresholds)
+  claim @goes_by(thresholds) and identical(@residuals, old @residuals)
   claim (result else 1) >= 1
 
   match @fit.estimate(log_limit) {
@@ -152,10 +179,14 @@ fn History.fit_in_full(edit self, log_limit: F64, span: Size) -> Int? {
 
 // Logarithms are slow, so each is taken at most once, and only if it's needed.
 fn History.update_logs(edit self) {
+  claim identical(self, History { ..old self, logs: @logs, count_at_logs: @count })
+
   size = @samples.size()
   missing = min(@count - @count_at_logs, size)
   @logs.remove_range(0, @logs.size + missing - size)
   for age in reverse 0..missing {
+    invariant @logs.size == size - age and are_logs_until(@logs, @residuals, @count - age)
+
     Sample { iteration, norms, .. } = @samples.aged(age)
     @logs.push(LogSample { iteration, log_norms: [norms[0].ln(), norms[1].ln(), norms[2].ln()] })
   }

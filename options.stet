@@ -53,6 +53,13 @@ pub fn Thresholds.new(options: Options) -> Thresholds {
   }
 }
 
+pub spec fn Thresholds.follows(self, options: Options) -> Bool {
+  @window == options.window
+    and @noise == options.noise
+    and @max_growth == options.max_growth
+    and identical(@log_progress, -(-options.min_progress).log1p())
+}
+
 // No float's logarithm is off by more than 1.2e-13.
 const margin = 1e-11
 

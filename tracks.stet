@@ -15,6 +15,13 @@ pub fn Track.add(edit self, next: F64) {
 
 pub fn Track.range(self) -> F64 { @high - @low }
 
+// Its low and high are the least and the greatest of these values.
+pub spec fn Track.spans(self, values: [F64]) -> Bool {
+  (every value in values { @low <= value <= @high })
+    and (any value in values { identical(value, @low) })
+    and any value in values { identical(value, @high) }
+}
+
 pub type Motion = still | drifting | swinging
 
 // A number is still if its range is no wider than `noise`. It swings if it has traveled that range

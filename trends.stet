@@ -2,6 +2,7 @@
 
 import ./groups { Norm }
 import ./options { Thresholds }
+import ./progress { are_finite, falls }
 import ./tracks { Track }
 
 // A residual's logarithm in each Norm. It's infinite for a sum that's too large to represent, but
@@ -10,19 +11,27 @@ pub data LogSample { iteration: Int, log_norms: [F64; 3] }
 
 fn LogSample.log(self, norm: Norm) -> F64 { @log_norms[Int(norm)] }
 
+pub spec fn logs_of(samples: [LogSample], norm: Norm) -> [F64] {
+  samples.map(sample => sample.log_norms[Int(norm)])
+}
+
 pub type Trend = falling | level | erratic | rising
 
 // Any norm can show progress, since one may stay level while a healthy solve spreads its residual
 // out. The other trends are those of the norm that the tolerance names.
 pub fn trend(samples: [LogSample], named: Norm, thresholds: Thresholds) -> Trend {
+  claim every norm: Norm {
+    result == :falling or not falls(logs_of(samples, norm), thresholds.log_progress)
+  }
+
   (step, noise) = (thresholds.log_progress, thresholds.noise)
   if Norm.all.any(norm => is_falling(samples, norm, step)) { return :falling }
 
-  (older, newer) = track_halves(samples, sample => sample.log(named))
+  (older, newer) = track_halves(samples, named)
 
   // The match has to be close, or the two halves of a jittery plateau would sometimes pass for one.
   repeats = newer.low.is_near(older.low, noise) and newer.high.is_near(older.high, noise)
-  match track_of(samples, sample => sample.log(named)).motion(2.0 * step) {
+  match track_of(samples, named).motion(2.0 * step) {
     :still => :level
     :swinging => if repeats { :level } else { :erratic }
     :drifting => :rising  // This includes a hump that has only just passed its top.
@@ -32,21 +41,37 @@ pub fn trend(samples: [LogSample], named: Norm, thresholds: Thresholds) -> Trend
 // Compares the window's two halves. Many good solvers fall irregularly, so it's progress if either
 // the lowest or the highest value has fallen. A norm that overflows in either half shows nothing.
 fn is_falling(samples: [LogSample], norm: Norm, step: F64) -> Bool {
-  (older, newer) = track_halves(samples, sample => sample.log(norm))
+  spec logs = logs_of(samples, norm)
+  claim if are_finite(logs) { result == falls(logs, step) }
+
+  (older, newer) = track_halves(samples, norm)
+  proof if are_finite(logs) { extremes_show_fall(logs, older, newer, step) }
   older.high.is_finite()
     and newer.high.is_finite()
     and (older.low - newer.low > step or older.high - newer.high > step)
 }
 
-fn track_halves(samples: [LogSample], value: fn(LogSample) -> F64) -> (Track, Track) {
-  (track_of(samples[..samples.size / 2], value), track_of(samples[samples.size / 2..], value))
+fn track_halves(samples: [LogSample], norm: Norm) -> (Track, Track) {
+  spec logs = logs_of(samples, norm)
+  claim if are_finite(logs) {
+    result.0.spans(logs[..logs.size / 2]) and result.1.spans(logs[logs.size / 2..])
+  }
+
+  (track_of(samples[..samples.size / 2], norm), track_of(samples[samples.size / 2..], norm))
 }
 
-fn track_of(samples: [LogSample], value: fn(LogSample) -> F64) -> Track {
+fn track_of(samples: [LogSample], norm: Norm) -> Track {
   require not samples.is_empty()
+  spec logs = logs_of(samples, norm)
+  claim if are_finite(logs) { result.spans(logs) }
 
-  var track = Track(value(samples[0]))
-  for sample in samples[1..] { track.add(value(sample)) }
+  var track = Track(samples[0].log(norm))
+  for at in 1..samples.size {
+    invariant if are_finite(logs) { track.spans(logs[..at]) }
+
+    track.add(samples[at].log(norm))
+  }
+
   track
 }
 
@@ -83,4 +108,35 @@ fn fitted_slope(samples: [LogSample], norm: Norm) -> F64 {
   }
 
   covariance / variance
+}
+
+proof fn extremes_show_fall(logs: [F64], older: Track, newer: Track, step: F64) {
+  require are_finite(logs)
+    and older.spans(logs[..logs.size / 2])
+    and newer.spans(logs[logs.size / 2..])
+  claim falls(logs, step) == (older.low - newer.low > step or older.high - newer.high > step)
+
+  (first, second) = (logs[..logs.size / 2], logs[logs.size / 2..])
+  prove older.low.is_finite()
+    and older.high.is_finite()
+    and newer.low.is_finite()
+    and newer.high.is_finite()
+  prove every log in first {
+    log - newer.low >= older.low - newer.low and log - newer.high <= older.high - newer.high
+  } by {
+    gaps_keep_order(older.low, log, newer.low)
+    gaps_keep_order(log, older.high, newer.high)
+  }
+
+  prove every log in second {
+    older.low - log <= older.low - newer.low and older.high - log >= older.high - newer.high
+  } by {
+    gaps_keep_order(newer.low, log, older.low)
+    gaps_keep_order(log, newer.high, older.high)
+  }
+}
+
+proof fn gaps_keep_order(low: F64, high: F64, other: F64) {
+  require low <= high and other.is_finite()
+  claim low - other <= high - other and other - high <= other - low
 }

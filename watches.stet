@@ -4,6 +4,7 @@ import ./groups { Group, Tolerance }
 import ./history { History, Step }
 import ./norms { Norms, measure }
 import ./options { Thresholds, Window }
+import ./progress { is_fair_verdict }
 import ./reports { GroupReport, Status }
 
 // One group, where its variables are, and what's remembered about it.
@@ -53,6 +54,9 @@ pub fn Watch.observe(
   context: Context,
 ) -> GroupReport {
   proved require measured.is_of(answer, residual)
+  proved require @goes_by(context.thresholds)
+  claim @goes_by(context.thresholds)
+  claim @tells_of_trend(old self, result, context.thresholds)
   claim @continues(old self, answer, residual)
   claim @is_reported_by(result, answer, residual)
   claim @tells_of_blow_up(old self, result, answer, residual, context)
@@ -195,3 +199,24 @@ pub spec fn Watch.tells_of_blow_up(
         and report.miss / context.thresholds.max_growth
           > max(context.baseline, @group.tolerance.absolute)))
 }
+
+pub spec fn Watch.goes_by(self, thresholds: Thresholds) -> Bool { @history.goes_by(thresholds) }
+
+// Each residual that misses its tolerance is remembered until a blow-up, and those decide the
+// trend.
+pub spec fn Watch.tells_of_trend(
+  self,
+  before: Watch,
+  report: GroupReport,
+  thresholds: Thresholds,
+) -> Bool {
+  (earlier, residuals) = (before.history.residuals, @history.residuals)
+  match report.status {
+    :converged => identical(residuals, earlier)
+    :blown_up => residuals.is_empty()
+    :running | :stalled | :oscillating => identical(residuals, earlier + [report.residual])
+      and is_fair_verdict(report.status, residuals, thresholds)
+  }
+}
+
+pub spec fn Watch.is_new(self) -> Bool { @first_miss is none and @history.residuals.is_empty() }
