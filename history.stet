@@ -9,7 +9,7 @@ import ./followers { Followers }
 import ./groups { Norm }
 import ./norms { Norms }
 import ./options { Thresholds, Window }
-import ./progress { is_fair_verdict, log_in, logs_in }
+import ./progress { has_dropped, is_fair_verdict, log_in, logs_in }
 import ./reports { Status }
 import ./rings { Ring }
 import ./tracks { Motion, Track }
@@ -26,7 +26,7 @@ type Sample {
 }
 
 pub type History {
-  norm: Norm,  // The one that the tolerance names.
+  pub readonly norm: Norm,  // The one that the tolerance names.
   samples: Ring<Sample>,
   // Every sample's, by its number.
   pub readonly residuals: ProofOnly<List<Norms>> = proof_only([]),
@@ -46,12 +46,25 @@ pub type History {
 }
   claim @residuals.size == @count and @first_open <= @count
   claim are_latest(@samples.in_order(), @residuals, @samples.capacity)
+  claim are_floors(@samples.in_order(), @residuals, @samples.capacity)
+  claim is_floor(@lap_low, @residuals, @count - @samples.next, @count)
+  claim is_floor(
+    @last_lap_low,
+    @residuals,
+    @count - @samples.next - @samples.capacity,
+    @count - @samples.next,
+  )
   claim are_logs_until(@logs, @residuals, @count_at_logs)
     and @logs.size == min(@count_at_logs, @samples.capacity)
 
-// A history has to be given the same thresholds throughout.
+// A history has to be given the same thresholds throughout. By those, the largest entry has dropped
+// in every window that's cleared and hasn't ended.
 pub spec fn History.goes_by(self, thresholds: Thresholds) -> Bool {
   @samples.capacity == thresholds.window
+    and 0.0 <= thresholds.kept_low <= 1.0
+    and every start in max(@count - thresholds.window, 0)..@first_open {
+      has_dropped(@residuals, start, thresholds)
+    }
 }
 
 pub fn History.new(norm: Norm, window: Window) -> History {
@@ -69,6 +82,7 @@ pub data Step {
 }
 
 pub inline fn History.record(edit self, step: Step, thresholds: Thresholds) {
+  proved require step.residual_norms.max >= 0.0
   proved require @goes_by(thresholds)
   claim @goes_by(thresholds) and identical(@residuals, old @residuals + [step.residual_norms])
 
@@ -89,6 +103,7 @@ pub inline fn History.record(edit self, step: Step, thresholds: Thresholds) {
     (@lowest_miss, @count_at_lowest) = (step.miss, @count)
   }
 
+  proof drops_remain(old @residuals, residual, thresholds)
   @clear_windows(residual.max, thresholds)
   @fit.add(step.iteration, step.miss)
   @followers.advance(step.answer, step.worst_at, @count - 1 - @first_open)
@@ -102,9 +117,20 @@ fn lower(a: F64, b: F64) -> F64 {
 // A window is falling if a sample in its newer half is well below all of its older half. This goes
 // by the largest entry, since a sum that overflowed later in the window would be left out.
 inline fn History.clear_windows(edit self, largest: F64, thresholds: Thresholds) {
+  proved require @goes_by(thresholds)
+    and @count > 0
+    and identical(largest, @residuals[@count - 1].max)
+  claim @goes_by(thresholds) and identical(self, History { ..old self, first_open: @first_open })
+
   half = thresholds.window / 2
   var open = min(@count - @first_open, thresholds.window)
   while open > half and thresholds.is_clear_progress(@samples.aged(open - half).floor, largest) {
+    invariant 0 <= open <= min(@count, thresholds.window)
+    invariant every start in max(@count - thresholds.window, 0)..@count - open {
+      has_dropped(@residuals, start, thresholds)
+    }
+
+    proof floor_shows_drop(@samples.aged(open - half).floor, @residuals, @count - open, thresholds)
     open -= 1
   }
 
@@ -115,16 +141,23 @@ inline fn History.clear_windows(edit self, largest: F64, thresholds: Thresholds)
 pub inline fn History.diagnose(edit self, answer_max: F64, thresholds: Thresholds) -> Status {
   proved require @goes_by(thresholds)
   claim @goes_by(thresholds) and identical(@residuals, old @residuals)
-  claim is_fair_verdict(result, @residuals, thresholds)
+  claim is_fair_verdict(result, @residuals, @norm, thresholds)
   claim result is :running | :stalled | :oscillating
 
+  // Clearing never hides a stall. A full window is studied unless its largest entry has dropped.
+  claim if @count >= thresholds.window
+      and not has_dropped(@residuals, @count - thresholds.window, thresholds) {
+    History.study returned result
+  }
+
+  proof drop_is_in_window(@residuals, thresholds)
   if @count - @first_open < thresholds.window { :running } else { @study(answer_max, thresholds) }
 }
 
 fn History.study(edit self, answer_max: F64, thresholds: Thresholds) -> Status {
   proved require @goes_by(thresholds) and @count >= thresholds.window
   claim @goes_by(thresholds) and identical(@residuals, old @residuals)
-  claim is_fair_verdict(result, @residuals, thresholds)
+  claim is_fair_verdict(result, @residuals, @norm, thresholds)
   claim result is :running | :stalled | :oscillating
 
   @update_logs()

@@ -30,3 +30,47 @@ proof fn logs_match(logs: [LogSample], residuals: [Norms]) {
   claim identical(trends.logs_of(logs, :l2), logs_in(window, :l2))
   claim identical(trends.logs_of(logs, :max), logs_in(window, :max))
 }
+
+// No residual from `start` to `end` has a lower `max` norm.
+spec fn is_floor(floor: F64, residuals: [Norms], start: Int, end: Int) -> Bool {
+  floor >= 0.0 and every i, residual in residuals {
+    if start <= i < end { floor <= residual.max }
+  }
+}
+
+spec fn are_floors(samples: [Sample], residuals: [Norms], window: Int) -> Bool {
+  every i, sample in samples {
+    end = residuals.size - samples.size + i + 1
+    is_floor(sample.floor, residuals, end - window, end)
+  }
+}
+
+proof fn floor_shows_drop(floor: F64, residuals: [Norms], start: Int, thresholds: Thresholds) {
+  spec middle = start + thresholds.window / 2
+
+  require start >= 0 and middle < residuals.size and 0.0 <= thresholds.kept_low <= 1.0
+  require is_floor(floor, residuals, start, middle)
+  require 0.0 <= residuals[residuals.size - 1].max < floor * thresholds.kept_low
+
+  claim has_dropped(residuals, start, thresholds)
+
+  prove thresholds.kept_low > 0.0
+  prove every older in start..middle {
+    floor * thresholds.kept_low <= residuals[older].max * thresholds.kept_low
+  }
+}
+
+proof fn drops_remain(residuals: [Norms], next: Norms, thresholds: Thresholds) {
+  claim every start in 0..residuals.size {
+    if has_dropped(residuals, start, thresholds) {
+      has_dropped(residuals + [next], start, thresholds)
+    }
+  }
+}
+
+proof fn drop_is_in_window(residuals: [Norms], thresholds: Thresholds) {
+  spec start = residuals.size - thresholds.window
+  claim if start >= 0 and has_dropped(residuals, start, thresholds) {
+    has_dropped(residuals[start..], 0, thresholds)
+  }
+}

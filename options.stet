@@ -58,6 +58,7 @@ pub spec fn Thresholds.follows(self, options: Options) -> Bool {
     and @noise == options.noise
     and @max_growth == options.max_growth
     and identical(@log_progress, -(-options.min_progress).log1p())
+    and 0.0 <= @kept_low <= 1.0 - options.min_progress
 }
 
 // No float's logarithm is off by more than 1.2e-13.

@@ -7,12 +7,48 @@ import ./options { Thresholds }
 import ./reports { Status }
 
 // `residuals` are those that have missed their tolerance since the last blow-up, oldest first.
-pub spec fn is_fair_verdict(status: Status, residuals: [Norms], thresholds: Thresholds) -> Bool {
+pub spec fn is_fair_verdict(
+  status: Status,
+  residuals: [Norms],
+  named: Norm,
+  thresholds: Thresholds,
+) -> Bool {
   opaque
 
   if residuals.size < thresholds.window { return status == :running }
   window = residuals[residuals.size - thresholds.window..]
-  status == :running or not has_falling_norm(window, thresholds.log_progress)
+  if status == :running {
+    not is_stuck(window, named, thresholds)
+  } else {
+    not has_falling_norm(window, thresholds.log_progress)
+  }
+}
+
+// The named norm is level, and none has fallen, whether by its logarithms or by a ratio. The
+// prover knows nothing about `ln`, so it can't see that those two agree.
+spec fn is_stuck(window: [Norms], named: Norm, thresholds: Thresholds) -> Bool {
+  (every norm: Norm { are_of_positives(logs_in(window, norm)) })
+    and is_level(logs_in(window, named), thresholds.log_progress)
+    and not has_falling_norm(window, thresholds.log_progress)
+    and not has_dropped(window, 0, thresholds)
+}
+
+pub spec fn is_level(logs: [F64], step: F64) -> Bool {
+  every a in logs {
+    every b in logs { a - b <= 2.0 * step }
+  }
+}
+
+// In the window that begins at `start`, some newer largest entry is well below all the older ones.
+pub spec fn has_dropped(residuals: [Norms], start: Int, thresholds: Thresholds) -> Bool {
+  opaque
+
+  middle = start + thresholds.window / 2
+  start >= 0 and any newer in middle..residuals.size {
+    every older in start..middle {
+      residuals[newer].max < residuals[older].max * thresholds.kept_low
+    }
+  }
 }
 
 spec fn has_falling_norm(window: [Norms], step: F64) -> Bool {
@@ -37,6 +73,11 @@ pub spec fn falls(logs: [F64], step: F64) -> Bool {
 
 pub spec fn are_finite(logs: [F64]) -> Bool {
   every log in logs { log.is_finite() }
+}
+
+// The numbers may be infinite, but not zero or NaN.
+pub spec fn are_of_positives(logs: [F64]) -> Bool {
+  every log in logs { log > -F64.infinity() }
 }
 
 pub spec fn logs_in(window: [Norms], norm: Norm) -> [F64] {

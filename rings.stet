@@ -1,6 +1,10 @@
 // Keeps the last few items that it was given, without ever moving them.
 
-pub type Ring<T: Plain> { pub readonly capacity: Size, items: List<T> = [], next: Size = 0 }
+pub type Ring<T: Plain> {
+  pub readonly capacity: Size,
+  items: List<T> = [],
+  pub readonly next: Size = 0,
+}
   claim @capacity > 0 and @next <= @items.size <= @capacity
   claim @next == @items.size or (@next > 0 and @items.size == @capacity)
 
@@ -30,6 +34,7 @@ pub inline fn Ring.push(edit self, item: T) {
   spec before = (old self).in_order()
   spec kept = if before.size == old @capacity { before[1..] } else { before }
   claim identical(@in_order(), kept + [item])
+  claim @next == if old @next == @capacity { 1 } else { old @next + 1 }
 
   if @has_finished_lap() { @next = 0 }
   if @next < @items.size {

@@ -2,7 +2,7 @@
 
 import ./groups { Norm }
 import ./options { Thresholds }
-import ./progress { are_finite, falls }
+import ./progress { are_finite, are_of_positives, falls, is_level }
 import ./tracks { Track }
 
 // A residual's logarithm in each Norm. It's infinite for a sum that's too large to represent, but
@@ -24,6 +24,14 @@ pub fn trend(samples: [LogSample], named: Norm, thresholds: Thresholds) -> Trend
     result == :falling or not falls(logs_of(samples, norm), thresholds.log_progress)
   }
 
+  claim if every norm: Norm {
+    are_of_positives(logs_of(samples, norm))
+      and not falls(logs_of(samples, norm), thresholds.log_progress)
+  } {
+    result != :falling
+      and (result == :level or not is_level(logs_of(samples, named), thresholds.log_progress))
+  }
+
   (step, noise) = (thresholds.log_progress, thresholds.noise)
   if Norm.all.any(norm => is_falling(samples, norm, step)) { return :falling }
 
@@ -42,7 +50,7 @@ pub fn trend(samples: [LogSample], named: Norm, thresholds: Thresholds) -> Trend
 // the lowest or the highest value has fallen. A norm that overflows in either half shows nothing.
 fn is_falling(samples: [LogSample], norm: Norm, step: F64) -> Bool {
   spec logs = logs_of(samples, norm)
-  claim if are_finite(logs) { result == falls(logs, step) }
+  claim if are_of_positives(logs) { result == falls(logs, step) }
 
   (older, newer) = track_halves(samples, norm)
   proof if are_finite(logs) { extremes_show_fall(logs, older, newer, step) }
@@ -53,7 +61,7 @@ fn is_falling(samples: [LogSample], norm: Norm, step: F64) -> Bool {
 
 fn track_halves(samples: [LogSample], norm: Norm) -> (Track, Track) {
   spec logs = logs_of(samples, norm)
-  claim if are_finite(logs) {
+  claim if are_of_positives(logs) {
     result.0.spans(logs[..logs.size / 2]) and result.1.spans(logs[logs.size / 2..])
   }
 
@@ -63,11 +71,11 @@ fn track_halves(samples: [LogSample], norm: Norm) -> (Track, Track) {
 fn track_of(samples: [LogSample], norm: Norm) -> Track {
   require not samples.is_empty()
   spec logs = logs_of(samples, norm)
-  claim if are_finite(logs) { result.spans(logs) }
+  claim if are_of_positives(logs) { result.spans(logs) }
 
   var track = Track(samples[0].log(norm))
   for at in 1..samples.size {
-    invariant if are_finite(logs) { track.spans(logs[..at]) }
+    invariant if are_of_positives(logs) { track.spans(logs[..at]) }
 
     track.add(samples[at].log(norm))
   }

@@ -16,7 +16,7 @@ pub type Watch {
   log_limit: F64 = 0.0,  // It's set along with `first_miss`.
   history: History,
 }
-  claim @group.tolerance.is_valid()
+  claim @group.tolerance.is_valid() and @history.norm == @group.tolerance.norm
   claim if @first_miss is some(first) { first.is_finite() }
 
 // What all the groups share at one iteration. Growth is measured from `baseline`.
@@ -42,7 +42,9 @@ pub spec fn Measured.is_of(self, answer: [F64], residual: [F64]) -> Bool {
 
 // This repeats some of `measure`'s claims, since a proof only gets those where code has called it.
 spec fn are_norms_of(found: Norms, xs: [F64]) -> Bool {
-  identical(found, measure(xs)) and found.has_finite_entries() == xs.all(x => x.is_finite())
+  identical(found, measure(xs))
+    and found.has_finite_entries() == xs.all(x => x.is_finite())
+    and not found.max < 0.0
 }
 
 // The vectors hold just this group's entries.
@@ -215,7 +217,7 @@ pub spec fn Watch.tells_of_trend(
     :converged => identical(residuals, earlier)
     :blown_up => residuals.is_empty()
     :running | :stalled | :oscillating => identical(residuals, earlier + [report.residual])
-      and is_fair_verdict(report.status, residuals, thresholds)
+      and is_fair_verdict(report.status, residuals, @group.tolerance.norm, thresholds)
   }
 }
 
