@@ -4,6 +4,7 @@ pub module
 
 import parallel
 import ./groups
+import ./history { next_count }
 import ./norms { measure }
 import ./options as option { Thresholds }
 import ./reports { summarize }
@@ -45,7 +46,7 @@ WrongSize is Shown {
 }
 
 // Follows one solve. It keeps no copy of the vectors that it's shown.
-pub type Monitor { watches: List<Watch>, size: Size, thresholds: Thresholds, iteration: Int = 0 }
+pub type Monitor { watches: List<Watch>, size: Size, thresholds: Thresholds, iteration: Size = 0 }
   // No variable escapes being checked.
   claim covers(@watches, @size)
   claim every watch in @watches { watch.goes_by(@thresholds) }
@@ -61,6 +62,7 @@ spec fn covers(all: [Watch], size: Int) -> Bool {
 // The groups divide up the variables in order, so each variable is in exactly one.
 pub fn Monitor.new(groups_in_order: [Group], options: Options = Options {}) -> Monitor
     fails SetupError {
+  claim never panics
   claim if succeeds {
     result.watches.size == groups_in_order.size and every i, watch in result.watches {
       identical(watch.group, groups_in_order[i]) and watch.is_new()
@@ -87,6 +89,8 @@ pub fn Monitor.new(groups_in_order: [Group], options: Options = Options {}) -> M
 
 // Call this once for each iteration, starting with the first guess. A failure changes nothing.
 pub fn Monitor.observe(edit self, answer: [F64], residual: [F64]) -> Report fails WrongSize {
+  claim never panics except [next_count]
+  claim terminates
   claim fails == (answer.size != @size or residual.size != @size)
   claim if fails { identical(self, old self) }
   claim @size == old @size and @watches.size == (old @watches).size
@@ -139,7 +143,7 @@ pub fn Monitor.observe(edit self, answer: [F64], residual: [F64]) -> Report fail
     found.push(watch.observe(watch.part_of(answer), watch.part_of(residual), measured[at], context))
   }
 
-  @iteration += 1
+  @iteration = next_count(@iteration)
   summarize(context.iteration, found)
 }
 

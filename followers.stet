@@ -22,15 +22,39 @@ type Row {
 // The newest row has `filled` followers, and the others are full.
 pub type Followers { rows: Ring<Row>, filled: Int where 0 <= it <= lanes = lanes }
 
+// It has the last `window` of `count` followers, and each one's position is below `size`.
+pub spec fn Followers.are_ready(self, count: Int, window: Int, size: Int) -> Bool {
+  (@rows.capacity - 1) * lanes + 1 >= window and @kept() >= min(count, window) and @are_within(size)
+}
+
+pub spec fn Followers.kept(self) -> Int { (@rows.size() - 1) * lanes + @filled }
+
+pub spec fn Followers.are_within(self, size: Int) -> Bool {
+  every row in @rows.unordered() {
+    every k in 0..lanes { row.position[k] < size }
+  }
+}
+
 pub fn Followers.new(window: Window) -> Followers {
   Followers { rows: Ring.new(1 + (window - 1).ceil_div(lanes)) }
 }
 
 // Shows the answer to at least the newest `wanted` followers, and starts another at `position`.
 pub simd fn Followers.advance(edit self, answer: [F64], position: Size, wanted: Size) {
+  proved require position < answer.size and wanted <= @kept() and @are_within(answer.size)
+  claim never panics
+  claim @are_within(answer.size) and @rows.capacity == old @rows.capacity
+  claim @kept() > min((old self).kept(), (@rows.capacity - 1) * lanes)
+
   simd.enable_gathers()
   simd512.enable()
-  for age in 0..(wanted + 2 * lanes - 1 - @filled) / lanes { @rows.aged(age).add(answer) }
+  for age in 0..(wanted + 2 * lanes - 1 - @filled) / lanes {
+    invariant @are_within(answer.size)
+      and @rows.size() == (old @rows).size()
+      and @rows.capacity == old @rows.capacity
+
+    @rows.aged(age).add(answer)
+  }
 
   if @filled == lanes {
     @rows.push(Row {})
@@ -45,6 +69,8 @@ pub simd fn Followers.advance(edit self, answer: [F64], position: Size, wanted: 
 }
 
 inline fn Row.add(edit self, answer: [F64]) {
+  claim @position == old @position
+
   var next = [0.0; lanes]
   for k in 0..lanes { next[k] = answer[@position[k]] }
   for k in 0..lanes {

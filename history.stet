@@ -26,7 +26,8 @@ type Sample {
 }
 
 pub type History {
-  pub readonly norm: Norm,  // The one that the tolerance names.
+  pub readonly norm: Norm,             // The one that the tolerance names.
+  pub readonly size: ProofOnly<Size>,  // How many variables the group has.
   samples: Ring<Sample>,
   // Every sample's, by its number.
   pub readonly residuals: ProofOnly<List<Norms>> = proof_only([]),
@@ -57,9 +58,13 @@ pub type History {
   claim are_logs_until(@logs, @residuals, @count_at_logs)
     and @logs.size == min(@count_at_logs, @samples.capacity)
 
-// A history has to be given the same thresholds throughout. By those, the largest entry has dropped
-// in every window that's cleared and hasn't ended.
+// A history has to be given the same thresholds throughout.
 pub spec fn History.goes_by(self, thresholds: Thresholds) -> Bool {
+  @has_cleared_by(thresholds) and @followers.are_ready(@count, thresholds.window, @size)
+}
+
+// The largest entry has dropped in every window that's cleared and hasn't ended.
+spec fn History.has_cleared_by(self, thresholds: Thresholds) -> Bool {
   @samples.capacity == thresholds.window
     and 0.0 <= thresholds.kept_low <= 1.0
     and every start in max(@count - thresholds.window, 0)..@first_open {
@@ -67,8 +72,14 @@ pub spec fn History.goes_by(self, thresholds: Thresholds) -> Bool {
     }
 }
 
-pub fn History.new(norm: Norm, window: Window) -> History {
-  History { norm, samples: Ring.new(window), fit: Fit(window / 2), followers: Followers(window) }
+pub fn History.new(norm: Norm, size: Size, window: Window) -> History {
+  History {
+    norm,
+    size: proof_only(size),
+    samples: Ring.new(window),
+    fit: Fit(window / 2),
+    followers: Followers(window),
+  }
 }
 
 // An iteration that missed its tolerance. Its entries and its miss are finite.
@@ -83,6 +94,9 @@ pub data Step {
 
 pub inline fn History.record(edit self, step: Step, thresholds: Thresholds) {
   proved require step.residual_norms.max >= 0.0
+    and step.worst_at < step.answer.size
+    and step.answer.size == @size
+  claim never panics except [next_count]
   proved require @goes_by(thresholds)
   claim @goes_by(thresholds) and identical(@residuals, old @residuals + [step.residual_norms])
 
@@ -97,7 +111,7 @@ pub inline fn History.record(edit self, step: Step, thresholds: Thresholds) {
     answer_norm: lower(step.answer_norms.l2, F64.max_value()),
   })
 
-  @count += 1
+  @count = next_count(@count)
   @residuals = proof_only(@residuals + [residual])
   if thresholds.is_progress(@lowest_miss, step.miss) {
     (@lowest_miss, @count_at_lowest) = (step.miss, @count)
@@ -109,6 +123,9 @@ pub inline fn History.record(edit self, step: Step, thresholds: Thresholds) {
   @followers.advance(step.answer, step.worst_at, @count - 1 - @first_open)
 }
 
+// This panics after 2^56 iterations. It has a name so that claims can allow that one panic.
+pub inline fn next_count(count: Size) -> Size { count + 1 }
+
 // Unlike `min`, this doesn't pay for a test for NaN.
 fn lower(a: F64, b: F64) -> F64 {
   if a < b { a } else { b }
@@ -117,10 +134,13 @@ fn lower(a: F64, b: F64) -> F64 {
 // A window is falling if a sample in its newer half is well below all of its older half. This goes
 // by the largest entry, since a sum that overflowed later in the window would be left out.
 inline fn History.clear_windows(edit self, largest: F64, thresholds: Thresholds) {
-  proved require @goes_by(thresholds)
-    and @count > 0
+  proved require @has_cleared_by(thresholds)
+    and @first_open < @count
     and identical(largest, @residuals[@count - 1].max)
-  claim @goes_by(thresholds) and identical(self, History { ..old self, first_open: @first_open })
+  claim @has_cleared_by(thresholds)
+    and identical(self, History { ..old self, first_open: @first_open })
+  claim 0 < @count - @first_open <= thresholds.window
+  claim never panics
 
   half = thresholds.window / 2
   var open = min(@count - @first_open, thresholds.window)
@@ -156,6 +176,7 @@ pub inline fn History.diagnose(edit self, answer_max: F64, thresholds: Threshold
 
 fn History.study(edit self, answer_max: F64, thresholds: Thresholds) -> Status {
   proved require @goes_by(thresholds) and @count >= thresholds.window
+  claim never panics
   claim @goes_by(thresholds) and identical(@residuals, old @residuals)
   claim is_fair_verdict(result, @residuals, @norm, thresholds)
   claim result is :running | :stalled | :oscillating
@@ -213,6 +234,7 @@ fn History.fit_in_full(edit self, log_limit: F64, span: Size) -> Int? {
 // Logarithms are slow, so each is taken at most once, and only if it's needed.
 fn History.update_logs(edit self) {
   claim identical(self, History { ..old self, logs: @logs, count_at_logs: @count })
+  claim never panics
 
   size = @samples.size()
   missing = min(@count - @count_at_logs, size)

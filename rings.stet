@@ -23,6 +23,8 @@ pub spec fn Ring.in_order(self) -> [T] {
 
 pub fn Ring.size(self) -> Size { @items.size }
 
+pub spec fn Ring.unordered(self) -> [T] { @items }
+
 // Whether the number of items pushed is a positive multiple of the capacity.
 pub fn Ring.has_finished_lap(self) -> Bool { @next == @capacity }
 

@@ -1,7 +1,7 @@
 // Judges one group at each iteration.
 
 import ./groups { Group, Tolerance }
-import ./history { History, Step }
+import ./history { History, Step, next_count }
 import ./norms { Norms, measure }
 import ./options { Thresholds, Window }
 import ./progress { is_fair_verdict }
@@ -16,7 +16,8 @@ pub type Watch {
   log_limit: F64 = 0.0,  // It's set along with `first_miss`.
   history: History,
 }
-  claim @group.tolerance.is_valid() and @history.norm == @group.tolerance.norm
+  claim @group.tolerance.is_valid()
+  claim @history.norm == @group.tolerance.norm and @history.size == @group.size
   claim if @first_miss is some(first) { first.is_finite() }
 
 // What all the groups share at one iteration. Growth is measured from `baseline`.
@@ -25,7 +26,7 @@ pub data Context { iteration: Int, baseline: F64, thresholds: Thresholds }
 pub fn Watch.new(take group: Group, start: Size, end: Size, window: Window) -> Watch {
   proved require group.tolerance.is_valid()
 
-  Watch { group, start, end, history: History(group.tolerance.norm, window) }
+  Watch { group, start, end, history: History(group.tolerance.norm, group.size, window) }
 }
 
 pub fn Watch.part_of(self, vector: [F64]) -> [F64] {
@@ -45,6 +46,11 @@ spec fn are_norms_of(found: Norms, xs: [F64]) -> Bool {
   identical(found, measure(xs))
     and found.has_finite_entries() == xs.all(x => x.is_finite())
     and not found.max < 0.0
+    and if found.worst is some(worst) {
+      worst.position < xs.size
+    } else {
+      found.l1 == 0.0 and found.l2 == 0.0 and found.max == 0.0
+    }
 }
 
 // The vectors hold just this group's entries.
@@ -56,7 +62,9 @@ pub fn Watch.observe(
   context: Context,
 ) -> GroupReport {
   proved require measured.is_of(answer, residual)
+  proved require answer.size == @group.size and residual.size == @group.size
   proved require @goes_by(context.thresholds)
+  claim never panics except [next_count]
   claim @goes_by(context.thresholds)
   claim @tells_of_trend(old self, result, context.thresholds)
   claim @continues(old self, answer, residual)
@@ -99,7 +107,7 @@ pub fn Watch.observe(
     }
   } else {
     // A solver that carries on will have started again from somewhere else.
-    @history = History(@group.tolerance.norm, context.thresholds.window)
+    @history = History(@group.tolerance.norm, @group.size, context.thresholds.window)
   }
 
   GroupReport {
