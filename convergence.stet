@@ -138,8 +138,6 @@ pub fn Monitor.observe(edit self, answer: [F64], residual: [F64]) -> Report fail
       is_judged(@watches[i], (old @watches)[i], found[i], answer, residual, context)
     }
 
-    invariant every i in at..@watches.size { identical(@watches[i], (old @watches)[i]) }
-
     found.push(watch.observe(watch.part_of(answer), watch.part_of(residual), measured[at], context))
   }
 

@@ -156,7 +156,6 @@ proof fn moment_loses(logs: [RoughLog]) {
   claim moment_of(logs[1..]) == moment_of(logs) + (logs.size - 1) * logs[0] - logs[1..].sum()
 
   if logs.size > 1 { moment_loses(logs[..logs.size - 1]) }
-  prove logs.sum() == logs[0] + logs[1..].sum()
 }
 
 proof fn sums_fit(logs: [RoughLog]) {

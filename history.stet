@@ -123,7 +123,7 @@ pub inline fn History.record(edit self, step: Step, thresholds: Thresholds) {
   @followers.advance(step.answer, step.worst_at, @count - 1 - @first_open)
 }
 
-// This panics after 2^56 iterations. It has a name so that claims can allow that one panic.
+// This panics after 2^56 iterations. It has a name so that claims can allow just that panic.
 pub inline fn next_count(count: Size) -> Size { count + 1 }
 
 // Unlike `min`, this doesn't pay for a test for NaN.
@@ -145,7 +145,7 @@ inline fn History.clear_windows(edit self, largest: F64, thresholds: Thresholds)
   half = thresholds.window / 2
   var open = min(@count - @first_open, thresholds.window)
   while open > half and thresholds.is_clear_progress(@samples.aged(open - half).floor, largest) {
-    invariant 0 <= open <= min(@count, thresholds.window)
+    // Each pass clears the oldest open window, by the floor at the end of its older half.
     invariant every start in max(@count - thresholds.window, 0)..@count - open {
       has_dropped(@residuals, start, thresholds)
     }

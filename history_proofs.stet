@@ -54,7 +54,6 @@ proof fn floor_shows_drop(floor: F64, residuals: [Norms], start: Int, thresholds
 
   claim has_dropped(residuals, start, thresholds)
 
-  prove thresholds.kept_low > 0.0
   prove every older in start..middle {
     floor * thresholds.kept_low <= residuals[older].max * thresholds.kept_low
   }

@@ -125,14 +125,9 @@ proof fn extremes_show_fall(logs: [F64], older: Track, newer: Track, step: F64) 
   claim falls(logs, step) == (older.low - newer.low > step or older.high - newer.high > step)
 
   (first, second) = (logs[..logs.size / 2], logs[logs.size / 2..])
-  prove older.low.is_finite()
-    and older.high.is_finite()
-    and newer.low.is_finite()
-    and newer.high.is_finite()
   prove every log in first {
     log - newer.low >= older.low - newer.low and log - newer.high <= older.high - newer.high
   } by {
-    gaps_keep_order(older.low, log, newer.low)
     gaps_keep_order(log, older.high, newer.high)
   }
 

@@ -70,7 +70,6 @@ proof fn products_keep_order(a: F64, b: F64) {
 proof fn sums_keep_order(a: F64, b: F64, most_a: F64, most_b: F64) {
   claim if 0.0 <= a <= most_a and 0.0 <= b <= most_b { 0.0 <= a + b <= most_a + most_b } by {
     prove a + b <= most_a + b
-    prove most_a + b <= most_a + most_b
   }
 }
 
@@ -118,8 +117,8 @@ pub proof fn lanes_ceiling_holds(sum: F64, lane: F64, largest_term: F64, count: 
   claim not lanes_ceiling(largest_term, 16) > ceiling(largest_term, :whole)
 
   sums_keep_order(sum, lane, lanes_ceiling(largest_term, count), ceiling(largest_term, :lane))
-  prove repeated(low_lane, 16) == 16.0 * low_lane by { unfold repeated(low_lane, 16) 17 }
-  prove repeated(high_lane, 16) == 16.0 * high_lane by { unfold repeated(high_lane, 16) 17 }
+  prove repeated(low_lane, 16) == 16.0 * low_lane
+  prove repeated(high_lane, 16) == 16.0 * high_lane
 }
 
 // Bounds on the largest entry give bounds on the Euclidean norm.
@@ -134,7 +133,6 @@ pub proof fn root_is_between(low: F64, largest: F64, high: F64, squares: F64, sc
 
   squares_keep_order(low, largest, scale)
   squares_keep_order(largest, high, scale)
-  prove 0.0 <= least <= squares <= most
   roots_keep_order(least, squares, factor)
   roots_keep_order(squares, most, factor)
 }

@@ -93,8 +93,6 @@ pub simd fn scaled_squares(xs: [F64], scale: F64) -> F64 {
 
   var running = RunningTotals {}
   for start in 0..xs.size by block_size {
-    invariant running.has_swept(xs, scale, start)
-
     running.add_block(total_block(xs, scale, start), xs, scale, start)
   }
 
@@ -171,8 +169,6 @@ simd fn sweep_blocks(xs: [F64]) -> Totals {
 
   var running = RunningTotals {}
   for start in 0..xs.size by block_size {
-    invariant running.has_swept(xs, unscaled, start)
-
     running.add_block(total_block(xs, unscaled, start), xs, unscaled, start)
   }
 
@@ -191,8 +187,6 @@ fn sweep_in_parallel(xs: [F64]) -> Totals {
 
   var running = RunningTotals {}
   for start in 0..xs.size by batch_size {
-    invariant running.has_swept(xs, unscaled, start)
-
     count = min(batch_size, xs.size - start).ceil_div(block_size)
     blocks = parallel.filled_by(count, i => block_at(xs, start + i * block_size))
     running.add_blocks(blocks, xs, start)
@@ -216,11 +210,7 @@ simd fn RunningTotals.add_blocks(edit self, blocks: [LaneTotals], xs: [F64], sta
 
   claim @has_swept(xs, unscaled, start + blocks.size * block_size)
 
-  for i, block in blocks {
-    invariant @has_swept(xs, unscaled, start + i * block_size)
-
-    @add_block(block, xs, unscaled, start + i * block_size)
-  }
+  for i, block in blocks { @add_block(block, xs, unscaled, start + i * block_size) }
 }
 
 type LaneTotals {
@@ -252,8 +242,8 @@ inline fn total_block(xs: [F64], scale: F64?, start: Size) -> LaneTotals {
   end = min(start + block_size, xs.size)
   var totals = LaneTotals {}, at = start
   while at + lanes <= end {
-    invariant at % lanes == 0 and start <= at <= end
-    invariant totals.covers(xs, scale, start, at, :block)
+    // Rows begin at multiples of `lanes`, which is what puts each entry in its own lane.
+    invariant at % lanes == 0 and totals.covers(xs, scale, start, at, :block)
 
     xs.prefetch(at + prefetch_distance)
     xs.prefetch(at + prefetch_distance + lanes / 2)
@@ -319,6 +309,7 @@ inline fn LaneTotals.joined(self, largest_at: Size) -> Totals {
 }
 
 // The totals so far, and the start of the row or block in which each lane first had its largest.
+// The methods that add to it take `xs` and `scale` only for their claims.
 type RunningTotals { totals: LaneTotals = LaneTotals {}, starts: [Int; lanes] = [0; lanes] }
 
 // It's all one loop because separate ones would need more registers than AVX2 has.
@@ -379,8 +370,8 @@ inline fn RunningTotals.earliest_largest(self) -> Size {
   for k in 0..8 { two[k] = larger(four[k], four[k ^ 2]) }
   for k in 0..8 { one[k] = larger(two[k], two[k ^ 1]) }
 
-  prove every k in 0..8 { one[k] == one[0] } by { cases k }
-  prove every k in 0..lanes { @totals.largest[k] <= one[0] } by { cases k }
+  prove every k in 0..8 { one[k] == one[0] }
+  prove every k in 0..lanes { @totals.largest[k] <= one[0] }
   prove any k in 0..lanes { @totals.largest[k] == one[0] }
 
   var first = Int.max_value()

@@ -207,12 +207,6 @@ proof fn row_is_covered(
 
   prove every i, x in xs {
     if start <= i < at + lanes { now.lane(i % lanes).counts(x, scale) }
-  } by {
-    prove if i < at {
-      before.lane(i % lanes).counts(x, scale)
-    } else {
-      identical(x, row[i % lanes])
-    }
   }
 }
 
@@ -283,8 +277,6 @@ proof fn lanes_are_joined(running: RunningTotals, xs: [F64], scale: F64?) {
   prove every k in 0..lanes {
     is_in_range(running.totals.magnitudes[k], xs, peak(xs), :lane)
       and is_in_range(running.totals.squares[k], xs, square(peak(xs), scale), :lane)
-  } by {
-    prove running.totals.lane(k).fits(xs, scale, :lane)
   }
 
   prove every i, x in xs {
@@ -296,7 +288,6 @@ proof fn lanes_are_joined(running: RunningTotals, xs: [F64], scale: F64?) {
   if not has_nan(xs) {
     lanes_stay_under(running.totals.magnitudes, lanes, peak(xs))
     lanes_stay_under(running.totals.squares, lanes, square(peak(xs), scale))
-    prove xs[0].abs() <= peak(xs)
     prove every x in xs {
       if x.abs() == peak(xs) { square(peak(xs), scale) <= squares }
     } by {
