@@ -114,25 +114,48 @@ bench/jobs.stet times the package's share of whole solves. These are averages on
 | `small`: 20,000 solves of 265 variables in four groups | 2.3 s | 0.73 µs |
 
 ## What's proved
-These hold for every call that returns. They take the norms from `measure`, which is only tested.
-- `converged` is reported exactly when every group's norms show finite values and meet that group's
-  own tolerance. If any group's norms show a value that isn't finite, the status is `blown_up`.
+Of `measure`, for a vector of any length:
+- The worst entry and its position are those of a plain scan, and no NaN or infinity is missed.
+- If no entry is above 1e270 in magnitude, both sums are finite, and they're zero only if every
+  entry is. With larger finite entries, a sum is infinite only if it still is when it's redone
+  exactly. That exact sum is only tested, and so is every sum's accuracy.
+
+Of the monitor, which goes by the norms that `measure` returns:
+- `converged` is reported exactly when every group's entries are finite and its residual's norm is
+  finite and meets its own tolerance. A group is `blown_up` exactly when the table above says so.
 - Every variable is in exactly one group, and each group is judged on its own entries.
-- A relative tolerance always refers to the group's first finite iteration.
-- A lagging group is named unless all have converged, and no group has a graver status.
+- A group's `miss` is its residual in the norm that its tolerance names, and its `limit` is the
+  looser of its two tolerances. A relative one always refers to the group's first finite iteration.
+- `remaining` is 0 exactly when the group, or the whole solve, has converged. It's none for one that
+  has stalled, is oscillating or has blown up, and otherwise it's none or at least 1.
+- No group is called stalled or oscillating before it has had a whole window, or while any norm of
+  its residual is falling.
+- A group is called stalled or oscillating if no norm is falling in its window, and the logarithm of
+  its tolerance's norm varies by at most twice the least fall that counts as progress. A full window
+  only goes unstudied if its largest entry has fallen by more than `min_progress`.
+- A lagging group is named unless all have converged. No group has a graver status, or the same
+  status and a longer estimate.
 - `observe` fails only for a vector of the wrong size, and then changes nothing.
 
+The two points on stalls compare the logarithms of norms, and the prover knows nothing about `ln`.
+That a positive, finite norm has a finite logarithm is only tested. So is that a fall which is clear
+by its ratio also shows in the logarithms.
+
+`measure` and `observe` always end. Neither they nor `Monitor(…)` can panic, except that a monitor
+can't count past 2^56 iterations. That doesn't cover running out of memory.
+
 ## What's only tested
-- The worst entry and its position match a plain scan, and no NaN or infinity is missed.
-- The sums match plain ones to within rounding at every scale, and don't overflow if they can be
-  represented, even within a rounding of the largest float. A tolerance is compared with the rounded
-  norm.
-- No group is called stalled or oscillating while any norm of its residual is falling, and a
-  residual that repeats in less than half a window is reported within one. Both are tried on drawn
-  histories.
-- Stalls, oscillations, growth, the estimate and the choice among groups of the same status, on
-  made-up histories and on Newton's method, Jacobi, Gauss-Seidel, over-relaxation and conjugate
-  gradients.
+- The sums match plain ones to within rounding at every scale, and are never less than the largest
+  entry. They don't overflow even within a rounding of the largest float. A tolerance is compared
+  with the rounded norm.
+- A residual that repeats in less than half a window is reported within one, and one that's only
+  noise is reported in the end. Both are tried on drawn histories.
+- Whether a stuck group is `stalled` or `oscillating`, a running group's estimate, and the choice
+  among groups with the same status and estimate. These are tried on made-up histories and on
+  Newton's method, Jacobi, Gauss-Seidel, over-relaxation and conjugate gradients.
 - The shortcuts change no answer. Statuses, estimates and the lagging group are compared with a
   plain history on real and drawn solves, and unscaled sums with a plain loop, to the last bit.
-- Bad groups and options are refused. Indexes are checked at run time.
+- The estimate from running sums is the full fit's, in drawn windows up to the widest that uses
+  them. It's proved that those sums never drift or overflow, but not that their margin for error is
+  wide enough.
+- Good groups and options are accepted, and bad ones are refused.

@@ -104,6 +104,7 @@ pub fn Monitor.observe(edit self, answer: [F64], residual: [F64]) -> Report fail
     result.is_consistent() and result.groups.size == @watches.size
   }
 
+  // Each group's report follows from its own entries and history, in the terms of watches.stet.
   claim if succeeds {
     every i, watch in @watches {
       is_judged(watch, (old @watches)[i], result.groups[i], answer, residual, (old self).context())

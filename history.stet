@@ -29,7 +29,7 @@ pub type History {
   pub readonly norm: Norm,             // The one that the tolerance names.
   pub readonly size: ProofOnly<Size>,  // How many variables the group has.
   samples: Ring<Sample>,
-  // Every sample's, by its number.
+  // Every sample's residual, for claims to refer to.
   pub readonly residuals: ProofOnly<List<Norms>> = proof_only([]),
   count: Size = 0,
   first_open: Size = 0,  // Every window before this one is cleared, or has ended.
@@ -96,8 +96,8 @@ pub inline fn History.record(edit self, step: Step, thresholds: Thresholds) {
   proved require step.residual_norms.max >= 0.0
     and step.worst_at < step.answer.size
     and step.answer.size == @size
-  claim never panics except [next_count]
   proved require @goes_by(thresholds)
+  claim never panics except [next_count]
   claim @goes_by(thresholds) and identical(@residuals, old @residuals + [step.residual_norms])
 
   residual = step.residual_norms

@@ -51,6 +51,7 @@ pub fn measure(xs: [F64]) -> Norms {
   claim result.has_finite_entries()
     or (identical(result.l1, result.max) and identical(result.l2, result.max))
 
+  // The prover can't follow an exact sum, or see that a square's root rounds back exactly.
   tested claim result.max.is_nan() or (result.max <= result.l1 and result.max <= result.l2)
 
   if xs.is_empty() { return Norms { l1: 0.0, l2: 0.0, max: 0.0, worst: none } }
