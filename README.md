@@ -130,9 +130,9 @@ Of the monitor, which goes by the norms that `measure` returns:
   has stalled, is oscillating or has blown up, and otherwise it's none or at least 1.
 - No group is called stalled or oscillating before it has had a whole window, or while any norm of
   its residual is falling.
-- A group is called stalled or oscillating if no norm is falling in its window, and the logarithm of
-  its tolerance's norm varies by at most twice the least fall that counts as progress. A full window
-  only goes unstudied if its largest entry has fallen by more than `min_progress`.
+- A group isn't left `running` if no norm is falling in a full window, and the logarithm of its
+  tolerance's norm varies by at most twice the least fall that counts as progress. A running group's
+  full window only goes unstudied if its largest entry has fallen by more than `min_progress`.
 - A lagging group is named unless all have converged. No group has a graver status, or the same
   status and a longer estimate.
 - `observe` fails only for a vector of the wrong size, and then changes nothing.
