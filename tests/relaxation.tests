@@ -4,15 +4,16 @@
 import convergence { Group, Options, Status, Tolerance }
 import ./plain { CheckedMonitor }
 
-// The first iteration that isn't `running`, and its status. The solve starts from zeros.
+// The first iteration that isn't `running`, and its status. Every variable begins at `start`.
 fn first_stop(
   groups: [Group],
   residual_at: fn([F64], Int) -> F64,
   step: fn(edit List<F64>, [F64]),
   options: Options = Options {},
+  start: F64 = 0.0,
 ) -> (Int, Status) {
   var monitor = CheckedMonitor(groups, options)
-  var x = List.filled(groups.sum(group => group.size), 0.0)
+  var x = List.filled(groups.sum(group => group.size), start)
   for _ in 0..20_000 {
     residual = List.filled_by(x.size, i => residual_at(x, i))
     report = monitor.observe(x, residual)
@@ -84,4 +85,26 @@ test "a rod so long that all three norms look level needs a wider window or less
   )
 
   expect jacobi_on_rod([rod], _ => 1.0, 1.0, options).1 == status
+}
+
+// The heat has nowhere to go, so the answer climbs for ever, while the residual takes two values in
+// turn. Their rounding errors grow with the answer.
+test "Jacobi on a heated rod with insulated ends is stopped" {
+  (size, conductivity) = (21, 401.0)
+  rod = Group { name: "rod", size, tolerance: Tolerance { relative: 1e-8 } }
+  diagonal = List.filled_by(size, i => conductivity * if 0 < i < size - 1 { 2.0 } else { 1.0 })
+  (iteration, status) = first_stop(
+    [rod],
+    (x, i) => {
+      heat = if i == 0 { 1.0 } else { 0.0 }
+      (left, right) = (x.get(i - 1) else 0.0, x.get(i + 1) else 0.0)
+      heat - diagonal[i] * x[i] + conductivity * left + conductivity * right
+    },
+    (edit x, residual) => {
+      for i, miss in residual { x[i] += miss / diagonal[i] }
+    },
+    start: each(0.0, 300.0),
+  )
+
+  expect status == :stalled and iteration < 2000
 }
