@@ -183,6 +183,28 @@ test "a residual that only repeats is reported within a window, whatever came be
   }
 }
 
+// A residual is a difference of much larger terms, so it may have lost half of its digits.
+test "a cycle with rounding errors is reported within a window, wherever the answer goes" (
+  seed: u32,
+) {
+  var rng = random.new(Int(seed))
+  window = 5 + Sim.below(60)
+  tolerance = Tolerance { norm: sim.one_of(Norm.all) }
+  var monitor = Monitor([Group { name: "x", size: 3, tolerance }], Options { window })
+  cycle = List.filled_by(1 + Sim.below((window - 1) / 2), _ => {
+    List.filled_by(3, _ => 0.5 + rng.float())
+  })
+
+  rounding = 1.0.ldexp(-27 - Sim.below(26))
+  (speed, wobble) = (sim.one_of([0.0, 1e-6, 1.0]), sim.one_of([0.0, 1e-9, 1.0]))
+  for k in 0..3 * window {
+    answer = List.filled_by(3, _ => 1.0 + speed * F64(k) + wobble * rng.float())
+    residual = cycle[k % cycle.size].map(x => x * (1.0 + rounding * rng.float()))
+    status = monitor.observe(answer, residual).status
+    if k >= window - 1 { expect status is :stalled | :oscillating }
+  }
+}
+
 test "a residual that's only noise is reported, though its norms often happen to fall" (seed: u8) {
   tolerance = Tolerance { norm: sim.one_of(Norm.all) }
   var monitor = Monitor([Group { name: "x", size: 20, tolerance }]), rng = random.new(Int(seed))
