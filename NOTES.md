@@ -29,6 +29,8 @@
 - Finite entries in an answer are enough, even if the answer's own norm is too large to represent.
 - A group's window only counts iterations in which it missed its tolerance, and a blow-up empties
   it. A relative tolerance keeps its first finite residual even then.
+- A residual repeats if the lowest and the highest values in the window's two halves match, to
+  within the fraction `noise` or about a 100,000th of `min_progress`, whichever is larger.
 - A residual that jitters without repeating is given a quarter as long to reach a new low as it took
   to reach the last one. It's also left running while the answer's norm drifts steadily.
 - A stalled or oscillating group decides the whole status, even while other groups make progress.

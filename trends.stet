@@ -32,13 +32,15 @@ pub fn trend(samples: [LogSample], named: Norm, thresholds: Thresholds) -> Trend
       and (result == :level or not is_level(logs_of(samples, named), thresholds.log_progress))
   }
 
-  (step, noise) = (thresholds.log_progress, thresholds.noise)
+  step = thresholds.log_progress
   if Norm.all.any(norm => is_falling(samples, norm, step)) { return :falling }
 
   (older, newer) = track_halves(samples, named)
 
   // The match has to be close, or the two halves of a jittery plateau would sometimes pass for one.
-  repeats = newer.low.is_near(older.low, noise) and newer.high.is_near(older.high, noise)
+  // But `noise` alone is too close, since a residual has fewer good digits than its answer.
+  gap = max(thresholds.noise, step / 1e5)
+  repeats = newer.low.is_near(older.low, gap) and newer.high.is_near(older.high, gap)
   match track_of(samples, named).motion(2.0 * step) {
     :still => :level
     :swinging => if repeats { :level } else { :erratic }

@@ -184,8 +184,8 @@ fn trend(samples: [Sample], options: Options) -> Trend {
   (older, newer) = track_halves(samples, sample => sample.log_miss)
 
   // The match has to be close, or the two halves of a jittery plateau would sometimes pass for one.
-  repeats =
-    newer.low.is_near(older.low, options.noise) and newer.high.is_near(older.high, options.noise)
+  gap = max(options.noise, step / 1e5)
+  repeats = newer.low.is_near(older.low, gap) and newer.high.is_near(older.high, gap)
   match track_of(samples, sample => sample.log_miss).motion(2.0 * step) {
     :still => :level
     :swinging => if repeats { :level } else { :erratic }
