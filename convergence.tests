@@ -256,9 +256,15 @@ test "a stalled group lags behind one that's further away but moving" {
 }
 
 test "an answer that flips back and forth is oscillating, though no norm changes" {
-  size = each(1e-300, 1.0, 1e300)
+  size = each(5e-324, 1e-300, 1.0, 1e300, 4e307, F64.max_value())
   seen = follow(80, k => (size * (-1.0).powi(k), (-1.0).powi(k)))
   expect changes(seen) == [(0, :running), (49, :oscillating)] and seen[79].remaining is none
+}
+
+test "an answer that swings across most floats is stopped, and one that only crosses them isn't" {
+  jitter = List.filled_by(50, k => 1.0 + F64(k % 2) * F64(k))
+  expect follow(50, k => (1e308 * F64(k % 2), jitter[k]))[49].status == :oscillating
+  expect follow(50, k => (7e306 * F64(k - 25), jitter[k]))[49].status == :running
 }
 
 test "a cycle shorter than half the window is oscillating" {
