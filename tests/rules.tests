@@ -156,6 +156,20 @@ test "a group runs while any norm falls, and is otherwise judged by its own norm
   }
 }
 
+// Scaling by a power of two is exact, and three whole numbers' Euclidean norm still fits.
+test "the answer's units change no status, as long as its norm can be represented" (pace: u8) {
+  var solve = any_solve()
+  solve.entries.truncate(3)
+  var monitor = solve.monitor(), twin = solve.monitor(), answer = copy solve.entries
+  unit = 1.0.ldexp(sim.one_of([1021, 1020, 1019, 500, -960]))
+  for _ in 0..80 {
+    if Sim.below(1 + Int(pace) % 4) == 0 { solve.change_one_entry() }
+    answer[Sim.below(answer.size)] = sim.one_of(whole_numbers)
+    scaled = twin.observe(answer.map(x => x * unit), solve.residual())
+    expect scaled.status == monitor.observe(answer, solve.residual()).status
+  }
+}
+
 test "a residual that only repeats is reported within a window, whatever came before" (lead: u8) {
   var solve = any_solve()
   var monitor = solve.monitor()
