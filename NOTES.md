@@ -27,6 +27,7 @@
 - A monitor needs at least one group. Names must differ, and tolerances must be finite and not
   negative. A group may have no variables, and then it has converged.
 - Finite entries in an answer are enough, even if the answer's own norm is too large to represent.
+  Such a norm counts as the largest float, so no drift or swing shows in it.
 - A group's window only counts iterations in which it missed its tolerance, and a blow-up empties
   it. A relative tolerance keeps its first finite residual even then.
 - A residual repeats if the lowest and the highest values in the window's two halves match, to

@@ -92,7 +92,7 @@ one whose window has to be studied.
 
 `observe` uses several cores from 131,072 variables up, and `measure` does from 524,288 entries. The
 answers are the same to the last bit on any number of cores. `STET_CORES` limits how many a program
-uses. A monitor keeps about 5 KB for each group with the default window, or 7 KB once that has been
+uses. A monitor keeps about 6 KB for each group with the default window, or 8 KB once that has been
 studied, and the threads take about 2 MB.
 
 These are the best times from bench/main.stet, on a shared Xeon with four cores.

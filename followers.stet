@@ -5,7 +5,7 @@
 import cpu/simd
 import cpu/simd512
 import ./options { Window }
-import ./tracks { Track }
+import ./tracks { Track, shrunk_gap }
 import ./rings { Ring }
 
 const lanes = 8
@@ -17,6 +17,7 @@ type Row {
   high: [F64; lanes] = [0.0; lanes],
   last: [F64; lanes] = [0.0; lanes],
   distance: [F64; lanes] = [0.0; lanes],
+  shrunk_distance: [F64; lanes] = [0.0; lanes],
 }
 
 // The newest row has `filled` followers, and the others are full.
@@ -63,7 +64,7 @@ pub simd fn Followers.advance(edit self, answer: [F64], position: Size, wanted: 
 
   edit row = @rows.aged(0)
   (k, first) = (@filled, answer[position])
-  (row.position[k], row.distance[k]) = (position, 0.0)
+  (row.position[k], row.distance[k], row.shrunk_distance[k]) = (position, 0.0, 0.0)
   (row.low[k], row.high[k], row.last[k]) = (first, first, first)
   @filled += 1
 }
@@ -75,6 +76,7 @@ inline fn Row.add(edit self, answer: [F64]) {
   for k in 0..lanes { next[k] = answer[@position[k]] }
   for k in 0..lanes {
     @distance[k] += (next[k] - @last[k]).abs()
+    @shrunk_distance[k] += shrunk_gap(next[k], @last[k])
     @last[k] = next[k]
     @low[k] = if next[k] < @low[k] { next[k] } else { @low[k] }
     @high[k] = if next[k] > @high[k] { next[k] } else { @high[k] }
@@ -85,5 +87,11 @@ inline fn Row.add(edit self, answer: [F64]) {
 pub fn Followers.aged(self, age: Size) -> Track {
   from_end = age + lanes - @filled
   (row, k) = (@rows.aged(from_end / lanes), lanes - 1 - from_end % lanes)
-  Track { low: row.low[k], high: row.high[k], last: row.last[k], distance: row.distance[k] }
+  Track {
+    low: row.low[k],
+    high: row.high[k],
+    last: row.last[k],
+    distance: row.distance[k],
+    shrunk_distance: row.shrunk_distance[k],
+  }
 }

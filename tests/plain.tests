@@ -248,7 +248,10 @@ fn fitted_slope(samples: [Sample]) -> F64 {
   covariance / variance
 }
 
-type Track { low: F64, high: F64, last: F64, distance: F64 }
+// The distance is also kept in huge units, where it can't overflow.
+type Track { low: F64, high: F64, last: F64, distance: F64, huge_units: F64 = 0.0 }
+
+const huge_unit = 1.0.ldexp(100)
 
 fn Track.new(first: F64) -> Track {
   Track { low: first, high: first, last: first, distance: 0.0 }
@@ -256,6 +259,7 @@ fn Track.new(first: F64) -> Track {
 
 fn Track.add(edit self, next: F64) {
   @distance += (next - @last).abs()
+  @huge_units += (next / huge_unit - @last / huge_unit).abs()
   @last = next
   if next < @low { @low = next }
   if next > @high { @high = next }
@@ -268,6 +272,11 @@ type Motion = still | drifting | swinging
 // A number is still if its range is no wider than `noise`. It swings if it has traveled that range
 // more than three times, which a single overshoot and return can't do.
 fn Track.motion(self, noise: F64) -> Motion {
-  range = @range()
-  if range <= noise { :still } else if @distance > 3.0 * range { :swinging } else { :drifting }
+  swings = if @range() < 1e300 {
+    @distance > 3.0 * @range()
+  } else {
+    @huge_units > 3.0 * (@high / huge_unit - @low / huge_unit)
+  }
+
+  if @range() <= noise { :still } else if swings { :swinging } else { :drifting }
 }
