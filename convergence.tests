@@ -99,6 +99,25 @@ test "with no estimates, the lagging group is the one that's the most times too 
   expect Monitor([group("a", 1), group("b", 1)]).observe([0.0; 2], [1.0; 2]).lagging == "a"
 }
 
+test "of groups that have blown up, one whose residual has a NaN lags, wherever it's listed" {
+  residual = each([1e9, F64.nan(), 1e20], [F64.nan(), 1e9, 1e20], [F64.infinity(), 1e9, F64.nan()])
+  names = residual.map(miss => "{miss}")
+  var monitor = Monitor(names.map(name => group(name, 1)))
+  _ = monitor.observe([0.0; 3], [1.0; 3])
+  expect monitor.observe([0.0; 3], residual).lagging == "NaN"
+}
+
+test "a group that meets a tolerance of zero doesn't lag behind one that misses by infinity" {
+  var monitor = Monitor([group("exact", 1, 0.0), group("infinite", 1)])
+  expect monitor.observe([F64.infinity(), 0.0], [0.0, F64.infinity()]).lagging == "infinite"
+}
+
+test "of groups that are both twice their limits, the first lags" {
+  limit = F64(each(1..100))
+  var monitor = Monitor([group("a", 1, 1.0), group("b", 1, limit)])
+  expect monitor.observe([0.0; 2], [2.0, 2.0 * limit]).lagging == "a"
+}
+
 test "groups that make no sense are refused" {
   expect Monitor([]) fails :no_groups
   expect Monitor([group("a", 1), group("a", 2)]) fails :repeated_name("a")
