@@ -77,6 +77,49 @@ test "any floats get a report, which only says converged if they're finite" (
   }
 }
 
+// A group of one variable, whose limit and finite miss are whole numbers times powers of two.
+data Standing { answer: F64, miss: F64, limit: F64 }
+
+fn any_standing(spread: Int) -> Standing {
+  miss = if Sim.below(5) == 0 {
+    sim.one_of([F64.nan(), F64.infinity()])
+  } else {
+    F64(Sim.below(13))
+  }
+
+  Standing {
+    answer: sim.one_of([1.0, F64.nan()]),
+    miss: miss.ldexp(spread),
+    limit: F64(Sim.below(7)).ldexp(-spread),
+  }
+}
+
+// Only in the middle rank are groups told apart by how many times over their limits they are.
+fn Standing.rank(self) -> (Bool, Int) {
+  has_blown_up = not (@answer.is_finite() and @miss.is_finite())
+  if @miss.is_nan() { return (has_blown_up, 3) }
+  if @miss <= @limit { return (has_blown_up, 0) }
+  (has_blown_up, if @miss == F64.infinity() or @limit == 0.0 { 2 } else { 1 })
+}
+
+// These products are exact, unlike the ratios.
+fn Standing.is_worse_than(self, other: Standing) -> Bool {
+  if @rank() != other.rank() { return @rank() > other.rank() }
+  @rank().1 == 1 and @miss * other.limit > other.miss * @limit
+}
+
+test "with no estimates, the lagging group is the first than which none is worse off" (extra: u8) {
+  spread = sim.one_of([0, 0, 20, 511, 1000])
+  all = List.filled_by(2 + Int(extra) % 4, _ => any_standing(spread))
+  groups = List.filled_by(all.size, i => {
+    Group { name: "{i}", size: 1, tolerance: Tolerance { absolute: all[i].limit } }
+  })
+
+  report = Monitor(groups).observe(all.map(one => one.answer), all.map(one => one.miss))
+  worst = all.find_where(one => not all.any(other => other.is_worse_than(one))) else panic("none")
+  expect report.lagging == if all[worst].rank() == (false, 0) { none } else { groups[worst].name }
+}
+
 test "a residual that keeps falling is never stopped, whatever the answer does" (extra: u8) {
   group = Group { name: "x", size: 1, tolerance: Tolerance {} }
   var monitor = Monitor([group], Options { window: 4 + Int(extra) % 60 }), miss = 1e100
