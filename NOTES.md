@@ -38,4 +38,6 @@
 - The estimate is fitted to the last half window. There's none at the first iteration, if the
   tolerance's norm isn't heading down, for a limit of zero, or unless the group is running or has
   converged.
-- Of groups that are equally badly off, the first is the lagging one.
+- Of groups that are equally badly off, the first is the lagging one. A NaN residual is further over
+  its limit than any other. Next come an infinite one and one that misses a limit of zero, which
+  tie. So do all that are within their limits, and have only blown up by their answers.

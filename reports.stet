@@ -103,5 +103,19 @@ table severity(status: Status) -> Int {
   :blown_up    => 4
 }
 
-// The logarithm of how many times too large the residual is. The ratio itself could overflow.
-fn GroupReport.shortfall(self) -> F64 { @miss.ln() - @limit.ln() }
+// How many times too large a residual is, as a power of two and a fraction. The ratio itself could
+// overflow, and logarithms would round equal ratios differently. A NaN is worse than any number.
+type Shortfall { is_nan: Bool = false, power: F64 = 0.0, fraction: F64 = 0.0 }
+
+Shortfall is Ordered
+
+fn GroupReport.shortfall(self) -> Shortfall {
+  if @miss.is_nan() { return Shortfall { is_nan: true } }
+  if @miss.is_finite() and @miss <= @limit { return Shortfall {} }
+  if not @miss.is_finite() or @limit == 0.0 { return Shortfall { power: F64.infinity() } }
+
+  (miss_fraction, miss_power) = @miss.frexp()
+  (limit_fraction, limit_power) = @limit.frexp()
+  (fraction, power) = (miss_fraction / limit_fraction).frexp()
+  Shortfall { power: F64(miss_power - limit_power + power), fraction }
+}

@@ -62,8 +62,17 @@ fn is_behind(a: GroupReport, b: GroupReport) -> Bool {
     (some(mine), some(theirs)) if mine != theirs => mine > theirs
     (none, some(_)) => true
     (some(_), none) => false
-    else => a.miss.ln() - a.limit.ln() > b.miss.ln() - b.limit.ln()
+    else => if b.miss.is_nan() { false } else { a.miss.is_nan() or times_over(a) > times_over(b) }
   }
+}
+
+// The second number is the same ratio scaled down, if the first has overflowed.
+fn times_over(group: GroupReport) -> (F64, F64) {
+  (miss, limit) = (group.miss, group.limit.abs())  // A tolerance may be -0.
+  if miss == F64.infinity() { return (miss, miss) }
+  if miss <= limit { return (0.0, 0.0) }
+  ratio = miss / limit
+  (ratio, if ratio.is_finite() { 0.0 } else { miss.ldexp(-550) / limit.ldexp(550) })
 }
 
 // Only iterations that missed their tolerance are sampled, so `log_miss` is finite.
