@@ -135,6 +135,8 @@ Of the monitor, which goes by the norms that `measure` returns:
   full window only goes unstudied if its largest entry has fallen by more than `min_progress`.
 - A lagging group is named unless all have converged. No group has a graver status, or the same
   status and a longer estimate.
+- `Monitor(…)` accepts good groups and options, and refuses bad ones. Which error it gives is only
+  tested.
 - `observe` fails only for a vector of the wrong size, and then changes nothing.
 
 The two points on stalls compare the logarithms of norms, and the prover knows nothing about `ln`.
@@ -158,4 +160,3 @@ can't count past 2^56 iterations. That doesn't cover running out of memory.
 - The estimate from running sums is the full fit's, in drawn windows up to the widest that uses
   them. It's proved that those sums never drift or overflow, but not that their margin for error is
   wide enough.
-- Good groups and options are accepted, and bad ones are refused.

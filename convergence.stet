@@ -69,13 +69,19 @@ pub fn Monitor.new(groups_in_order: [Group], options: Options = Options {}) -> M
     }
   }
 
-  claim if succeeds { result.thresholds.follows(options) }
+  claim if succeeds { result.thresholds.follows(options) and result.iteration == 0 }
+  claim succeeds == (are_in_range(options) and are_usable(groups_in_order))
 
   if options.first_invalid() is some(name) { fail :bad_option(name) }
   if groups_in_order.is_empty() { fail :no_groups }
 
   var watches = List<Watch>(), names = Set<Text>(), size: Size = 0
-  for group in groups_in_order {
+  for at, group in groups_in_order {
+    invariant size == groups_in_order[..at].sum(each => each.size)
+    invariant every name: Text {
+      names.has(name) == any earlier in groups_in_order[..at] { earlier.name == name }
+    }
+
     if names.has(group.name) { fail :repeated_name(group.name) }
     if not group.tolerance.is_valid() { fail :bad_tolerance(group.name) }
     end = Size.of(size + group.size) else fail :too_many_variables
@@ -85,6 +91,21 @@ pub fn Monitor.new(groups_in_order: [Group], options: Options = Options {}) -> M
   }
 
   Monitor { watches, size, thresholds: Thresholds(options) }
+}
+
+spec fn are_in_range(options: Options) -> Bool {
+  options.window >= 4
+    and 0.0 <= options.min_progress < 1.0
+    and 0.0 <= options.noise < 1.0
+    and options.max_growth >= 1.0
+}
+
+spec fn are_usable(all: [Group]) -> Bool {
+  all.size > 0 and all.sum(group => group.size) <= 1 << 56 and every i, group in all {
+    0.0 <= group.tolerance.absolute < F64.infinity()
+      and 0.0 <= group.tolerance.relative < F64.infinity()
+      and every j in 0..i { all[j].name != group.name }
+  }
 }
 
 // Call this once for each iteration, starting with the first guess. A failure changes nothing.
@@ -146,7 +167,12 @@ pub fn Monitor.observe(edit self, answer: [F64], residual: [F64]) -> Report fail
   summarize(context.iteration, found)
 }
 
+// `observe`'s claims call this too, so they only say as much about growth as these do.
 fn Monitor.context(self) -> Context {
+  claim identical(result.thresholds, @thresholds)
+  claim every watch in @watches { (watch.first_miss else 0.0) <= result.baseline }
+  claim result.baseline == 0.0 or any watch in @watches { watch.first_miss == result.baseline }
+
   Context { iteration: @iteration, baseline: largest_first_miss(@watches), thresholds: @thresholds }
 }
 
