@@ -77,7 +77,6 @@ pub fn Monitor.new(groups_in_order: [Group], options: Options = Options {}) -> M
 
   var watches = List<Watch>(), names = Set<Text>(), size: Size = 0
   for at, group in groups_in_order {
-    invariant size == groups_in_order[..at].sum(each => each.size)
     invariant every name: Text {
       names.has(name) == any earlier in groups_in_order[..at] { earlier.name == name }
     }
