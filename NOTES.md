@@ -9,6 +9,14 @@
 - Rules 5 and 7 clash when a stuck residual's norms take turns to fall. A solver that circles its
   answer once in 240 iterations has a falling norm in every window of 50. Rule 5 wins, so it stays
   `running` unless the window is widened. Is that what's wanted?
+- Rule 7 isn't kept for a solve whose residual jitters without repeating while its answer drifts,
+  such as `x += 2 + sin(x)`, which has no answer. It's left `running`, because healthy conjugate
+  gradients can look the same, and waits 4,900 iterations for a new low on a rod of 10,000 cells.
+  Should there be an option that limits that wait?
+- Growth is measured from the largest first residual of any group, whatever its units. So a group
+  that starts exact can be called blown up when it's first disturbed, as by a stress of 2e8 Pa from
+  a strain of 1e-3, and a group with tiny residuals is reported late. Should each group be able to
+  give its own scale?
 
 ## Rules that must always hold
 1. I'm never told that my solver has converged unless every group meets its own tolerance, and its
@@ -30,6 +38,11 @@
   Such a norm counts as the largest float, so no drift or swing shows in it.
 - A group's window only counts iterations in which it missed its tolerance, and a blow-up empties
   it. A relative tolerance keeps its first finite residual even then.
+- Groups that take turns to converge only see their own turns. They're reported later, and may be
+  called stalled though their answers go back and forth.
+- A swing is looked for in the answer's Euclidean norm, and in the variable whose equation was worst
+  when the window began. One that shows in neither is missed, and so is one that's a smaller
+  fraction of the answer than the norm's drift. A window of 4 is too short to show any swing.
 - A residual repeats if the lowest and the highest values in the window's two halves match, to
   within the fraction `noise` or about a 100,000th of `min_progress`, whichever is larger.
 - A residual that jitters without repeating is given a quarter as long to reach a new low as it took

@@ -60,14 +60,15 @@ half's by more than `min_progress`. One that's too large to represent anywhere i
 out. Everything else, including the estimate, goes by the norm that the tolerance names.
 
 The lagging group is the one highest in that table, then the one with the longest estimate (or
-none), and then the one that's the most times over its tolerance. The report takes that group's
-status and estimate. A status describes the latest iteration, so it can change if you carry on.
+none), and then the one that's the most times over its tolerance, where a NaN is the most of all.
+The report takes that group's status and estimate. A status describes the latest iteration, so it
+can change if you carry on.
 
 Pass `Options` as the monitor's second argument to change these:
 
 | Option | Default | Meaning |
 |-|-|-|
-| `window` | 50 | The iterations that are studied. No stall or oscillation is reported sooner, and a cycle should be shorter than half of it. |
+| `window` | 50 | The iterations that are studied, at least 4. No stall or oscillation is reported sooner, and a cycle should be shorter than half of it. |
 | `min_progress` | 0.001 | The fraction by which a norm has to fall in half a window. |
 | `noise` | 1e-12 | An answer that moves by no more than this fraction of its size is standing still. |
 | `max_growth` | 1e8 | Measured from the largest first residual of any group, or the group's `absolute` if that's larger. |
@@ -83,6 +84,10 @@ estimate assumes a steady rate, so it's too high for Newton's method.
 - **A stuck solve stays `running` while any norm happens to fall.** Noise or a cycle that never
   quite repeats can take many windows to be reported. A cycle that's longer than half the window may
   never be, so widen the window, and keep that limit on iterations.
+- **So does one whose residual jitters without repeating while its answer drifts,** however long
+  that lasts. Only your own limit on iterations will stop it.
+- **A healthy solve whose residual jumps about or rises for a whole window can be called
+  `oscillating`,** as can happen with Barzilai-Borwein steps. A wider window makes that rarer.
 
 ## Speed
 `measure` reads a vector once, or twice if its largest entry is outside about 1e-135 to 1e135. A sum
@@ -149,9 +154,12 @@ can't count past 2^56 iterations. That doesn't cover running out of memory.
 ## What's only tested
 - The sums match plain ones to within rounding at every scale, and are never less than the largest
   entry. They don't overflow even within a rounding of the largest float. A tolerance is compared
-  with the rounded norm.
-- A residual that repeats in less than half a window is reported within one, and one that's only
-  noise is reported in the end. Both are tried on drawn histories.
+  with the rounded norm, and `relative` times the first residual is rounded too. Near the smallest
+  float, where few digits are left, that can make a limit noticeably looser.
+- A residual that always misses its tolerance and repeats in less than half a window is reported
+  within one. With the default `min_progress`, it only has to repeat to eight digits. One that's
+  only noise is reported in the end if its answer stands still. Both are tried on drawn histories.
+- The answer's units change no status, as long as its norm can be represented.
 - Whether a stuck group is `stalled` or `oscillating`, a running group's estimate, and the choice
   among groups with the same status and estimate. These are tried on made-up histories and on
   Newton's method, Jacobi, Gauss-Seidel, over-relaxation and conjugate gradients.

@@ -152,6 +152,14 @@ test "a group that starts exact hasn't blown up when another disturbs it" {
   expect monitor.observe([0.0; 3], [5.0, 0.5, 1e10]).status == :running
 }
 
+// NOTES.md asks the owner about this.
+test "a group that starts exact has blown up when disturbed, if its units are far smaller" {
+  (max_growth, status) = each((1e8, Status.blown_up), (1e12, Status.running))
+  var monitor = Monitor([group("strain", 1, 1e-9), group("stress", 1, 1.0)], Options { max_growth })
+  _ = monitor.observe([0.0; 2], [1e-3, 0.0])
+  expect monitor.observe([1e-3, 0.0], [0.0, 2e8]).status == status
+}
+
 test "growth can be left unlimited" {
   var monitor = Monitor([group("x", 1)], Options { max_growth: F64.infinity() })
   _ = monitor.observe([0.0], [1.0])
@@ -265,6 +273,12 @@ test "steady growth runs until it blows up" {
 test "a long time within tolerance doesn't count toward a stall" {
   seen = follow(160, k => (1.0, if k < 100 { 1e-9 } else { 1e-3 }))
   expect changes(seen) == [(0, :converged), (100, :running), (149, :stalled)]
+}
+
+test "groups that take turns to converge only see their own turns, and so stall" {
+  var monitor = Monitor([group("a", 1), group("b", 1)])
+  seen = List.filled_by(120, k => monitor.observe([F64(k % 2); 2], [F64(k % 2), F64(1 - k % 2)]))
+  expect changes(seen) == [(0, :running), (98, :stalled)]
 }
 
 test "a stalled group lags behind one that's further away but moving" {

@@ -60,6 +60,16 @@ test "a slow circle, whose norms take turns to fall, needs a window of more than
   expect circle(angle, Options { window: 500 })[499..].all(status => status == :oscillating)
 }
 
+// NOTES.md asks the owner about this. It looks just like conjugate gradients on a bumpy plateau.
+test "a solve with no answer runs on if its residual jitters while its answer drifts" {
+  var monitor = monitor_for(1, 1e-8), x = 0.0
+  for _ in 0..3000 {
+    residual = 2.0 + x.sin()
+    expect monitor.observe([x], [residual]).status == :running
+    x += residual
+  }
+}
+
 // The matrix of a heated rod, with 2 on its diagonal and -1 on each side.
 fn rod_times(x: [F64]) -> List<F64> {
   List.filled_by(x.size, i => 2.0 * x[i] - (x.get(i - 1) else 0.0) - (x.get(i + 1) else 0.0))
