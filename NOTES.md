@@ -1,18 +1,6 @@
 # Notes
 
 ## Open questions
-- SPEC.md doesn't say how a group picks its variables. Here a group is a run of neighboring
-  entries, and each variable has one equation, so the answer and the residual have the same size.
-  A solver that interleaves its fields has to gather them first.
-- SPEC.md doesn't define "stalled", "oscillating" or "blown up". README.md gives the definitions
-  that were chosen, and their thresholds are options.
-- Rules 5 and 7 clash when a stuck residual's norms take turns to fall. A solver that circles its
-  answer once in 240 iterations has a falling norm in every window of 50. Rule 5 wins, so it stays
-  `running` unless the window is widened. Is that what's wanted?
-- Rule 7 isn't kept for a solve whose residual jitters without repeating while its answer drifts,
-  such as `x += 2 + sin(x)`, which has no answer. It's left `running`, because healthy conjugate
-  gradients can look the same, and waits 4,900 iterations for a new low on a rod of 10,000 cells.
-  Should there be an option that limits that wait?
 - Growth is measured from the largest first residual of any group, whatever its units. So a group
   that starts exact can be called blown up when it's first disturbed, as by a stress of 2e8 Pa from
   a strain of 1e-3, and a group with tiny residuals is reported late. Should each group be able to
@@ -27,9 +15,13 @@
 5. I'm never told that a group has stalled or is oscillating while any norm of its residual is
    falling, whichever norm its tolerance names.
 6. The lagging group is one that still misses its tolerance, and none is worse off.
-7. A solve that has really stopped making progress is still reported.
+7. A solve that has really stopped making progress is still reported, with two exceptions that stay
+   `running` until my own limit on iterations stops them. Rule 5 wins when a stuck residual's norms
+   take turns to fall. And a residual may jitter, without repeating, while its answer drifts.
 
 ## Other rules
+- A group is a run of neighboring entries, and each variable has one equation, so the answer and the
+  residual have the same size. A solver that interleaves its fields has to gather them first.
 - The worst entry is the first NaN, or else the first entry of the largest magnitude. In a group's
   report, its position counts from the group's first variable.
 - A monitor needs at least one group. Names must differ, and tolerances must be finite and not

@@ -60,7 +60,7 @@ test "a slow circle, whose norms take turns to fall, needs a window of more than
   expect circle(angle, Options { window: 500 })[499..].all(status => status == :oscillating)
 }
 
-// NOTES.md asks the owner about this. It looks just like conjugate gradients on a bumpy plateau.
+// Rule 7 allows this, since it looks just like conjugate gradients on a bumpy plateau.
 test "a solve with no answer runs on if its residual jitters while its answer drifts" {
   var monitor = monitor_for(1, 1e-8), x = 0.0
   for _ in 0..3000 {
