@@ -1,6 +1,10 @@
 # Notes
 
 ## Open questions
+- Programs that give no scale should compile as they are, but two kinds need a one-line edit. A
+  `match` that lists every `SetupError` needs an arm for `:bad_scale`, and a pattern that lists every
+  field of a `Group` needs `..`. Sparing those would take a second way to make a monitor, with the
+  scales kept outside `Group` and an error outside `SetupError`. Is that wanted?
 - Growth is measured from the largest first residual of any group, whatever its units. So a group
   that starts exact can be called blown up when it's first disturbed, as by a stress of 2e8 Pa from
   a strain of 1e-3, and a group with tiny residuals is reported late. Should each group be able to
@@ -24,8 +28,8 @@
   residual have the same size. A solver that interleaves its fields has to gather them first.
 - The worst entry is the first NaN, or else the first entry of the largest magnitude. In a group's
   report, its position counts from the group's first variable.
-- A monitor needs at least one group. Names must differ, and tolerances must be finite and not
-  negative. A group may have no variables, and then it has converged.
+- A monitor needs at least one group. Names must differ, and tolerances and scales must be finite
+  and not negative. A group may have no variables, and then it has converged.
 - Finite entries in an answer are enough, even if the answer's own norm is too large to represent.
   Such a norm counts as the largest float, so no drift or swing shows in it.
 - A group's window only counts iterations in which it missed its tolerance, and a blow-up empties

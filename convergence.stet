@@ -24,6 +24,7 @@ pub type SetupError =
   | bad_tolerance(Text)
   | too_many_variables
   | bad_option(Text)
+  | bad_scale(Text)
 
 SetupError is Shown {
   fn text(self) -> Text {
@@ -33,6 +34,7 @@ SetupError is Shown {
       :bad_tolerance(name) => "the tolerance of {name} must be finite and not negative"
       :too_many_variables => "the groups have more variables than a list can hold"
       :bad_option(name) => "the option {name} is out of range"
+      :bad_scale(name) => "the scale of {name} must be finite and not negative"
     }
   }
 }
@@ -83,6 +85,7 @@ pub fn Monitor.new(groups_in_order: [Group], options: Options = Options {}) -> M
 
     if names.has(group.name) { fail :repeated_name(group.name) }
     if not group.tolerance.is_valid() { fail :bad_tolerance(group.name) }
+    if not group.has_valid_scale() { fail :bad_scale(group.name) }
     end = Size.of(size + group.size) else fail :too_many_variables
     names.add(group.name)
     watches.push(Watch(group, size, end, options.window))
@@ -103,6 +106,7 @@ spec fn are_usable(all: [Group]) -> Bool {
   all.size > 0 and all.sum(group => group.size) <= 1 << 56 and every i, group in all {
     0.0 <= group.tolerance.absolute < F64.infinity()
       and 0.0 <= group.tolerance.relative < F64.infinity()
+      and 0.0 <= (group.scale else 0.0) < F64.infinity()
       and every j in 0..i { all[j].name != group.name }
   }
 }

@@ -8,6 +8,13 @@ fn flow_monitor() -> Monitor {
   Monitor([group("velocity", 2, 1e-3), group("pressure", 1, 10.0)])
 }
 
+fn steel_monitor(strain: F64? = none, stress: F64? = none) -> Monitor {
+  Monitor([
+    Group { ..group("strain", 1, 1e-9), scale: strain },
+    Group { ..group("stress", 1, 1.0), scale: stress },
+  ])
+}
+
 fn monitor_with(size: Size, tolerance: Tolerance) -> Monitor {
   Monitor([Group { name: "x", size, tolerance }])
 }
@@ -126,6 +133,13 @@ test "groups that make no sense are refused" {
   bad = each(-1e-9, F64.nan(), F64.infinity())
   expect monitor_with(1, Tolerance { absolute: bad }) fails :bad_tolerance("x")
   expect monitor_with(1, Tolerance { relative: bad }) fails :bad_tolerance("x")
+}
+
+test "a scale has to be finite and not negative" {
+  bad = each(-1.0, -5e-324, F64.infinity(), -F64.infinity(), F64.nan())
+  expect steel_monitor(stress: bad) fails :bad_scale("stress")
+  expect steel_monitor(stress: each(0.0, -0.0, 5e-324, F64.max_value())) succeeds
+  expect "{SetupError.bad_scale("stress")}" == "the scale of stress must be finite and not negative"
 }
 
 test "a vector of the wrong size is refused, and isn't counted" {

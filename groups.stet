@@ -9,7 +9,19 @@ pub type Norm = l1 | l2 | max
 pub data Tolerance { absolute: F64 = 0.0, relative: F64 = 0.0, norm: Norm = :l2 }
 
 // The next `size` variables, and their equations.
-pub data Group { name: Text, size: Size, tolerance: Tolerance }
+pub data Group {
+  name: Text,
+  size: Size,
+  tolerance: Tolerance,
+  // The size of a residual that's ordinary for this group, in its own units and in the norm that
+  // its tolerance names. It's finite and not negative.
+  scale: F64? = none,
+}
+
+pub fn Group.has_valid_scale(self) -> Bool {
+  scale = @scale else return true
+  scale.is_finite() and scale >= 0.0
+}
 
 pub fn Norm.of(self, norms: Norms) -> F64 {
   match self {
