@@ -16,7 +16,7 @@ pub type Watch {
   log_limit: F64 = 0.0,  // It's set along with `first_miss`.
   history: History,
 }
-  claim @group.tolerance.is_valid()
+  claim @group.tolerance.is_valid() and @group.has_valid_scale()
   claim @history.norm == @group.tolerance.norm and @history.size == @group.size
   claim if @first_miss is some(first) { first.is_finite() }
 
@@ -24,7 +24,7 @@ pub type Watch {
 pub data Context { iteration: Int, baseline: F64, thresholds: Thresholds }
 
 pub fn Watch.new(take group: Group, start: Size, end: Size, window: Window) -> Watch {
-  proved require group.tolerance.is_valid()
+  proved require group.tolerance.is_valid() and group.has_valid_scale()
 
   Watch { group, start, end, history: History(group.tolerance.norm, group.size, window) }
 }
@@ -70,6 +70,16 @@ pub fn Watch.observe(
   claim @continues(old self, answer, residual)
   claim @is_reported_by(result, answer, residual)
   claim @tells_of_blow_up(old self, result, answer, residual, context)
+
+  // Other groups only show in the baseline, and no baseline changes a scaled group's blow-up.
+  claim @group.scale is none or every baseline: F64 {
+    @tells_of_blow_up(old self, result, answer, residual, Context { ..context, baseline })
+  }
+
+  // A residual that the caller has called ordinary never stops a solve as a blow-up.
+  claim if @group.scale is some(scale) and context.thresholds.max_growth >= 1.0 {
+    result.status != :blown_up or result.miss > scale or not @finds_finite(answer, residual)
+  }
 
   (answer_norms, residual_norms) = (measured.answer, measured.residual)
   miss = @group.tolerance.norm.of(residual_norms)
@@ -204,10 +214,15 @@ pub spec fn Watch.tells_of_blow_up(
 ) -> Bool {
   (report.status == :blown_up)
     == (not @finds_finite(answer, residual)
-      or (before.first_miss is not none
+      or (before.first_miss is some(first)
         and report.miss > report.limit
-        and report.miss / context.thresholds.max_growth
-          > max(context.baseline, @group.tolerance.absolute)))
+        and @is_too_large(report.miss, first, context)))
+}
+
+spec fn Watch.is_too_large(self, miss: F64, first: F64, context: Context) -> Bool {
+  (shrunk, absolute) = (miss / context.thresholds.max_growth, @group.tolerance.absolute)
+  scale = @group.scale else return shrunk > max(context.baseline, absolute)
+  shrunk > scale and shrunk > first and shrunk > absolute
 }
 
 pub spec fn Watch.goes_by(self, thresholds: Thresholds) -> Bool { @history.goes_by(thresholds) }

@@ -4,12 +4,13 @@
 import convergence { Group, GroupReport, Monitor, Norm, Options, Report, Status }
 import convergence/norms { Norms }
 
-// A monitor that compares each of its trends, estimates and lagging groups with the plain ones.
+// A monitor that compares its blow-ups, trends, estimates and lagging groups with the plain ones.
 pub type CheckedMonitor {
   monitor: Monitor,
   groups: List<Group>,
   options: Options,
   histories: List<History>,
+  firsts: Map<Text, F64> = Map(),  // Each group's first finite residual.
 }
 
 pub fn CheckedMonitor.new(groups: [Group], options: Options = Options {}) -> CheckedMonitor {
@@ -19,10 +20,16 @@ pub fn CheckedMonitor.new(groups: [Group], options: Options = Options {}) -> Che
 
 pub fn CheckedMonitor.observe(edit self, answer: [F64], residual: [F64]) -> Report {
   report = @monitor.observe(answer, residual)
+  earlier_firsts = copy @firsts
   var end = 0
   for at, found in report.groups {
     start = end
     end += @groups[at].size
+    is_finite = (answer[start..end] + residual[start..end] + [found.miss]).all(x => x.is_finite())
+    if is_finite and not @firsts.has(found.name) { @firsts[found.name] = found.miss }
+    has_blown_up = not is_finite or has_grown(@groups[at], found, earlier_firsts, @options)
+    expect (report.iteration, found.status == :blown_up) == (report.iteration, has_blown_up)
+
     edit history = @histories[at]
     if found.status == :blown_up { history = History() }
     if found.status is :blown_up | :converged { continue }
@@ -45,6 +52,13 @@ pub fn CheckedMonitor.observe(edit self, answer: [F64], residual: [F64]) -> Repo
 
   expect report.lagging == lagging_of(report.groups)
   report
+}
+
+fn has_grown(group: Group, found: GroupReport, firsts: Map<Text, F64>, options: Options) -> Bool {
+  first = firsts.get(group.name) else return false
+  ordinary: List<F64> = if group.scale is some(scale) { [scale, first] } else { firsts.values() }
+  found.miss > found.limit
+    and (ordinary + [group.tolerance.absolute]).all(size => found.miss / options.max_growth > size)
 }
 
 fn lagging_of(groups: [GroupReport]) -> Text? {
