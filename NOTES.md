@@ -5,23 +5,23 @@
   `match` that lists every `SetupError` needs an arm for `:bad_scale`, and a pattern that lists every
   field of a `Group` needs `..`. Sparing those would take a second way to make a monitor, with the
   scales kept outside `Group` and an error outside `SetupError`. Is that wanted?
-- Growth is measured from the largest first residual of any group, whatever its units. So a group
-  that starts exact can be called blown up when it's first disturbed, as by a stress of 2e8 Pa from
-  a strain of 1e-3, and a group with tiny residuals is reported late. Should each group be able to
-  give its own scale?
 
 ## Rules that must always hold
 1. I'm never told that my solver has converged unless every group meets its own tolerance, and its
    answer and residual contain only finite values. When they all do, I'm told at once.
 2. The worst entry and its position are exactly those that a plain scan finds.
 3. A norm that can be represented never overflows along the way, and a tiny one never vanishes.
-4. A NaN or an infinity anywhere is reported as a blow-up in the iteration that has it.
+4. A NaN or an infinity anywhere is reported as a blow-up in the iteration that has it, whatever the
+   scale.
 5. I'm never told that a group has stalled or is oscillating while any norm of its residual is
    falling, whichever norm its tolerance names.
 6. The lagging group is one that still misses its tolerance, and none is worse off.
 7. A solve that has really stopped making progress is still reported, with two exceptions that stay
    `running` until my own limit on iterations stops them. Rule 5 wins when a stuck residual's norms
    take turns to fall. And a residual may jitter, without repeating, while its answer drifts.
+8. Whether a group that has a scale has blown up never depends on any other group.
+9. Giving a group a scale never changes another group's report, or whether I'm told that the solve
+   has converged.
 
 ## Other rules
 - A group is a run of neighboring entries, and each variable has one equation, so the answer and the
@@ -34,6 +34,8 @@
   Such a norm counts as the largest float, so no drift or swing shows in it.
 - A group's window only counts iterations in which it missed its tolerance, and a blow-up empties
   it. A relative tolerance keeps its first finite residual even then.
+- Growth is judged by dividing the residual by `max_growth`, which rounds. So with the default, one
+  below about 2e-316 hasn't grown, even from zero.
 - Groups that take turns to converge only see their own turns. They're reported later, and may be
   called stalled though their answers go back and forth.
 - A swing is looked for in the answer's Euclidean norm, and in the variable whose equation was worst

@@ -45,6 +45,28 @@ vector without a monitor, `import solvers/convergence/norms` and call `norms.mea
 demo/main.stet shows a solver ending in each of the four ways. Build it with
 `stet build demo/main.stet -o tmp/demo`, and run `tmp/demo`.
 
+## Groups in different units
+Groups in different units can be misjudged unless they have scales. A group with none measures its
+growth from the largest first residual of any group. So a stress in pascals that starts exact can be
+called `blown_up` as soon as the strain moves, and a strain that's diverging is reported late.
+
+A group's `scale` is the size of a residual that's ordinary for it, in its own units and in the norm
+that its tolerance names.
+
+```stet
+var monitor = Monitor([
+  Group { name: "strain", size: 1, tolerance: Tolerance { absolute: 1e-9 }, scale: 1e-3 },
+  Group { name: "stress", size: 1, tolerance: Tolerance { absolute: 1.0 }, scale: 1e8 },
+])
+```
+
+Such a group measures growth from the largest of its scale, its own first finite residual and its
+`absolute`, and no other group counts. A scale of zero leaves just the last two, so it doesn't suit
+a group that may start exact. A negative, infinite or NaN scale is refused with `:bad_scale(name)`.
+
+A scale changes no limit and no norm, and doesn't help any other group. One with no scale still goes
+by the first residuals of all groups, so give each group its own.
+
 ## Statuses
 | A group is | When |
 |-|-|
@@ -71,7 +93,7 @@ Pass `Options` as the monitor's second argument to change these:
 | `window` | 50 | The iterations that are studied, at least 4. No stall or oscillation is reported sooner, and a cycle should be shorter than half of it. |
 | `min_progress` | 0.001 | The fraction by which a norm has to fall in half a window. |
 | `noise` | 1e-12 | An answer that moves by no more than this fraction of its size is standing still. |
-| `max_growth` | 1e8 | Measured from the largest first residual of any group, or the group's `absolute` if that's larger. |
+| `max_growth` | 1e8 | Measured from the largest of the group's `scale`, its first residual and its `absolute`. With no scale, from the largest first residual of any group, or the group's `absolute` if that's larger. |
 
 `stalled`, `oscillating` and the estimate are judgments from recent history, and can be wrong. The
 estimate assumes a steady rate, so it's too high for Newton's method.
@@ -127,7 +149,11 @@ Of `measure`, for a vector of any length:
 
 Of the monitor, which goes by the norms that `measure` returns:
 - `converged` is reported exactly when every group's entries are finite and its residual's norm is
-  finite and meets its own tolerance. A group is `blown_up` exactly when the table above says so.
+  finite and meets its own tolerance. A group is `blown_up` exactly when the tables above say so,
+  with a scale or without one.
+- Whether a group with a scale has blown up depends on no other group. If its answer is finite, a
+  residual that's within its scale is never a blow-up. No scale changes a limit, a norm, whether a
+  group has converged, or whether another group has blown up.
 - Every variable is in exactly one group, and each group is judged on its own entries.
 - A group's `miss` is its residual in the norm that its tolerance names, and its `limit` is the
   looser of its two tolerances. A relative one always refers to the group's first finite iteration.
@@ -140,8 +166,8 @@ Of the monitor, which goes by the norms that `measure` returns:
   full window only goes unstudied if its largest entry has fallen by more than `min_progress`.
 - A lagging group is named unless all have converged. No group has a graver status, or the same
   status and a longer estimate.
-- `Monitor(…)` accepts good groups and options, and refuses bad ones. Which error it gives is only
-  tested.
+- `Monitor(…)` accepts good groups, scales and options, and refuses bad ones. Which error it gives
+  is only tested.
 - `observe` fails only for a vector of the wrong size, and then changes nothing.
 
 The two points on stalls compare the logarithms of norms, and the prover knows nothing about `ln`.
@@ -159,6 +185,8 @@ can't count past 2^56 iterations. That doesn't cover running out of memory.
 - A residual that always misses its tolerance and repeats in less than half a window is reported
   within one. With the default `min_progress`, it only has to repeat to eight digits. One that's
   only noise is reported in the end if its answer stands still. Both are tried on drawn histories.
+- A scale changes nothing else in another group's report, such as a stall or an estimate. That's
+  tried on drawn groups in different units.
 - The answer's units change no status, as long as its norm can be represented.
 - Whether a stuck group is `stalled` or `oscillating`, a running group's estimate, and the choice
   among groups with the same status and estimate. These are tried on made-up histories and on

@@ -225,8 +225,8 @@ spec fn is_judged(
     and watch.goes_by(context.thresholds)
 }
 
-// Growth is measured from this and not from a group's own start, since a group may begin almost
-// exact, and only be disturbed when the others move.
+// A group with no scale measures growth from this and not from its own start, since it may begin
+// almost exact, and only be disturbed when the others move.
 fn largest_first_miss(all: [Watch]) -> F64 {
   claim every watch in all { (watch.first_miss else 0.0) <= result }
   claim result == 0.0 or any watch in all { watch.first_miss == result }

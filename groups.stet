@@ -14,7 +14,8 @@ pub data Group {
   size: Size,
   tolerance: Tolerance,
   // The size of a residual that's ordinary for this group, in its own units and in the norm that
-  // its tolerance names. It's finite and not negative.
+  // its tolerance names. It's finite and not negative, and only used to judge growth. Without
+  // one, the group goes by the first residuals of all groups, whatever their units.
   scale: F64? = none,
 }
 

@@ -10,7 +10,8 @@ pub data Options {
   // oscillating. It's at least 0 and less than 1. Raise it for a solver in single precision.
   noise: F64 = 1e-12,
   // A residual has blown up once it's this many times the largest first residual of any group, and
-  // this many times its absolute tolerance. It's at least 1, and infinity turns the test off.
+  // this many times its absolute tolerance. A group with a scale goes by that and its own first
+  // residual, and not by other groups'. It's at least 1, and infinity turns the test off.
   max_growth: F64 = 1e8,
 }
 

@@ -20,7 +20,7 @@ pub type Watch {
   claim @history.norm == @group.tolerance.norm and @history.size == @group.size
   claim if @first_miss is some(first) { first.is_finite() }
 
-// What all the groups share at one iteration. Growth is measured from `baseline`.
+// What all the groups share at one iteration. One with no scale measures growth from `baseline`.
 pub data Context { iteration: Int, baseline: F64, thresholds: Thresholds }
 
 pub fn Watch.new(take group: Group, start: Size, end: Size, window: Window) -> Watch {
@@ -131,9 +131,10 @@ pub fn Watch.observe(
   }
 }
 
-fn Watch.has_grown_too_much(self, miss: F64, context: Context) -> Bool {
-  @first_miss is not none
-    and miss / context.thresholds.max_growth > max(context.baseline, @group.tolerance.absolute)
+inline fn Watch.has_grown_too_much(self, miss: F64, context: Context) -> Bool {
+  first = @first_miss else return false
+  ordinary = if @group.scale is some(scale) { max(scale, first) } else { context.baseline }
+  miss / context.thresholds.max_growth > max(ordinary, @group.tolerance.absolute)
 }
 
 // The terms in which the monitor's promises are stated. They share only `measure` with the code.

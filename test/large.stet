@@ -43,4 +43,14 @@ fn main() {
   report = monitor.observe(spoiled, xs)
   check(report.status == :blown_up and report.lagging == "back", "the status of a NaN")
   check(report.groups[1].answer.worst?.position == 5_000_000, "the position of a NaN")
+
+  // Both groups start exact, and only the one with no scale is then too large.
+  var scaled = Monitor([
+    Group { name: "front", size: 5_000_001, tolerance, scale: 1e12 },
+    Group { name: "back", size: size - 5_000_001, tolerance },
+  ])
+
+  _ = scaled.observe(xs, List.filled(size, 0.0))
+  statuses = scaled.observe(xs, xs.map(x => x * 1e12)).groups.map(group => group.status)
+  check(statuses == [:running, :blown_up], "growth with and without a scale")
 }
