@@ -2,9 +2,9 @@
 
 ## Open questions
 - Programs that give no scale should compile as they are, but two kinds need a one-line edit. A
-  `match` that lists every `SetupError` needs an arm for `:bad_scale`, and a pattern that lists every
-  field of a `Group` needs `..`. Sparing those would take a second way to make a monitor, with the
-  scales kept outside `Group` and an error outside `SetupError`. Is that wanted?
+  `match` that lists every `SetupError` needs an arm for `:bad_scale`, and a pattern that lists
+  every field of a `Group` needs `..`. Sparing those would take a second way to make a monitor, with
+  the scales kept outside `Group` and an error outside `SetupError`. Is that wanted?
 
 ## Rules that must always hold
 1. I'm never told that my solver has converged unless every group meets its own tolerance, and its
