@@ -1,10 +1,7 @@
 # Notes
 
 ## Open questions
-- Programs that give no scale should compile as they are, but two kinds need a one-line edit. A
-  `match` that lists every `SetupError` needs an arm for `:bad_scale`, and a pattern that lists
-  every field of a `Group` needs `..`. Sparing those would take a second way to make a monitor, with
-  the scales kept outside `Group` and an error outside `SetupError`. Is that wanted?
+None.
 
 ## Rules that must always hold
 1. I'm never told that my solver has converged unless every group meets its own tolerance, and its
@@ -22,12 +19,27 @@
 8. Whether a group that has a scale has blown up never depends on any other group.
 9. Giving a group a scale never changes another group's report, or whether I'm told that the solve
    has converged.
+10. Every variable is in exactly one group, or the monitor is refused.
+11. I get the same report, to the last bit, as if I'd copied each group's entries together myself in
+    order of position. Only the positions in the whole vector differ.
+12. The entry at a reported position in the whole vector is that group's worst entry.
 
 ## Other rules
-- A group is a run of neighboring entries, and each variable has one equation, so the answer and the
-  residual have the same size. A solver that interleaves its fields has to gather them first.
-- The worst entry is the first NaN, or else the first entry of the largest magnitude. In a group's
-  report, its position counts from the group's first variable.
+- There's one way to make a monitor. A program that lists every error or every field may need an
+  edit when one is added.
+- Each variable has one equation, so the answer and the residual have the same size and layout.
+- A group's entries count in the order of their positions, however they were listed. The worst is
+  the first NaN, or else the first entry of the largest magnitude. The groups' reports, and ties for
+  the lagging group, keep the order in which the groups were given.
+- A bad layout is only reported if nothing else is wrong with any group or option. It names the
+  first group whose list isn't as long as its size, whose width is less than 1, whose stride is less
+  than its width, whose size isn't a multiple of its width, or that has a position outside the
+  vectors, at either end. An empty group's pattern may start anywhere, but still needs a good width
+  and stride.
+- A repeated position is reported last. The error has the lowest one, and the groups that gave it
+  the first two times, which may be the same group.
+- A monitor keeps no copy of the vectors between calls. If all its groups have patterns, what it
+  keeps doesn't grow with their sizes.
 - A monitor needs at least one group. Names must differ, and tolerances and scales must be finite
   and not negative. A group may have no variables, and then it has converged.
 - Finite entries in an answer are enough, even if the answer's own norm is too large to represent.
