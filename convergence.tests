@@ -38,6 +38,13 @@ test "a group's report has its own norms and positions" {
   expect b.name == "b" and b.miss == 5.0 and b.limit == 1e-6
 }
 
+test "a group's report says where its worst entries are in the whole vectors, unless it's empty" {
+  var monitor = Monitor([group("a", 2), group("empty", 0), group("b", 3)])
+  found = monitor.observe([1.0, 2.0, 1.0, 1.0, -3.0], [0.0, 0.0, 1.0, -2.0, 2.0]).groups
+  expect found.map(each => each.answer_worst_at) == [some(1), none, some(4)]
+  expect found.map(each => each.residual_worst_at) == [some(0), none, some(3)]
+}
+
 test "groups that are large enough for threads get their own norms too" {
   var monitor = Monitor([group("a", 5), group("b", parallel_size)])
   answer = List.filled_by(parallel_size + 5, i => F64(i))

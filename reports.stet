@@ -10,6 +10,9 @@ pub data GroupReport {
   status: Status,
   answer: Norms,  // Positions here and in `residual` count from the group's first variable.
   residual: Norms,
+  // Where the two worst entries are in the whole vectors. An empty group has none.
+  answer_worst_at: Size?,
+  residual_worst_at: Size?,
   miss: F64,   // The residual, in the norm that the group's tolerance names.
   limit: F64,  // The largest `miss` that meets that tolerance.
   // An estimate of the iterations still needed. It's 0 once converged, and none if the residual

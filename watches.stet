@@ -125,6 +125,8 @@ pub fn Watch.observe(
     status,
     answer: answer_norms,
     residual: residual_norms,
+    answer_worst_at: answer_norms.worst.map(worst => @start + worst.position),
+    residual_worst_at: residual_norms.worst.map(worst => @start + worst.position),
     miss,
     limit,
     remaining,

@@ -53,7 +53,9 @@ test "a group with a scale gets the report that it would get alone" (extra: u8) 
   for _ in 0..20 {
     (answer, residual) = (any_vector(fields), any_vector(fields))
     found = monitor.observe(answer, residual).groups[at]
-    expected = alone.observe(answer[2 * at..][..2], residual[2 * at..][..2]).groups[0]
+    var expected = copy alone.observe(answer[2 * at..][..2], residual[2 * at..][..2]).groups[0]
+    expected.answer_worst_at = expected.answer_worst_at.map(position => 2 * at + position)
+    expected.residual_worst_at = expected.residual_worst_at.map(position => 2 * at + position)
 
     // As text, a NaN equals itself.
     expect "{found}" == "{expected}"
