@@ -5,8 +5,8 @@ pub module
 import parallel
 import ./groups
 import ./history { next_count }
-import ./norms { measure }
 import ./options as option { Thresholds }
+import ./places { Place }
 import ./reports { summarize }
 import ./watches { Context, Measured, Watch }
 
@@ -50,15 +50,12 @@ WrongSize is Shown {
 // Follows one solve. It keeps no copy of the vectors that it's shown.
 pub type Monitor { watches: List<Watch>, size: Size, thresholds: Thresholds, iteration: Size = 0 }
   // No variable escapes being checked.
-  claim covers(@watches, @size)
+  claim covers(@watches.map(watch => watch.place), @size)
   claim every watch in @watches { watch.goes_by(@thresholds) }
 
-spec fn covers(all: [Watch], size: Int) -> Bool {
-  (if all.size == 0 { size == 0 } else { all[0].start == 0 and all[all.size - 1].end == size })
-    and (every i in 1..all.size { all[i].start == all[i - 1].end })
-    and every watch in all {
-      watch.end == watch.start + watch.group.size and watch.end <= size
-    }
+spec fn covers(all: [Place], size: Int) -> Bool {
+  (every place in all { place.vector_size == size })
+    and every position in 0..size { all.sum(place => place.positions().count_of(position)) == 1 }
 }
 
 // The groups divide up the variables in order, so each variable is in exactly one.
@@ -77,7 +74,7 @@ pub fn Monitor.new(groups_in_order: [Group], options: Options = Options {}) -> M
   if options.first_invalid() is some(name) { fail :bad_option(name) }
   if groups_in_order.is_empty() { fail :no_groups }
 
-  var watches = List<Watch>(), names = Set<Text>(), size: Size = 0
+  var names = Set<Text>(), size: Size = 0
   for at, group in groups_in_order {
     invariant every name: Text {
       names.has(name) == any earlier in groups_in_order[..at] { earlier.name == name }
@@ -86,10 +83,14 @@ pub fn Monitor.new(groups_in_order: [Group], options: Options = Options {}) -> M
     if names.has(group.name) { fail :repeated_name(group.name) }
     if not group.tolerance.is_valid() { fail :bad_tolerance(group.name) }
     if not group.has_valid_scale() { fail :bad_scale(group.name) }
-    end = Size.of(size + group.size) else fail :too_many_variables
+    size = Size.of(size + group.size) else fail :too_many_variables
     names.add(group.name)
-    watches.push(Watch(group, size, end, options.window))
-    size = end
+  }
+
+  var watches = List<Watch>(), start: Size = 0
+  for group in groups_in_order {
+    watches.push(Watch(group, Place.run(start, group.size, size), options.window))
+    start += group.size
   }
 
   Monitor { watches, size, thresholds: Thresholds(options) }
@@ -138,14 +139,14 @@ pub fn Monitor.observe(edit self, answer: [F64], residual: [F64]) -> Report fail
   // Convergence is declared exactly when every group is finite and meets its own tolerance.
   claim if succeeds {
     (result.status == :converged) == every watch in @watches {
-      watch.is_satisfied_by(answer[watch.start..watch.end], residual[watch.start..watch.end])
+      watch.is_satisfied_by(watch.place.entries_of(answer), watch.place.entries_of(residual))
     }
   }
 
   // No progress elsewhere hides a value that isn't finite.
   claim if succeeds and result.status != :blown_up {
     every watch in @watches {
-      watch.finds_finite(answer[watch.start..watch.end], residual[watch.start..watch.end])
+      watch.finds_finite(watch.place.entries_of(answer), watch.place.entries_of(residual))
     }
   }
 
@@ -163,7 +164,7 @@ pub fn Monitor.observe(edit self, answer: [F64], residual: [F64]) -> Report fail
       is_judged(@watches[i], (old @watches)[i], found[i], answer, residual, context)
     }
 
-    found.push(watch.observe(watch.part_of(answer), watch.part_of(residual), measured[at], context))
+    found.push(watch.observe(answer, residual, measured[at], context))
   }
 
   @iteration = next_count(@iteration)
@@ -183,24 +184,22 @@ fn Monitor.context(self) -> Context {
 const parallel_size = 1 << 17
 
 fn measure_groups(all: [Watch], answer: [F64], residual: [F64]) -> List<Measured> {
-  proved require covers(all, answer.size) and residual.size == answer.size
+  proved require residual.size == answer.size
+    and every watch in all { watch.place.vector_size == answer.size }
   claim result.size == all.size
   claim every i, watch in all {
-    result[i].is_of(watch.part_of(answer), watch.part_of(residual))
+    result[i].is_of(watch.place.entries_of(answer), watch.place.entries_of(residual))
   }
 
   if answer.size < parallel_size {
     return all.map(watch => {
-      Measured {
-        answer: measure(watch.part_of(answer)),
-        residual: measure(watch.part_of(residual)),
-      }
+      Measured { answer: watch.place.norms_of(answer), residual: watch.place.norms_of(residual) }
     })
   }
 
   // A task for each vector, and not each group, shares the work out more evenly.
   found = parallel.filled_by(2 * all.size, i => {
-    measure(all[i / 2].part_of(if i % 2 == 0 { answer } else { residual }))
+    all[i / 2].place.norms_of(if i % 2 == 0 { answer } else { residual })
   })
 
   List.filled_by(all.size, at => Measured { answer: found[2 * at], residual: found[2 * at + 1] })
@@ -214,13 +213,12 @@ spec fn is_judged(
   residual: [F64],
   context: Context,
 ) -> Bool {
-  (start, end) = (watch.start, watch.end)
-  start <= end
-    and end <= answer.size
-    and end <= residual.size
-    and watch.continues(before, answer[start..end], residual[start..end])
-    and watch.is_reported_by(report, answer[start..end], residual[start..end])
-    and watch.tells_of_blow_up(before, report, answer[start..end], residual[start..end], context)
+  place = watch.place
+  if answer.size != place.vector_size or residual.size != place.vector_size { return false }
+  (own_answer, own_residual) = (place.entries_of(answer), place.entries_of(residual))
+  watch.continues(before, own_answer, own_residual)
+    and watch.is_reported_by(report, own_answer, own_residual)
+    and watch.tells_of_blow_up(before, report, own_answer, own_residual, context)
     and watch.tells_of_trend(before, report, context.thresholds)
     and watch.goes_by(context.thresholds)
 }

@@ -27,7 +27,7 @@ type Sample {
 
 pub type History {
   pub readonly norm: Norm,             // The one that the tolerance names.
-  pub readonly size: ProofOnly<Size>,  // How many variables the group has.
+  pub readonly size: ProofOnly<Size>,  // How many variables the whole answer has.
   samples: Ring<Sample>,
   // Every sample's residual, for claims to refer to.
   pub readonly residuals: ProofOnly<List<Norms>> = proof_only([]),
@@ -87,8 +87,8 @@ pub data Step {
   iteration: Int,
   miss: F64,
   residual_norms: Norms,
-  worst_at: Size,
-  answer: [F64],
+  worst_at: Size,  // Where the group's worst equation is in the whole vectors.
+  answer: [F64],   // It's whole, but the norms are just the group's.
   answer_norms: Norms,
 }
 

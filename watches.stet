@@ -4,35 +4,31 @@ import ./groups { Group, Tolerance }
 import ./history { History, Step, next_count }
 import ./norms { Norms, measure }
 import ./options { Thresholds, Window }
+import ./places { Place }
 import ./progress { is_fair_verdict }
 import ./reports { GroupReport, Status }
 
 // One group, where its variables are, and what's remembered about it.
 pub type Watch {
   pub readonly group: Group,
-  pub readonly start: Size,
-  pub readonly end: Size,
+  pub readonly place: Place,
   pub readonly first_miss: F64? = none,
   log_limit: F64 = 0.0,  // It's set along with `first_miss`.
   history: History,
 }
   claim @group.tolerance.is_valid() and @group.has_valid_scale()
-  claim @history.norm == @group.tolerance.norm and @history.size == @group.size
+  claim @place.size == @group.size
+  claim @history.norm == @group.tolerance.norm and @history.size == @place.vector_size
   claim if @first_miss is some(first) { first.is_finite() }
 
 // What all the groups share at one iteration. One with no scale measures growth from `baseline`.
 pub data Context { iteration: Int, baseline: F64, thresholds: Thresholds }
 
-pub fn Watch.new(take group: Group, start: Size, end: Size, window: Window) -> Watch {
-  proved require group.tolerance.is_valid() and group.has_valid_scale()
+pub fn Watch.new(take group: Group, take place: Place, window: Window) -> Watch {
+  proved require group.tolerance.is_valid() and group.has_valid_scale() and place.size == group.size
 
-  Watch { group, start, end, history: History(group.tolerance.norm, group.size, window) }
-}
-
-pub fn Watch.part_of(self, vector: [F64]) -> [F64] {
-  from vector
-
-  vector[@start..@end]
+  history = History(group.tolerance.norm, place.vector_size, window)
+  Watch { group, place, history }
 }
 
 pub data Measured { answer: Norms, residual: Norms }
@@ -53,17 +49,21 @@ spec fn are_norms_of(found: Norms, xs: [F64]) -> Bool {
     }
 }
 
-// The vectors hold just this group's entries.
+// The vectors are whole, and `measured` has the norms of this group's entries.
 pub fn Watch.observe(
   edit self,
-  answer: [F64],
-  residual: [F64],
+  whole_answer: [F64],
+  whole_residual: [F64],
   measured: Measured,
   context: Context,
 ) -> GroupReport {
-  proved require measured.is_of(answer, residual)
-  proved require answer.size == @group.size and residual.size == @group.size
+  proved require whole_answer.size == @place.vector_size
+    and whole_residual.size == @place.vector_size
+  proved require measured.is_of(@place.entries_of(whole_answer), @place.entries_of(whole_residual))
   proved require @goes_by(context.thresholds)
+
+  spec answer = (old @place).entries_of(whole_answer)
+  spec residual = (old @place).entries_of(whole_residual)
   claim never panics except [next_count]
   claim @goes_by(context.thresholds)
   claim @tells_of_trend(old self, result, context.thresholds)
@@ -82,6 +82,8 @@ pub fn Watch.observe(
   }
 
   (answer_norms, residual_norms) = (measured.answer, measured.residual)
+  answer_worst_at = answer_norms.worst.map(worst => @place.position(worst.position))
+  residual_worst_at = residual_norms.worst.map(worst => @place.position(worst.position))
   miss = @group.tolerance.norm.of(residual_norms)
   is_finite =
     answer_norms.has_finite_entries() and residual_norms.has_finite_entries() and miss.is_finite()
@@ -100,13 +102,13 @@ pub fn Watch.observe(
   if is_finite and miss <= limit {
     (status, remaining) = (:converged, 0)
   } else if is_finite and not has_grown {
-    worst = residual_norms.worst else panic("an empty residual missed its tolerance")
+    worst_at = residual_worst_at else panic("an empty residual missed its tolerance")
     step = Step {
       iteration: context.iteration,
       miss,
       residual_norms,
-      worst_at: worst.position,
-      answer,
+      worst_at,
+      answer: whole_answer,
       answer_norms,
     }
 
@@ -117,7 +119,7 @@ pub fn Watch.observe(
     }
   } else {
     // A solver that carries on will have started again from somewhere else.
-    @history = History(@group.tolerance.norm, @group.size, context.thresholds.window)
+    @history = History(@group.tolerance.norm, @place.vector_size, context.thresholds.window)
   }
 
   GroupReport {
@@ -125,8 +127,8 @@ pub fn Watch.observe(
     status,
     answer: answer_norms,
     residual: residual_norms,
-    answer_worst_at: answer_norms.worst.map(worst => @start + worst.position),
-    residual_worst_at: residual_norms.worst.map(worst => @start + worst.position),
+    answer_worst_at,
+    residual_worst_at,
     miss,
     limit,
     remaining,
@@ -169,8 +171,7 @@ pub spec fn Watch.is_satisfied_by(self, answer: [F64], residual: [F64]) -> Bool 
 // The group stays as it was, and its first finite residual is kept for good.
 pub spec fn Watch.continues(self, before: Watch, answer: [F64], residual: [F64]) -> Bool {
   identical(@group, before.group)
-    and @start == before.start
-    and @end == before.end
+    and identical(@place, before.place)
     and if before.first_miss is none and @finds_finite(answer, residual) {
       @first_miss is some(first) and identical(first, chosen_norm(@group.tolerance, residual))
     } else {

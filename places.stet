@@ -1,0 +1,85 @@
+// Where one group's variables are in the whole vectors.
+
+import ./groups { Pattern }
+import ./norms { Norms, measure }
+
+type Shape = run(Size) | strided(Pattern) | listed(List<Int>)
+
+pub type Place { pub readonly size: Size, pub readonly vector_size: Size, shape: Shape }
+  claim @positions().size == @size and are_in_order(@positions(), @vector_size)
+  claim if @shape is :run(start) { start + @size <= @vector_size }
+  claim if @shape is :strided(pattern) { 1 <= pattern.width <= pattern.stride <= @vector_size }
+
+pub spec fn Place.positions(self) -> [Int] {
+  match @shape {
+    :run(start) => range_list(start, start + @size)
+    :strided(pattern) => pattern.positions(@size)
+    :listed(positions) => positions
+  }
+}
+
+// The group's entries, as if they'd been copied together in order of position.
+pub spec fn Place.entries_of(self, vector: [F64]) -> [F64] {
+  require vector.size == @vector_size
+
+  @positions().map(position => vector[position])
+}
+
+pub spec fn are_in_order(positions: [Int], vector_size: Int) -> Bool {
+  every j, position in positions {
+    0 <= position < vector_size and every i in 0..j { positions[i] < position }
+  }
+}
+
+pub fn Place.run(start: Size, size: Size, vector_size: Size) -> Place {
+  proved require start + size <= vector_size
+  claim result.positions() == range_list(start, start + size) and result.vector_size == vector_size
+
+  Place { size, vector_size, shape: :run(start) }
+}
+
+// This and `of_list` turn neighbors into a run, which is measured where it stands.
+pub fn Place.of_pattern(pattern: Pattern, size: Size, vector_size: Size) -> Place {
+  proved require pattern.fits(size, vector_size)
+  claim result.positions() == pattern.positions(size) and result.vector_size == vector_size
+
+  if size == 0 { return Place.run(0, 0, vector_size) }
+  if size == pattern.width or pattern.stride == pattern.width {
+    return Place.run(pattern.first, size, vector_size)
+  }
+
+  Place { size, vector_size, shape: :strided(pattern) }
+}
+
+pub fn Place.of_list(take positions: List<Int>, vector_size: Size) -> Place {
+  proved require are_in_order(positions, vector_size)
+  claim result.positions() == old positions and result.vector_size == vector_size
+
+  size = positions.size
+  if size == 0 { return Place.run(0, 0, vector_size) }
+  if positions[size - 1] - positions[0] == size - 1 {
+    return Place.run(positions[0], size, vector_size)
+  }
+
+  Place { size, vector_size, shape: :listed(positions) }
+}
+
+// Turns a position within the group into one in the whole vector.
+pub inline fn Place.position(self, at: Size) -> Size {
+  proved require at < @size
+  claim result == @positions()[at]
+
+  match @shape {
+    :run(start) => start + at
+    :strided(pattern) => pattern.position(at)
+    :listed(positions) => positions[at]
+  }
+}
+
+pub inline fn Place.norms_of(self, vector: [F64]) -> Norms {
+  proved require vector.size == @vector_size
+  claim identical(result, measure(@entries_of(vector)))
+
+  if @shape is :run(start) { return measure(vector[start..start + @size]) }
+  measure(List.filled_by(@size, at => vector[@position(at)]))
+}
