@@ -5,18 +5,22 @@ pub module
 import parallel
 import ./groups
 import ./history { next_count }
+import ./layouts { are_apart, lay_out }
 import ./options as option { Thresholds }
 import ./places { Place }
 import ./reports { summarize }
 import ./watches { Context, Measured, Watch }
 
 pub type Group = groups.Group
+pub type Layout = groups.Layout
+pub type Pattern = groups.Pattern
 pub type Tolerance = groups.Tolerance
 pub type Norm = groups.Norm
 pub type Options = option.Options
 pub type Report = reports.Report
 pub type GroupReport = reports.GroupReport
 pub type Status = reports.Status
+pub type Repeat = layouts.Repeat
 
 pub type SetupError =
   | no_groups
@@ -25,6 +29,8 @@ pub type SetupError =
   | too_many_variables
   | bad_option(Text)
   | bad_scale(Text)
+  | bad_layout(Text)
+  | repeated_position(Repeat)
 
 SetupError is Shown {
   fn text(self) -> Text {
@@ -35,6 +41,9 @@ SetupError is Shown {
       :too_many_variables => "the groups have more variables than a list can hold"
       :bad_option(name) => "the option {name} is out of range"
       :bad_scale(name) => "the scale of {name} must be finite and not negative"
+      :bad_layout(name) => "the pattern or list of {name} doesn't fit its size or the vectors"
+      :repeated_position(repeat) =>
+        "position {repeat.position} is given by {repeat.first}, and again by {repeat.second}"
     }
   }
 }
@@ -58,7 +67,7 @@ spec fn covers(all: [Place], size: Int) -> Bool {
     and every position in 0..size { all.sum(place => place.positions().count_of(position)) == 1 }
 }
 
-// The groups divide up the variables in order, so each variable is in exactly one.
+// The groups divide up the variables as their layouts say, and each has to be in exactly one.
 pub fn Monitor.new(groups_in_order: [Group], options: Options = Options {}) -> Monitor
     fails SetupError {
   claim never panics
@@ -69,7 +78,8 @@ pub fn Monitor.new(groups_in_order: [Group], options: Options = Options {}) -> M
   }
 
   claim if succeeds { result.thresholds.follows(options) and result.iteration == 0 }
-  claim succeeds == (are_in_range(options) and are_usable(groups_in_order))
+  claim succeeds
+    == (are_in_range(options) and are_usable(groups_in_order) and are_apart(groups_in_order))
 
   if options.first_invalid() is some(name) { fail :bad_option(name) }
   if groups_in_order.is_empty() { fail :no_groups }
@@ -87,10 +97,14 @@ pub fn Monitor.new(groups_in_order: [Group], options: Options = Options {}) -> M
     names.add(group.name)
   }
 
-  var watches = List<Watch>(), start: Size = 0
   for group in groups_in_order {
-    watches.push(Watch(group, Place.run(start, group.size, size), options.window))
-    start += group.size
+    if not group.fits(size) { fail :bad_layout(group.name) }
+  }
+
+  places = lay_out(groups_in_order, size) catch repeat { fail :repeated_position(repeat) }
+  var watches = List<Watch>()
+  for at, place in take places {
+    watches.push(Watch(groups_in_order[at], place, options.window))
   }
 
   Monitor { watches, size, thresholds: Thresholds(options) }

@@ -11,7 +11,11 @@ pub data Tolerance { absolute: F64 = 0.0, relative: F64 = 0.0, norm: Norm = :l2 
 // `width` neighboring entries from `first`, as many again `stride` further on, and so on.
 pub data Pattern { first: Int, width: Int = 1, stride: Int }
 
-// The next `size` variables, and their equations.
+// Where a group's variables are. Positions count from 0, and a list may be in any order. Patterns
+// and lists get their positions first, and then each `rest` in turn takes the lowest that are left.
+pub type Layout = rest | pattern(Pattern) | list(List<Int>)
+
+// `size` variables, and their equations.
 pub data Group {
   name: Text,
   size: Size,
@@ -20,11 +24,50 @@ pub data Group {
   // its tolerance names. It's finite and not negative, and only used to judge growth. Without
   // one, the group goes by the first residuals of all groups, whatever their units.
   scale: F64? = none,
+  layout: Layout = :rest,
 }
 
 pub fn Group.has_valid_scale(self) -> Bool {
   scale = @scale else return true
   scale.is_finite() and scale >= 0.0
+}
+
+// Whether the layout has the group's size, and stays inside vectors of this size.
+pub fn Group.fits(self, vector_size: Size) -> Bool {
+  match @layout {
+    :rest => true
+    :pattern(pattern) => pattern.fits(@size, vector_size)
+    :list(positions) => positions.size == @size and positions.all(at => 0 <= at < vector_size)
+  }
+}
+
+// The positions that the group's pattern or list gives.
+pub spec fn Group.given(self) -> [Int] {
+  match @layout {
+    :rest => []
+    :pattern(pattern) => pattern.positions(@size)
+    :list(positions) => positions
+  }
+}
+
+pub spec fn Group.is_well_formed(self, vector_size: Int) -> Bool {
+  (every position in @given() { 0 <= position < vector_size }) and match @layout {
+    :rest => true
+    :pattern(pattern) => 1 <= pattern.width <= pattern.stride and @size % pattern.width == 0
+    :list(positions) => positions.size == @size
+  }
+}
+
+pub fn Group.given_count(self) -> Size {
+  if @layout is :rest { 0 } else { @size }
+}
+
+pub fn Group.given_position(self, at: Size) -> Int {
+  match @layout {
+    :rest => panic("a group with no pattern or list gives no positions")
+    :pattern(pattern) => pattern.position(at)
+    :list(positions) => positions[at]
+  }
 }
 
 pub fn Norm.of(self, norms: Norms) -> F64 {
