@@ -1,13 +1,16 @@
 // The plain way to judge a solve, which studies the whole window afresh at every iteration. The
 // package takes shortcuts, and has to give exactly these answers. Don't share code with it.
 
-import convergence { Group, GroupReport, Monitor, Norm, Options, Report, Status }
+import convergence {
+  Group, GroupReport, Monitor, Norm, Options, Repeat, Report, SetupError, Status,
+}
 import convergence/norms { Norms }
 
 // A monitor that compares its blow-ups, trends, estimates and lagging groups with the plain ones.
 pub type CheckedMonitor {
   monitor: Monitor,
   groups: List<Group>,
+  positions: List<List<Int>>,
   options: Options,
   histories: List<History>,
   firsts: Map<Text, F64> = Map(),  // Each group's first finite residual.
@@ -15,17 +18,61 @@ pub type CheckedMonitor {
 
 pub fn CheckedMonitor.new(groups: [Group], options: Options = Options {}) -> CheckedMonitor {
   histories = groups.map(_ => History())
-  CheckedMonitor { monitor: Monitor(groups, options), groups, options, histories }
+  positions = positions_of(groups)
+  CheckedMonitor { monitor: Monitor(groups, options), groups, positions, options, histories }
+}
+
+// Each group's positions, lowest first.
+pub fn positions_of(groups: [Group]) -> List<List<Int>> fails SetupError {
+  size = groups.sum(group => group.size)
+  var all = List<List<Int>>(), givers = List.filled(size, List<Text>())
+  for group in groups {
+    given = given_by(group) else fail :bad_layout(group.name)
+    if given.any(position => not 0 <= position < size) { fail :bad_layout(group.name) }
+    for position in given { givers[position].push(group.name) }
+    all.push(given.sorted())
+  }
+
+  for position, names in givers {
+    if names is [first, second, ..] { fail :repeated_position(Repeat { position, first, second }) }
+  }
+
+  for position, names in givers {
+    if names.is_empty() {
+      taker = List.filled_by(groups.size, i => i).first_where(i => all[i].size < groups[i].size)
+        else panic("a position is left over")
+      all[taker].push(position)
+    }
+  }
+
+  all
+}
+
+fn given_by(group: Group) -> List<Int>? {
+  var given = List<Int>()
+  match group.layout {
+    :rest => return given
+    :list(positions) => given.extend(positions)
+    :pattern(pattern) => {
+      if pattern.width < 1 or pattern.stride < pattern.width { return none }
+      var start = pattern.first
+      while given.size < group.size {
+        for position in start..start + pattern.width { given.push(position) }
+        start += pattern.stride
+      }
+    }
+  }
+
+  if given.size == group.size { given } else { none }
 }
 
 pub fn CheckedMonitor.observe(edit self, answer: [F64], residual: [F64]) -> Report {
   report = @monitor.observe(answer, residual)
   earlier_firsts = copy @firsts
-  var end = 0
   for at, found in report.groups {
-    start = end
-    end += @groups[at].size
-    is_finite = (answer[start..end] + residual[start..end] + [found.miss]).all(x => x.is_finite())
+    own_answer = @positions[at].map(position => answer[position])
+    own_residual = @positions[at].map(position => residual[position])
+    is_finite = (own_answer + own_residual + [found.miss]).all(x => x.is_finite())
     if is_finite and not @firsts.has(found.name) { @firsts[found.name] = found.miss }
     has_blown_up = not is_finite or has_grown(@groups[at], found, earlier_firsts, @options)
     expect (report.iteration, found.status == :blown_up) == (report.iteration, has_blown_up)
@@ -39,7 +86,7 @@ pub fn CheckedMonitor.observe(edit self, answer: [F64], residual: [F64]) -> Repo
       miss: found.miss,
       residual_norms: found.residual,
       worst_at: found.residual.worst?.position else panic("an empty group missed its tolerance"),
-      answer: answer[start..end],
+      answer: own_answer,
       answer_norms: found.answer,
     }
 
