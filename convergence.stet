@@ -6,14 +6,16 @@ import parallel
 import ./groups
 import ./history { next_count }
 import ./layouts { are_apart, lay_out }
+import ./norms { measure_at }
 import ./options as option { Thresholds }
+import ./patterns
 import ./places { Place }
 import ./reports { summarize }
 import ./watches { Context, Measured, Watch }
 
 pub type Group = groups.Group
 pub type Layout = groups.Layout
-pub type Pattern = groups.Pattern
+pub type Pattern = patterns.Pattern
 pub type Tolerance = groups.Tolerance
 pub type Norm = groups.Norm
 pub type Options = option.Options
@@ -207,13 +209,16 @@ fn measure_groups(all: [Watch], answer: [F64], residual: [F64]) -> List<Measured
 
   if answer.size < parallel_size {
     return all.map(watch => {
-      Measured { answer: watch.place.norms_of(answer), residual: watch.place.norms_of(residual) }
+      Measured {
+        answer: measure_at(answer, watch.place),
+        residual: measure_at(residual, watch.place),
+      }
     })
   }
 
   // A task for each vector, and not each group, shares the work out more evenly.
   found = parallel.filled_by(2 * all.size, i => {
-    all[i / 2].place.norms_of(if i % 2 == 0 { answer } else { residual })
+    measure_at(if i % 2 == 0 { answer } else { residual }, all[i / 2].place)
   })
 
   List.filled_by(all.size, at => Measured { answer: found[2 * at], residual: found[2 * at + 1] })

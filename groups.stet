@@ -1,15 +1,13 @@
 // What a caller says about its variables.
 
 import ./norms { Norms }
+import ./patterns { Pattern }
 
 pub type Norm = l1 | l2 | max
 
 // A residual is small enough when its norm is at most `absolute`, or at most `relative` times the
 // group's first residual.
 pub data Tolerance { absolute: F64 = 0.0, relative: F64 = 0.0, norm: Norm = :l2 }
-
-// `width` neighboring entries from `first`, as many again `stride` further on, and so on.
-pub data Pattern { first: Int, width: Int = 1, stride: Int }
 
 // Where a group's variables are. Positions count from 0, and a list may be in any order. Patterns
 // and lists get their positions first, and then each `rest` in turn takes the lowest that are left.
@@ -93,17 +91,4 @@ pub fn Tolerance.limit(self, first_residual: F64?) -> F64 {
 
   first = first_residual else return @absolute
   if @relative * first > @absolute { @relative * first } else { @absolute }
-}
-
-pub spec fn Pattern.positions(self, count: Int) -> [Int] {
-  if @width < 1 { return [] }
-  range_list(0, count).map(at => @first + at / @width * @stride + at % @width)
-}
-
-pub fn Pattern.position(self, at: Size) -> Int { @first + at / @width * @stride + at % @width }
-
-pub fn Pattern.fits(self, size: Size, vector_size: Size) -> Bool {
-  if @width < 1 or @stride < @width or size % @width != 0 { return false }
-  end = i128(@first) + i128(size / @width - 1) * @stride + @width
-  size == 0 or (@first >= 0 and end <= vector_size)
 }

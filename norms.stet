@@ -4,7 +4,8 @@ pub module
 
 import math
 import ./kernels/ceilings
-import ./kernels/sweep { Totals, scaled_squares, sweep, unscaled, peak }
+import ./kernels/sweep { Totals, scaled_squares, sweep, sweep_scattered, unscaled, peak }
+import ./places { Place }
 
 // An entry of a vector, with its sign.
 pub data Entry { position: Size, value: F64 }
@@ -71,6 +72,43 @@ pub fn measure(xs: [F64]) -> Norms {
   }
 
   Norms { l1: totals.magnitudes, l2: totals.squares.sqrt(), max: largest, worst }
+}
+
+// A smaller copy stays in the cache, and isn't worth waking the threads for.
+const most_copied = 1 << 17
+
+// Measures the entries at a place, to the last bit as if they'd been copied together.
+internal inline fn measure_at(vector: [F64], place: Place) -> Norms {
+  proved require vector.size == place.vector_size
+  claim identical(result, measure(place.entries_of(vector)))
+
+  start = place.run_start() else return measure_scattered(vector, place)
+  measure(vector[start..start + place.size])
+}
+
+// A large group's entries are only copied whole if they need a second look.
+fn measure_scattered(vector: [F64], place: Place) -> Norms {
+  proved require vector.size == place.vector_size
+  claim identical(result, measure(place.entries_of(vector)))
+
+  if place.size >= most_copied {
+    totals = sweep_scattered(vector, place)
+    worst = Entry { position: totals.largest_at, value: vector[place.position(totals.largest_at)] }
+    largest = worst.value.abs()
+    if not totals.magnitudes.is_nan() {
+      if largest == 0.0 {
+        return Norms { l1: largest, l2: largest, max: largest, worst }
+      }
+
+      if tiny <= largest <= huge {
+        return Norms { l1: totals.magnitudes, l2: totals.squares.sqrt(), max: largest, worst }
+      }
+    }
+  }
+
+  var entries = List.filled(place.size, 0.0)
+  place.gather(vector, 0, edit entries)
+  measure(entries)
 }
 
 fn measure_extreme(xs: [F64], totals: Totals) -> Norms {

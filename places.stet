@@ -1,7 +1,6 @@
 // Where one group's variables are in the whole vectors.
 
-import ./groups { Pattern }
-import ./norms { Norms, measure }
+import ./patterns { Pattern }
 
 type Shape = run(Size) | strided(Pattern) | listed(List<Int>)
 
@@ -76,10 +75,25 @@ pub inline fn Place.position(self, at: Size) -> Size {
   }
 }
 
-pub inline fn Place.norms_of(self, vector: [F64]) -> Norms {
-  proved require vector.size == @vector_size
-  claim identical(result, measure(@entries_of(vector)))
+// The first position, if the rest are its neighbors.
+pub inline fn Place.run_start(self) -> Size? {
+  if @shape is :run(start) { start } else { none }
+}
 
-  if @shape is :run(start) { return measure(vector[start..start + @size]) }
-  measure(List.filled_by(@size, at => vector[@position(at)]))
+// Fills `out` with the group's entries from number `start` on.
+pub fn Place.gather(self, vector: [F64], start: Size, edit out: [F64]) {
+  proved require vector.size == @vector_size and start + out.size <= @size
+  claim identical(out, @entries_of(vector)[start..start + out.size])
+
+  match @shape {
+    :run(first) => out.copy_from(vector[first + start..][..out.size])
+    :strided(pattern) => pattern.gather(vector, start, edit out)
+    :listed(positions) => gather_listed(vector, positions[start..][..out.size], edit out)
+  }
+}
+
+fn gather_listed(vector: [F64], positions: [Int], edit out: [F64]) {
+  require positions.size == out.size
+
+  for at in 0..out.size { out[at] = vector[positions[at]] }
 }

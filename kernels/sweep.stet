@@ -1,6 +1,7 @@
 // The vector loops. Entry i goes to lane i % lanes on every processor, so all of them round alike.
 
 import parallel
+import ../places { Place }
 import ./ceilings { Stage, ceiling, is_scale, square }
 
 part sweep_proofs
@@ -93,7 +94,7 @@ pub simd fn scaled_squares(xs: [F64], scale: F64) -> F64 {
 
   var running = RunningTotals {}
   for start in 0..xs.size by block_size {
-    running.add_block(total_block(xs, scale, start), xs, scale, start)
+    running.add_block(total_block(xs, scale, start), proof_only(xs), scale, start)
   }
 
   proof lanes_are_joined(running, xs, scale)
@@ -169,7 +170,7 @@ simd fn sweep_blocks(xs: [F64]) -> Totals {
 
   var running = RunningTotals {}
   for start in 0..xs.size by block_size {
-    running.add_block(total_block(xs, unscaled, start), xs, unscaled, start)
+    running.add_block(total_block(xs, unscaled, start), proof_only(xs), unscaled, start)
   }
 
   running.finish_blocks(xs)
@@ -189,7 +190,7 @@ fn sweep_in_parallel(xs: [F64]) -> Totals {
   for start in 0..xs.size by batch_size {
     count = min(batch_size, xs.size - start).ceil_div(block_size)
     blocks = parallel.filled_by(count, i => block_at(xs, start + i * block_size))
-    running.add_blocks(blocks, xs, start)
+    running.add_blocks(blocks, proof_only(xs), start)
   }
 
   running.finish_blocks(xs)
@@ -202,7 +203,40 @@ simd fn block_at(xs: [F64], start: Size) -> LaneTotals {
   total_block(xs, unscaled, start)
 }
 
-simd fn RunningTotals.add_blocks(edit self, blocks: [LaneTotals], xs: [F64], start: Size) {
+// Like `sweep_in_parallel`, for entries that aren't neighbors. Each thread gathers one block at a
+// time, so the copy never leaves its cache.
+pub fn sweep_scattered(vector: [F64], place: Place) -> Totals {
+  proved require vector.size == place.vector_size and place.size >= lanes
+
+  var running = RunningTotals {}
+  for start in 0..place.size by batch_size {
+    count = min(batch_size, place.size - start).ceil_div(block_size)
+    blocks = parallel.filled_by(count, i => gathered_block(vector, place, start + i * block_size))
+    running.add_blocks(blocks, proof_only(place.entries_of(vector)), start)
+  }
+
+  earliest = running.earliest_largest()
+  largest = running.totals.largest[earliest % lanes]
+  for at in earliest..place.size {
+    if vector[place.position(at)].abs() == largest { return running.totals.joined(at) }
+  }
+
+  running.totals.joined(earliest)  // Every entry is NaN.
+}
+
+fn gathered_block(vector: [F64], place: Place, start: Size) -> LaneTotals {
+  count = min(block_size, place.size - start)
+  var block = [0.0; block_size]
+  place.gather(vector, start, edit block[..count])
+  block_at(block[..count.round_up(lanes)], 0)
+}
+
+simd fn RunningTotals.add_blocks(
+  edit self,
+  blocks: [LaneTotals],
+  xs: ProofOnly<List<F64>>,
+  start: Size,
+) {
   proved require start % lanes == 0 and @has_swept(xs, unscaled, start)
   proved require every i, block in blocks {
     block.is_block_of(xs, unscaled, start + i * block_size)
@@ -333,7 +367,7 @@ inline fn RunningTotals.add_row(edit self, row: [F64], xs: [F64], start: Size) {
 inline fn RunningTotals.add_block(
   edit self,
   block: LaneTotals,
-  xs: [F64],
+  xs: ProofOnly<List<F64>>,
   scale: F64?,
   start: Size,
 ) {
