@@ -129,7 +129,7 @@ spec fn are_usable(all: [Group]) -> Bool {
 }
 
 // Call this once for each iteration, starting with the first guess. A failure changes nothing.
-pub fn Monitor.observe(edit self, answer: [F64], residual: [F64]) -> Report fails WrongSize {
+pub simd fn Monitor.observe(edit self, answer: [F64], residual: [F64]) -> Report fails WrongSize {
   claim never panics except [next_count]
   claim terminates
   claim fails == (answer.size != @size or residual.size != @size)
@@ -171,7 +171,15 @@ pub fn Monitor.observe(edit self, answer: [F64], residual: [F64]) -> Report fail
   }
 
   context = @context()
-  measured = measure_groups(@watches, answer, residual)
+
+  // A small solve measures each group as it goes, which saves making a list.
+  is_large = @size >= parallel_size
+  ahead: List<Measured> = if is_large {
+    measure_in_parallel(@watches, answer, residual)
+  } else {
+    []
+  }
+
   var found = List<GroupReport>()
   found.reserve_exact(@watches.size)
   for at, edit watch in @watches {
@@ -180,7 +188,8 @@ pub fn Monitor.observe(edit self, answer: [F64], residual: [F64]) -> Report fail
       is_judged(@watches[i], (old @watches)[i], found[i], answer, residual, context)
     }
 
-    found.push(watch.observe(answer, residual, measured[at], context))
+    measured = if is_large { ahead[at] } else { Measured(answer, residual, watch.place) }
+    found.push(watch.observe(answer, residual, measured, context))
   }
 
   @iteration = next_count(@iteration)
@@ -199,21 +208,12 @@ fn Monitor.context(self) -> Context {
 // With fewer variables, waking the threads costs about as much as they save.
 const parallel_size = 1 << 17
 
-fn measure_groups(all: [Watch], answer: [F64], residual: [F64]) -> List<Measured> {
+fn measure_in_parallel(all: [Watch], answer: [F64], residual: [F64]) -> List<Measured> {
   proved require residual.size == answer.size
     and every watch in all { watch.place.vector_size == answer.size }
   claim result.size == all.size
   claim every i, watch in all {
     result[i].is_of(watch.place.entries_of(answer), watch.place.entries_of(residual))
-  }
-
-  if answer.size < parallel_size {
-    return all.map(watch => {
-      Measured {
-        answer: measure_at(answer, watch.place),
-        residual: measure_at(residual, watch.place),
-      }
-    })
   }
 
   // A task for each vector, and not each group, shares the work out more evenly.

@@ -2,7 +2,7 @@
 
 import ./groups { Group, Tolerance }
 import ./history { History, Step, next_count }
-import ./norms { Norms, measure }
+import ./norms { Norms, measure, measure_at }
 import ./options { Thresholds, Window }
 import ./places { Place }
 import ./progress { is_fair_verdict }
@@ -32,6 +32,13 @@ pub fn Watch.new(take group: Group, take place: Place, window: Window) -> Watch 
 }
 
 pub data Measured { answer: Norms, residual: Norms }
+
+pub inline fn Measured.new(answer: [F64], residual: [F64], place: Place) -> Measured {
+  proved require answer.size == place.vector_size and residual.size == place.vector_size
+  claim result.is_of(place.entries_of(answer), place.entries_of(residual))
+
+  Measured { answer: measure_at(answer, place), residual: measure_at(residual, place) }
+}
 
 pub spec fn Measured.is_of(self, answer: [F64], residual: [F64]) -> Bool {
   are_norms_of(@answer, answer) and are_norms_of(@residual, residual)
