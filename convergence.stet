@@ -5,11 +5,10 @@ pub module
 import parallel
 import ./groups
 import ./history { next_count }
-import ./layouts { are_apart, lay_out }
+import ./layouts { are_apart, are_placed, are_well_formed, covers, lay_out }
 import ./norms { measure_at }
 import ./options as option { Thresholds }
 import ./patterns
-import ./places { Place }
 import ./reports { summarize }
 import ./watches { Context, Measured, Watch }
 
@@ -62,12 +61,9 @@ WrongSize is Shown {
 pub type Monitor { watches: List<Watch>, size: Size, thresholds: Thresholds, iteration: Size = 0 }
   // No variable escapes being checked.
   claim covers(@watches.map(watch => watch.place), @size)
-  claim every watch in @watches { watch.goes_by(@thresholds) }
-
-spec fn covers(all: [Place], size: Int) -> Bool {
-  (every place in all { place.vector_size == size })
-    and every position in 0..size { all.sum(place => place.positions().count_of(position)) == 1 }
-}
+  claim every watch in @watches {
+    watch.place.vector_size == @size and watch.goes_by(@thresholds)
+  }
 
 // The groups divide up the variables as their layouts say, and each has to be in exactly one.
 pub fn Monitor.new(groups_in_order: [Group], options: Options = Options {}) -> Monitor
@@ -80,8 +76,15 @@ pub fn Monitor.new(groups_in_order: [Group], options: Options = Options {}) -> M
   }
 
   claim if succeeds { result.thresholds.follows(options) and result.iteration == 0 }
+  claim if succeeds {
+    are_placed(result.watches.map(watch => watch.place), groups_in_order, result.size)
+  }
+
   claim succeeds
-    == (are_in_range(options) and are_usable(groups_in_order) and are_apart(groups_in_order))
+    == (are_in_range(options)
+      and are_usable(groups_in_order)
+      and are_well_formed(groups_in_order, groups_in_order.sum(group => group.size))
+      and are_apart(groups_in_order))
 
   if options.first_invalid() is some(name) { fail :bad_option(name) }
   if groups_in_order.is_empty() { fail :no_groups }
@@ -90,6 +93,10 @@ pub fn Monitor.new(groups_in_order: [Group], options: Options = Options {}) -> M
   for at, group in groups_in_order {
     invariant every name: Text {
       names.has(name) == any earlier in groups_in_order[..at] { earlier.name == name }
+    }
+
+    invariant every i in 0..at {
+      every j in 0..i { groups_in_order[j].name != groups_in_order[i].name }
     }
 
     if names.has(group.name) { fail :repeated_name(group.name) }
@@ -104,12 +111,22 @@ pub fn Monitor.new(groups_in_order: [Group], options: Options = Options {}) -> M
   }
 
   places = lay_out(groups_in_order, size) catch repeat { fail :repeated_position(repeat) }
+  thresholds = Thresholds(options)
   var watches = List<Watch>()
+  spec laid_out = places
   for at, place in take places {
+    invariant watches.size == at and every i, watch in watches {
+      identical(watch.place, laid_out[i])
+        and identical(watch.group, groups_in_order[i])
+        and watch.is_new()
+        and watch.goes_by(thresholds)
+    }
+
     watches.push(Watch(groups_in_order[at], place, options.window))
   }
 
-  Monitor { watches, size, thresholds: Thresholds(options) }
+  prove identical(watches.map(watch => watch.place), laid_out)
+  Monitor { watches, size, thresholds }
 }
 
 spec fn are_in_range(options: Options) -> Bool {
@@ -238,6 +255,8 @@ spec fn is_judged(
   watch.continues(before, own_answer, own_residual)
     and watch.is_reported_by(report, own_answer, own_residual)
     and watch.tells_of_blow_up(before, report, own_answer, own_residual, context)
+    and watch.points_to(report.answer_worst_at, report.answer, answer)
+    and watch.points_to(report.residual_worst_at, report.residual, residual)
     and watch.tells_of_trend(before, report, context.thresholds)
     and watch.goes_by(context.thresholds)
 }

@@ -32,6 +32,9 @@ pub fn Group.has_valid_scale(self) -> Bool {
 
 // Whether the layout has the group's size, and stays inside vectors of this size.
 pub fn Group.fits(self, vector_size: Size) -> Bool {
+  claim never panics
+  claim result == @is_well_formed(vector_size)
+
   match @layout {
     :rest => true
     :pattern(pattern) => pattern.fits(@size, vector_size)
@@ -49,10 +52,10 @@ pub spec fn Group.given(self) -> [Int] {
 }
 
 pub spec fn Group.is_well_formed(self, vector_size: Int) -> Bool {
-  (every position in @given() { 0 <= position < vector_size }) and match @layout {
+  match @layout {
     :rest => true
-    :pattern(pattern) => 1 <= pattern.width <= pattern.stride and @size % pattern.width == 0
-    :list(positions) => positions.size == @size
+    :pattern(pattern) => pattern.is_well_formed(@size, vector_size)
+    :list(positions) => positions.size == @size and every at in positions { 0 <= at < vector_size }
   }
 }
 
@@ -61,6 +64,11 @@ pub fn Group.given_count(self) -> Size {
 }
 
 pub fn Group.given_position(self, at: Size) -> Int {
+  proved require @is_well_formed(1 << 56) and at < @given().size
+  claim never panics
+  claim result == @given()[at]
+
+  prove @given()[0] >= 0 and @given()[at] < 1 << 56
   match @layout {
     :rest => panic("a group with no pattern or list gives no positions")
     :pattern(pattern) => pattern.position(at)

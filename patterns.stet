@@ -5,16 +5,44 @@ import cpu/simd
 // `width` neighboring entries from `first`, as many again `stride` further on, and so on.
 pub data Pattern { first: Int, width: Int = 1, stride: Int }
 
-pub spec fn Pattern.positions(self, count: Int) -> [Int] {
-  if @width < 1 { return [] }
-  range_list(0, count).map(at => @first + at / @width * @stride + at % @width)
+// The position of entry number `at`.
+pub spec fn Pattern.nth(self, at: Int) -> Int {
+  if @width < 1 { @first } else { @first + at / @width * @stride + at % @width }
 }
 
-pub fn Pattern.position(self, at: Size) -> Int { @first + at / @width * @stride + at % @width }
+pub spec fn Pattern.positions(self, count: Int) -> [Int] {
+  claim result.size == max(count, 0) and every at, position in result { position == @nth(at) }
+
+  range_list(0, count).map(at => @nth(at))
+}
+
+pub spec fn Pattern.is_well_formed(self, size: Int, vector_size: Int) -> Bool {
+  1 <= @width <= @stride
+    and size % @width == 0
+    and every position in @positions(size) { 0 <= position < vector_size }
+}
+
+pub fn Pattern.position(self, at: Size) -> Int {
+  proved require 1 <= @width <= @stride and @first >= 0 and @nth(at) <= Int.max_value()
+  claim result == @nth(at) and result >= @first
+
+  @first + at / @width * @stride + at % @width
+}
 
 pub fn Pattern.fits(self, size: Size, vector_size: Size) -> Bool {
+  claim never panics
+  claim result == @is_well_formed(size, vector_size)
+
   if @width < 1 or @stride < @width or size % @width != 0 { return false }
   end = i128(@first) + i128(size / @width - 1) * @stride + @width
+  proof {
+    if size > 0 {
+      positions_rise(self, size)
+      rows_are_a_stride_apart(self, size / @width - 1, @width - 1)
+      prove @positions(size)[0] == @first and @positions(size)[size - 1] == end - 1
+    }
+  }
+
   size == 0 or (@first >= 0 and end <= vector_size)
 }
 
@@ -23,7 +51,11 @@ const lanes = 8
 // Fills `out` with the pattern's entries from number `start` on. Dividing is slow, so after the
 // first row, each lane finds its next position by adding.
 pub simd fn Pattern.gather(self, vector: [F64], start: Size, edit out: [F64]) {
-  require 1 <= @width <= @stride <= vector.size
+  proved require 1 <= @width <= @stride <= vector.size and 0 <= @first <= vector.size
+  proved require every at in start..start + out.size { 0 <= @nth(at) < vector.size }
+  proved require start + out.size <= vector.size
+  claim never panics
+  claim every at, x in out { identical(x, vector[@nth(start + at)]) }
 
   simd.enable_gathers()
   var done: Size = 0
@@ -33,8 +65,25 @@ pub simd fn Pattern.gather(self, vector: [F64], start: Size, edit out: [F64]) {
       (positions[k], offsets[k]) = (@position(start + k), (start + k) % @width)
     }
 
+    proof step_is_small(self)
     (step, shift, gap) = (@position(lanes) - @first, lanes % @width, @stride - @width)
     while done + lanes <= out.size {
+      invariant done <= out.size
+      invariant every k in 0..lanes {
+        positions[k] == @nth(start + done + k) and offsets[k] == (start + done + k) % @width
+      }
+
+      invariant every at in 0..done { identical(out[at], vector[@nth(start + at)]) }
+
+      prove every k in 0..lanes {
+        @nth(start + done + k + lanes)
+            == positions[k] + step + (if offsets[k] + shift < @width { 0 } else { gap })
+          and (start + done + k + lanes) % @width
+            == offsets[k] + shift - (if offsets[k] + shift < @width { 0 } else { @width })
+      } by {
+        steps_add_up(self, start + done + k, lanes)
+      }
+
       var row = [0.0; lanes]
       for k in 0..lanes { row[k] = vector[positions[k]] }
       for k in 0..lanes { out[done + k] = row[k] }
@@ -49,4 +98,48 @@ pub simd fn Pattern.gather(self, vector: [F64], start: Size, edit out: [F64]) {
   }
 
   for at in done..out.size { out[at] = vector[@position(start + at)] }
+}
+
+// This is what a pattern means to its user.
+pub proof fn rows_are_a_stride_apart(pattern: Pattern, row: Int, offset: Int) {
+  require row >= 0 and 0 <= offset < pattern.width
+  claim pattern.nth(row * pattern.width + offset) == pattern.first + row * pattern.stride + offset
+
+  index_splits(row, offset, pattern.width)
+}
+
+// Moving on by `count` entries crosses one more gap if the two offsets add up to a whole width.
+proof fn steps_add_up(pattern: Pattern, at: Int, count: Int) {
+  require at >= 0 and count >= 0 and pattern.width >= 1
+
+  spec width = pattern.width
+  spec offset = at % width + count % width
+  spec gap = if offset < width { 0 } else { pattern.stride - width }
+  claim pattern.nth(at + count) == pattern.nth(at) + pattern.nth(count) - pattern.first + gap
+  claim (at + count) % width == if offset < width { offset } else { offset - width }
+
+  if offset < width {
+    division_is_unique(at + count, width, at / width + count / width, offset)
+  } else {
+    division_is_unique(at + count, width, at / width + count / width + 1, offset - width)
+  }
+}
+
+proof fn step_is_small(pattern: Pattern) {
+  require 1 <= pattern.width <= pattern.stride
+  claim 0 <= pattern.nth(lanes) - pattern.first <= lanes * pattern.stride + lanes
+
+  mul_monotonic(lanes / pattern.width, lanes, pattern.stride)
+}
+
+pub proof fn positions_rise(pattern: Pattern, size: Int) {
+  require 1 <= pattern.width <= pattern.stride
+  claim every j in 0..size {
+    every i in 0..j { pattern.nth(i) < pattern.nth(j) }
+  }
+
+  if size >= 2 {
+    positions_rise(pattern, size - 1)
+    steps_add_up(pattern, size - 2, 1)
+  }
 }

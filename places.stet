@@ -1,13 +1,15 @@
 // Where one group's variables are in the whole vectors.
 
-import ./patterns { Pattern }
+import ./patterns { Pattern, positions_rise, rows_are_a_stride_apart }
 
 type Shape = run(Size) | strided(Pattern) | listed(List<Int>)
 
 pub type Place { pub readonly size: Size, pub readonly vector_size: Size, shape: Shape }
-  claim @positions().size == @size and are_in_order(@positions(), @vector_size)
+  claim @positions().size == @size <= @vector_size and are_in_order(@positions(), @vector_size)
   claim if @shape is :run(start) { start + @size <= @vector_size }
-  claim if @shape is :strided(pattern) { 1 <= pattern.width <= pattern.stride <= @vector_size }
+  claim if @shape is :strided(pattern) {
+    1 <= pattern.width <= pattern.stride <= @vector_size and 0 <= pattern.first <= @vector_size
+  }
 
 pub spec fn Place.positions(self) -> [Int] {
   match @shape {
@@ -19,7 +21,10 @@ pub spec fn Place.positions(self) -> [Int] {
 
 // The group's entries, as if they'd been copied together in order of position.
 pub spec fn Place.entries_of(self, vector: [F64]) -> [F64] {
+  opaque
+
   require vector.size == @vector_size
+  claim result.size == @size and every at, x in result { identical(x, vector[@positions()[at]]) }
 
   @positions().map(position => vector[position])
 }
@@ -39,14 +44,21 @@ pub fn Place.run(start: Size, size: Size, vector_size: Size) -> Place {
 
 // This and `of_list` turn neighbors into a run, which is measured where it stands.
 pub fn Place.of_pattern(pattern: Pattern, size: Size, vector_size: Size) -> Place {
-  proved require pattern.fits(size, vector_size)
+  proved require pattern.is_well_formed(size, vector_size)
   claim result.positions() == pattern.positions(size) and result.vector_size == vector_size
 
   if size == 0 { return Place.run(0, 0, vector_size) }
+  proof positions_rise(pattern, size)
+  prove pattern.positions(size)[0] == pattern.first
+  prove pattern.positions(size)[size - 1] < vector_size
   if size == pattern.width or pattern.stride == pattern.width {
+    prove every at in 0..size { pattern.nth(at) == pattern.first + at }
     return Place.run(pattern.first, size, vector_size)
   }
 
+  proof rows_are_a_stride_apart(pattern, 1, 0)
+  prove pattern.positions(size)[pattern.width] == pattern.first + pattern.stride
+  proof gaps_add_up(pattern.positions(size), vector_size, 0, size - 1)
   Place { size, vector_size, shape: :strided(pattern) }
 }
 
@@ -57,15 +69,22 @@ pub fn Place.of_list(take positions: List<Int>, vector_size: Size) -> Place {
   size = positions.size
   if size == 0 { return Place.run(0, 0, vector_size) }
   if positions[size - 1] - positions[0] == size - 1 {
+    prove every at in 0..size { positions[at] == positions[0] + at } by {
+      gaps_add_up(positions, vector_size, 0, at)
+      gaps_add_up(positions, vector_size, at, size - 1)
+    }
+
     return Place.run(positions[0], size, vector_size)
   }
 
+  proof gaps_add_up(positions, vector_size, 0, size - 1)
   Place { size, vector_size, shape: :listed(positions) }
 }
 
 // Turns a position within the group into one in the whole vector.
 pub inline fn Place.position(self, at: Size) -> Size {
   proved require at < @size
+  claim never panics
   claim result == @positions()[at]
 
   match @shape {
@@ -83,11 +102,15 @@ pub inline fn Place.run_start(self) -> Size? {
 // Fills `out` with the group's entries from number `start` on.
 pub fn Place.gather(self, vector: [F64], start: Size, edit out: [F64]) {
   proved require vector.size == @vector_size and start + out.size <= @size
+  claim never panics
   claim identical(out, @entries_of(vector)[start..start + out.size])
 
   match @shape {
     :run(first) => out.copy_from(vector[first + start..][..out.size])
-    :strided(pattern) => pattern.gather(vector, start, edit out)
+    :strided(pattern) => {
+      prove every at in 0..@size { @positions()[at] == pattern.nth(at) }
+      pattern.gather(vector, start, edit out)
+    }
     :listed(positions) => gather_listed(vector, positions[start..][..out.size], edit out)
   }
 }
@@ -96,4 +119,11 @@ fn gather_listed(vector: [F64], positions: [Int], edit out: [F64]) {
   require positions.size == out.size
 
   for at in 0..out.size { out[at] = vector[positions[at]] }
+}
+
+proof fn gaps_add_up(positions: [Int], vector_size: Int, from: Int, to: Int) {
+  require are_in_order(positions, vector_size) and 0 <= from <= to < positions.size
+  claim positions[to] - positions[from] >= to - from
+
+  if from < to { gaps_add_up(positions, vector_size, from, to - 1) }
 }

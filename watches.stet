@@ -50,9 +50,9 @@ spec fn are_norms_of(found: Norms, xs: [F64]) -> Bool {
     and found.has_finite_entries() == xs.all(x => x.is_finite())
     and not found.max < 0.0
     and if found.worst is some(worst) {
-      worst.position < xs.size
+      worst.position < xs.size and identical(worst.value, xs[worst.position])
     } else {
-      found.l1 == 0.0 and found.l2 == 0.0 and found.max == 0.0
+      xs.is_empty() and found.l1 == 0.0 and found.l2 == 0.0 and found.max == 0.0
     }
 }
 
@@ -77,6 +77,8 @@ pub fn Watch.observe(
   claim @continues(old self, answer, residual)
   claim @is_reported_by(result, answer, residual)
   claim @tells_of_blow_up(old self, result, answer, residual, context)
+  claim @points_to(result.answer_worst_at, result.answer, whole_answer)
+  claim @points_to(result.residual_worst_at, result.residual, whole_residual)
 
   // Other groups only show in the baseline, and no baseline changes a scaled group's blow-up.
   claim @group.scale is none or every baseline: F64 {
@@ -143,6 +145,10 @@ pub fn Watch.observe(
 }
 
 inline fn Watch.has_grown_too_much(self, miss: F64, context: Context) -> Bool {
+  claim if result and @group.scale is some(scale) and context.thresholds.max_growth >= 1.0 {
+    miss > scale
+  }
+
   first = @first_miss else return false
   ordinary = if @group.scale is some(scale) { max(scale, first) } else { context.baseline }
   miss / context.thresholds.max_growth > max(ordinary, @group.tolerance.absolute)
@@ -202,6 +208,16 @@ pub spec fn Watch.is_reported_by(
     and (report.status == :converged)
       == (@finds_finite(answer, residual) and report.miss <= report.limit)
     and report.has_fitting_estimate()
+}
+
+// The position in the whole vector is the group's own, and has its worst entry.
+pub spec fn Watch.points_to(self, worst_at: Size?, norms: Norms, vector: [F64]) -> Bool {
+  worst = norms.worst else return worst_at is none and @place.size == 0
+  worst_at is some(position)
+    and worst.position < @place.size
+    and position == @place.positions()[worst.position]
+    and position < vector.size
+    and identical(vector[position], worst.value)
 }
 
 // The limit is the looser of the two tolerances.

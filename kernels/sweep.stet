@@ -4,7 +4,7 @@ import parallel
 import ../places { Place }
 import ./ceilings { Stage, ceiling, is_scale, square }
 
-part sweep_proofs
+part sweep_order, sweep_proofs
 
 // Sixteen lanes hide the latency of an addition, and still fit AVX2's registers.
 const lanes = 16
@@ -72,6 +72,7 @@ pub const unscaled: F64? = none
 pub inline fn sweep(xs: [F64]) -> Totals {
   proved require not xs.is_empty()
   claim result.finds_worst(xs) and result.has_sums_of(xs, unscaled)
+  claim xs.size <= few_rows_size or result.is_added_in_blocks(xs)
 
   if xs.size < lanes {
     total_short(xs, unscaled)
@@ -94,6 +95,8 @@ pub simd fn scaled_squares(xs: [F64], scale: F64) -> F64 {
 
   var running = RunningTotals {}
   for start in 0..xs.size by block_size {
+    invariant running.has_swept(xs, scale, start) and running.adds_until(xs, scale, start)
+
     running.add_block(total_block(xs, scale, start), proof_only(xs), scale, start)
   }
 
@@ -167,9 +170,12 @@ simd fn sweep_few_rows(xs: [F64]) -> Totals {
 simd fn sweep_blocks(xs: [F64]) -> Totals {
   require xs.size >= lanes
   claim result.finds_worst(xs) and result.has_sums_of(xs, unscaled)
+  claim result.is_added_in_blocks(xs)
 
   var running = RunningTotals {}
   for start in 0..xs.size by block_size {
+    invariant running.has_swept(xs, unscaled, start) and running.adds_until(xs, unscaled, start)
+
     running.add_block(total_block(xs, unscaled, start), proof_only(xs), unscaled, start)
   }
 
@@ -185,9 +191,12 @@ const batch_size = 1024 * block_size
 fn sweep_in_parallel(xs: [F64]) -> Totals {
   require xs.size >= lanes
   claim result.finds_worst(xs) and result.has_sums_of(xs, unscaled)
+  claim result.is_added_in_blocks(xs)
 
   var running = RunningTotals {}
   for start in 0..xs.size by batch_size {
+    invariant running.has_swept(xs, unscaled, start) and running.adds_until(xs, unscaled, start)
+
     count = min(batch_size, xs.size - start).ceil_div(block_size)
     blocks = parallel.filled_by(count, i => block_at(xs, start + i * block_size))
     running.add_blocks(blocks, proof_only(xs), start)
@@ -198,7 +207,9 @@ fn sweep_in_parallel(xs: [F64]) -> Totals {
 
 simd fn block_at(xs: [F64], start: Size) -> LaneTotals {
   proved require xs.size >= lanes and start % lanes == 0 and start < xs.size
-  claim result.is_block_of(xs, unscaled, start)
+  claim never panics
+  claim terminates
+  claim result.is_block_of(xs, unscaled, start) and result.adds_block(xs, unscaled, start)
 
   total_block(xs, unscaled, start)
 }
@@ -208,16 +219,26 @@ simd fn block_at(xs: [F64], start: Size) -> LaneTotals {
 pub fn sweep_scattered(vector: [F64], place: Place) -> Totals {
   proved require vector.size == place.vector_size and place.size >= lanes
 
+  spec xs = place.entries_of(vector)
+  claim result.finds_worst(xs) and result.has_sums_of(xs, unscaled)
+  claim result.is_added_in_blocks(xs)
+
   var running = RunningTotals {}
   for start in 0..place.size by batch_size {
+    invariant running.has_swept(xs, unscaled, start) and running.adds_until(xs, unscaled, start)
+
     count = min(batch_size, place.size - start).ceil_div(block_size)
     blocks = parallel.filled_by(count, i => gathered_block(vector, place, start + i * block_size))
-    running.add_blocks(blocks, proof_only(place.entries_of(vector)), start)
+    running.add_blocks(blocks, proof_only(xs), start)
   }
 
   earliest = running.earliest_largest()
   largest = running.totals.largest[earliest % lanes]
+  proof lanes_are_joined(running, xs, unscaled)
+  proof lanes_are_added(running.totals, xs, lanes)
   for at in earliest..place.size {
+    invariant every i in earliest..at { xs[i].abs() != largest }
+
     if vector[place.position(at)].abs() == largest { return running.totals.joined(at) }
   }
 
@@ -225,10 +246,19 @@ pub fn sweep_scattered(vector: [F64], place: Place) -> Totals {
 }
 
 fn gathered_block(vector: [F64], place: Place, start: Size) -> LaneTotals {
+  proved require vector.size == place.vector_size and place.size >= lanes
+  proved require start % lanes == 0 and start < place.size
+
+  spec xs = place.entries_of(vector)
+  claim result.is_block_of(xs, unscaled, start) and result.adds_block(xs, unscaled, start)
+
   count = min(block_size, place.size - start)
   var block = [0.0; block_size]
   place.gather(vector, start, edit block[..count])
-  block_at(block[..count.round_up(lanes)], 0)
+  rows = block[..count.round_up(lanes)]
+  totals = block_at(rows, 0)
+  proof copied_block_matches(totals, rows, xs, start)
+  totals
 }
 
 simd fn RunningTotals.add_blocks(
@@ -237,12 +267,16 @@ simd fn RunningTotals.add_blocks(
   xs: ProofOnly<List<F64>>,
   start: Size,
 ) {
-  proved require start % lanes == 0 and @has_swept(xs, unscaled, start)
+  proved require start % block_size == 0
+    and @has_swept(xs, unscaled, start)
+    and @adds_until(xs, unscaled, start)
   proved require every i, block in blocks {
     block.is_block_of(xs, unscaled, start + i * block_size)
+      and block.adds_block(xs, unscaled, start + i * block_size)
   }
 
   claim @has_swept(xs, unscaled, start + blocks.size * block_size)
+  claim @adds_until(xs, unscaled, start + blocks.size * block_size)
 
   for i, block in blocks { @add_block(block, xs, unscaled, start + i * block_size) }
 }
@@ -271,19 +305,21 @@ const prefetch_distance = 512
 inline fn total_block(xs: [F64], scale: F64?, start: Size) -> LaneTotals {
   require xs.size >= lanes
   proved require is_scale(scale) and start % lanes == 0 and start < xs.size
-  claim result.is_block_of(xs, scale, start)
+  claim result.is_block_of(xs, scale, start) and result.adds_block(xs, scale, start)
 
   end = min(start + block_size, xs.size)
   var totals = LaneTotals {}, at = start
   while at + lanes <= end {
     // Rows begin at multiples of `lanes`, which is what puts each entry in its own lane.
     invariant at % lanes == 0 and totals.covers(xs, scale, start, at, :block)
+    invariant start <= at <= end and totals.adds_rows(xs, scale, start, (at - start) / lanes)
 
     xs.prefetch(at + prefetch_distance)
     xs.prefetch(at + prefetch_distance + lanes / 2)
     spec before = totals
     totals.add_row(xs[at..at + lanes], scale)
     proof row_is_covered(before, totals, xs[at..at + lanes], xs, scale, start, at, :block)
+    proof row_is_added(before, totals, xs[at..at + lanes], xs, scale, start, (at - start) / lanes)
     at += lanes
   }
 
@@ -292,6 +328,7 @@ inline fn total_block(xs: [F64], scale: F64?, start: Size) -> LaneTotals {
     row = partial_row(xs)
     totals.add_row(row, scale)
     proof row_is_covered(before, totals, row, xs, scale, start, at, :block)
+    proof row_is_added(before, totals, row, xs, scale, start, (at - start) / lanes)
   }
 
   totals
@@ -371,9 +408,14 @@ inline fn RunningTotals.add_block(
   scale: F64?,
   start: Size,
 ) {
-  proved require start % lanes == 0
+  proved require start % block_size == 0
     and block.is_block_of(xs, scale, start)
     and @has_swept(xs, scale, start)
+  proved require block.adds_block(xs, scale, start) and @adds_until(xs, scale, start)
+  claim @adds_until(xs, scale, start + block_size) by {
+    block_is_added(old self, self, block, xs, scale, start)
+  }
+
   claim @has_swept(xs, scale, start + block_size) by {
     block_is_swept(old self, self, block, xs, scale, start)
   }
@@ -387,11 +429,13 @@ inline fn RunningTotals.add_block(
 }
 
 // Of the lanes that tie for the largest magnitude, the lowest sum of a lane's start and its number.
-inline fn RunningTotals.earliest_largest(self) -> Size {
+// With a Size for its result, the prover couldn't tell that this or `measure` always returns.
+inline fn RunningTotals.earliest_largest(self) -> Int {
   proved require every k in 0..lanes {
     @totals.largest[k] >= 0.0 and 0 <= @starts[k] < 1 << 56 and @starts[k] % lanes == 0
   }
 
+  claim never panics
   claim @is_earliest_largest(result)
 
   // Each step halves the number of different values, until every lane has the largest.
@@ -425,8 +469,9 @@ inline fn RunningTotals.earliest_largest(self) -> Size {
 }
 
 inline fn RunningTotals.finish_blocks(self, xs: [F64]) -> Totals {
-  proved require @has_swept(xs, unscaled, xs.size)
+  proved require @has_swept(xs, unscaled, xs.size) and @adds_until(xs, unscaled, xs.size)
   claim result.finds_worst(xs) and result.has_sums_of(xs, unscaled)
+  claim result.is_added_in_blocks(xs)
 
   earliest = @earliest_largest()
   largest = @totals.largest[earliest % lanes]
@@ -434,5 +479,6 @@ inline fn RunningTotals.finish_blocks(self, xs: [F64]) -> Totals {
   // It's only missing when every entry is NaN.
   offset = xs[earliest..].find_where(x => x.abs() == largest) else 0
   proof lanes_are_joined(self, xs, unscaled)
+  proof lanes_are_added(@totals, xs, lanes)
   @totals.joined(earliest + offset)
 }
