@@ -68,7 +68,6 @@ pub fn Group.given_position(self, at: Size) -> Int {
   claim never panics
   claim result == @given()[at]
 
-  prove @given()[0] >= 0 and @given()[at] < 1 << 56
   match @layout {
     :rest => panic("a group with no pattern or list gives no positions")
     :pattern(pattern) => pattern.position(at)

@@ -51,9 +51,7 @@ fn runs_in_order(groups: [Group], size: Size) -> List<Place> {
   var places = List<Place>(), start: Size = 0
   for at, group in groups {
     invariant places.size == at and start == left_for(groups[..at])
-    invariant every i in 0..at { is_placed(places[i], groups, i, size) }
 
-    proof left_is_shared(groups, at)
     places.push(Place.run(start, group.size, size))
     start += group.size
   }

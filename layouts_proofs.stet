@@ -53,19 +53,11 @@ proof fn left_fills_the_rest(groups: [Group], size: Int) {
   each_is_given_or_left(groups, size)
 }
 
-proof fn none_is_given(groups: [Group]) {
-  require every group in groups { group.layout is :rest }
-  claim all_given(groups).is_empty() and left_for(groups) == groups.sum(group => group.size)
-
-  if groups.size > 0 { none_is_given(groups[..groups.size - 1]) }
-}
-
 proof fn all_are_left(groups: [Group], end: Int) {
   require every group in groups { group.layout is :rest }
   claim all_given(groups).is_empty() and left_for(groups) == groups.sum(group => group.size)
   claim left_below(groups, end) == range_list(0, end)
 
-  none_is_given(groups)
   if end > 0 { all_are_left(groups, end - 1) }
 }
 
@@ -85,13 +77,10 @@ proof fn sorted_list_is_in_order(groups: [Group], at: Int, size: Int, sorted: [I
 
   claim are_in_order(sorted, size) and sorted.size == groups[at].given().size
 
-  permutation_size(sorted, groups[at].given())
-  permutation_all(sorted, groups[at].given(), position => 0 <= position < size)
   prove every j in 0..sorted.size {
     every i in 0..j { sorted[i] != sorted[j] }
   } by {
     given_includes(groups, at, sorted[i])
-    permutation_count_of(sorted, groups[at].given(), sorted[i])
     if sorted[i] == sorted[j] { count_of_repeated(sorted, i, j) }
   }
 }
@@ -114,16 +103,8 @@ proof fn first_places_have(places: [Place], groups: [Group], size: Int, count: I
 
   if count > 0 {
     at = count - 1
-    left_is_shared(groups, at)
     first_places_have(places, groups, size, at, position)
-    prove all_given(groups[..count]) == all_given(groups[..at]) + groups[at].given()
     prove is_placed(places[at], groups, at, size)
-    if groups[at].layout is :rest {
-      prove left[..left_for(groups[..count])]
-        == left[..left_for(groups[..at])] + places[at].positions()
-    } else {
-      permutation_count_of(places[at].positions(), groups[at].given(), position)
-    }
   }
 }
 

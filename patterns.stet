@@ -35,14 +35,7 @@ pub fn Pattern.fits(self, size: Size, vector_size: Size) -> Bool {
 
   if @width < 1 or @stride < @width or size % @width != 0 { return false }
   end = i128(@first) + i128(size / @width - 1) * @stride + @width
-  proof {
-    if size > 0 {
-      positions_rise(self, size)
-      rows_are_a_stride_apart(self, size / @width - 1, @width - 1)
-      prove @positions(size)[0] == @first and @positions(size)[size - 1] == end - 1
-    }
-  }
-
+  prove size == 0 or (@positions(size)[0] == @first and @positions(size)[size - 1] == end - 1)
   size == 0 or (@first >= 0 and end <= vector_size)
 }
 
@@ -68,19 +61,11 @@ pub simd fn Pattern.gather(self, vector: [F64], start: Size, edit out: [F64]) {
     proof step_is_small(self)
     (step, shift, gap) = (@position(lanes) - @first, lanes % @width, @stride - @width)
     while done + lanes <= out.size {
-      invariant done <= out.size
       invariant every k in 0..lanes {
         positions[k] == @nth(start + done + k) and offsets[k] == (start + done + k) % @width
       }
 
-      invariant every at in 0..done { identical(out[at], vector[@nth(start + at)]) }
-
-      prove every k in 0..lanes {
-        @nth(start + done + k + lanes)
-            == positions[k] + step + (if offsets[k] + shift < @width { 0 } else { gap })
-          and (start + done + k + lanes) % @width
-            == offsets[k] + shift - (if offsets[k] + shift < @width { 0 } else { @width })
-      } by {
+      prove every k in 0..lanes { @steps_on(start + done + k, lanes) } by {
         steps_add_up(self, start + done + k, lanes)
       }
 
@@ -104,20 +89,27 @@ pub simd fn Pattern.gather(self, vector: [F64], start: Size, edit out: [F64]) {
 pub proof fn rows_are_a_stride_apart(pattern: Pattern, row: Int, offset: Int) {
   require row >= 0 and 0 <= offset < pattern.width
   claim pattern.nth(row * pattern.width + offset) == pattern.first + row * pattern.stride + offset
-
-  index_splits(row, offset, pattern.width)
 }
 
 // Moving on by `count` entries crosses one more gap if the two offsets add up to a whole width.
+spec fn Pattern.steps_on(self, at: Int, count: Int) -> Bool {
+  require @width >= 1
+
+  (offset, step) = (at % @width + count % @width, @nth(count) - @first)
+  if offset < @width {
+    @nth(at + count) == @nth(at) + step and (at + count) % @width == offset
+  } else {
+    @nth(at + count) == @nth(at) + step + @stride - @width
+      and (at + count) % @width == offset - @width
+  }
+}
+
 proof fn steps_add_up(pattern: Pattern, at: Int, count: Int) {
   require at >= 0 and count >= 0 and pattern.width >= 1
+  claim pattern.steps_on(at, count)
 
-  spec width = pattern.width
-  spec offset = at % width + count % width
-  spec gap = if offset < width { 0 } else { pattern.stride - width }
-  claim pattern.nth(at + count) == pattern.nth(at) + pattern.nth(count) - pattern.first + gap
-  claim (at + count) % width == if offset < width { offset } else { offset - width }
-
+  width = pattern.width
+  offset = at % width + count % width
   if offset < width {
     division_is_unique(at + count, width, at / width + count / width, offset)
   } else {
@@ -128,18 +120,4 @@ proof fn steps_add_up(pattern: Pattern, at: Int, count: Int) {
 proof fn step_is_small(pattern: Pattern) {
   require 1 <= pattern.width <= pattern.stride
   claim 0 <= pattern.nth(lanes) - pattern.first <= lanes * pattern.stride + lanes
-
-  mul_monotonic(lanes / pattern.width, lanes, pattern.stride)
-}
-
-pub proof fn positions_rise(pattern: Pattern, size: Int) {
-  require 1 <= pattern.width <= pattern.stride
-  claim every j in 0..size {
-    every i in 0..j { pattern.nth(i) < pattern.nth(j) }
-  }
-
-  if size >= 2 {
-    positions_rise(pattern, size - 1)
-    steps_add_up(pattern, size - 2, 1)
-  }
 }

@@ -1,6 +1,6 @@
 // Where one group's variables are in the whole vectors.
 
-import ./patterns { Pattern, positions_rise, rows_are_a_stride_apart }
+import ./patterns { Pattern }
 
 type Shape = run(Size) | strided(Pattern) | listed(List<Int>)
 
@@ -48,17 +48,11 @@ pub fn Place.of_pattern(pattern: Pattern, size: Size, vector_size: Size) -> Plac
   claim result.positions() == pattern.positions(size) and result.vector_size == vector_size
 
   if size == 0 { return Place.run(0, 0, vector_size) }
-  proof positions_rise(pattern, size)
   prove pattern.positions(size)[0] == pattern.first
-  prove pattern.positions(size)[size - 1] < vector_size
   if size == pattern.width or pattern.stride == pattern.width {
-    prove every at in 0..size { pattern.nth(at) == pattern.first + at }
     return Place.run(pattern.first, size, vector_size)
   }
 
-  proof rows_are_a_stride_apart(pattern, 1, 0)
-  prove pattern.positions(size)[pattern.width] == pattern.first + pattern.stride
-  proof gaps_add_up(pattern.positions(size), vector_size, 0, size - 1)
   Place { size, vector_size, shape: :strided(pattern) }
 }
 
@@ -69,11 +63,6 @@ pub fn Place.of_list(take positions: List<Int>, vector_size: Size) -> Place {
   size = positions.size
   if size == 0 { return Place.run(0, 0, vector_size) }
   if positions[size - 1] - positions[0] == size - 1 {
-    prove every at in 0..size { positions[at] == positions[0] + at } by {
-      gaps_add_up(positions, vector_size, 0, at)
-      gaps_add_up(positions, vector_size, at, size - 1)
-    }
-
     return Place.run(positions[0], size, vector_size)
   }
 
@@ -107,10 +96,7 @@ pub fn Place.gather(self, vector: [F64], start: Size, edit out: [F64]) {
 
   match @shape {
     :run(first) => out.copy_from(vector[first + start..][..out.size])
-    :strided(pattern) => {
-      prove every at in 0..@size { @positions()[at] == pattern.nth(at) }
-      pattern.gather(vector, start, edit out)
-    }
+    :strided(pattern) => pattern.gather(vector, start, edit out)
     :listed(positions) => gather_listed(vector, positions[start..][..out.size], edit out)
   }
 }

@@ -95,8 +95,6 @@ pub simd fn scaled_squares(xs: [F64], scale: F64) -> F64 {
 
   var running = RunningTotals {}
   for start in 0..xs.size by block_size {
-    invariant running.has_swept(xs, scale, start) and running.adds_until(xs, scale, start)
-
     running.add_block(total_block(xs, scale, start), proof_only(xs), scale, start)
   }
 
@@ -174,8 +172,6 @@ simd fn sweep_blocks(xs: [F64]) -> Totals {
 
   var running = RunningTotals {}
   for start in 0..xs.size by block_size {
-    invariant running.has_swept(xs, unscaled, start) and running.adds_until(xs, unscaled, start)
-
     running.add_block(total_block(xs, unscaled, start), proof_only(xs), unscaled, start)
   }
 
@@ -225,8 +221,6 @@ pub fn sweep_scattered(vector: [F64], place: Place) -> Totals {
 
   var running = RunningTotals {}
   for start in 0..place.size by batch_size {
-    invariant running.has_swept(xs, unscaled, start) and running.adds_until(xs, unscaled, start)
-
     count = min(batch_size, place.size - start).ceil_div(block_size)
     blocks = parallel.filled_by(count, i => gathered_block(vector, place, start + i * block_size))
     running.add_blocks(blocks, proof_only(xs), start)
@@ -319,7 +313,6 @@ inline fn total_block(xs: [F64], scale: F64?, start: Size) -> LaneTotals {
     spec before = totals
     totals.add_row(xs[at..at + lanes], scale)
     proof row_is_covered(before, totals, xs[at..at + lanes], xs, scale, start, at, :block)
-    proof row_is_added(before, totals, xs[at..at + lanes], xs, scale, start, (at - start) / lanes)
     at += lanes
   }
 

@@ -98,9 +98,6 @@ proof fn block_is_added(
   require before.adds_until(xs, scale, start) and block.adds_block(xs, scale, start)
   require every k in 0..lanes { now.has_added(before, k, block.lane(k), start) }
   claim now.adds_until(xs, scale, start + block_size)
-
-  prove blocks_until(xs, start) * block_size == start
-  prove blocks_until(xs, start + block_size) == blocks_until(xs, start) + 1
 }
 
 proof fn lanes_are_added(totals: LaneTotals, xs: [F64], count: Int) {
@@ -108,13 +105,7 @@ proof fn lanes_are_added(totals: LaneTotals, xs: [F64], count: Int) {
   claim identical(sum_of_lanes(totals.magnitudes, count), lanes_total(xs, count).magnitudes)
   claim identical(sum_of_lanes(totals.squares, count), lanes_total(xs, count).squares)
 
-  if count > 0 {
-    lanes_are_added(totals, xs, count - 1)
-    prove identical(
-      totals.lane(count - 1),
-      blocks_total(xs, unscaled, count - 1, blocks_until(xs, xs.size)),
-    )
-  }
+  if count > 0 { lanes_are_added(totals, xs, count - 1) }
 }
 
 proof fn copied_rows_match(block: [F64], xs: [F64], start: Int, k: Int, count: Int) {
