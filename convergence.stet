@@ -77,7 +77,8 @@ pub fn Monitor.new(groups_in_order: [Group], options: Options = Options {}) -> M
 
   claim if succeeds { result.thresholds.follows(options) and result.iteration == 0 }
   claim if succeeds {
-    are_placed(result.watches.map(watch => watch.place), groups_in_order, result.size)
+    result.size == groups_in_order.sum(group => group.size)
+      and are_placed(result.watches.map(watch => watch.place), groups_in_order, result.size)
   }
 
   claim succeeds

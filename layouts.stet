@@ -70,7 +70,7 @@ fn positions_left(groups: [Group], size: Size) -> List<Int> fails Repeat {
   }
 
   var is_given = List.filled(size, false), lowest_repeat = size
-  spec var given = groups[..0].flat_map(group => group.given())
+  spec var given = all_given(groups[..0])
   for index, group in groups {
     invariant is_given.size == size and 0 <= lowest_repeat <= size
     invariant given == all_given(groups[..index])

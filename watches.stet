@@ -80,6 +80,12 @@ pub fn Watch.observe(
   claim @points_to(result.answer_worst_at, result.answer, whole_answer)
   claim @points_to(result.residual_worst_at, result.residual, whole_residual)
 
+  // The history is shown the whole answer, but only asked to follow the group's own variables.
+  claim before History.record(_, step, _) {
+    identical(step.answer, whole_answer)
+      and (old self).points_to(step.worst_at, measured.residual, whole_residual)
+  }
+
   // Other groups only show in the baseline, and no baseline changes a scaled group's blow-up.
   claim @group.scale is none or every baseline: F64 {
     @tells_of_blow_up(old self, result, answer, residual, Context { ..context, baseline })
