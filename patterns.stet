@@ -72,10 +72,12 @@ pub simd fn Pattern.gather(self, vector: [F64], start: Size, edit out: [F64]) {
       var row = [0.0; lanes]
       for k in 0..lanes { row[k] = vector[positions[k]] }
       for k in 0..lanes { out[done + k] = row[k] }
+
+      // The invariant shows that nothing wraps, and testing for that would double the instructions.
       for k in 0..lanes {
-        offset = offsets[k] + shift
-        positions[k] += if offset < @width { step } else { step + gap }
-        offsets[k] = if offset < @width { offset } else { offset - @width }
+        offset = offsets[k] +% shift
+        positions[k] = positions[k] +% if offset < @width { step } else { step +% gap }
+        offsets[k] = if offset < @width { offset } else { offset -% @width }
       }
 
       done += lanes
