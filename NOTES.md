@@ -38,8 +38,6 @@ None.
   and stride.
 - A repeated position is reported last. The error has the lowest one, and the groups that gave it
   the first two times, which may be the same group.
-- A monitor keeps no copy of the vectors between calls. If all its groups have patterns, what it
-  keeps doesn't grow with their sizes.
 - A monitor needs at least one group. Names must differ, and tolerances and scales must be finite
   and not negative. A group may have no variables, and then it has converged.
 - Finite entries in an answer are enough, even if the answer's own norm is too large to represent.

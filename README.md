@@ -34,16 +34,58 @@ fn main() {
 }
 ```
 
-The groups divide up both vectors in order, so "flow" is the first two entries here. A group meets
-its tolerance when its residual's norm (`:l1`, `:l2` by default, or `:max`) is at most `absolute`,
-or at most `relative` times its first residual. Give `absolute` to a group that may start exact. Use
-a new monitor for each solve, and keep your own limit on iterations.
+Unless they give layouts, the groups divide up both vectors in order, so "flow" is the first two
+entries here. A group meets its tolerance when its residual's norm (`:l1`, `:l2` by default, or
+`:max`) is at most `absolute`, or at most `relative` times its first residual. Give `absolute` to a
+group that may start exact. Use a new monitor for each solve, and keep your own limit on iterations.
 
 `report.groups` has each group's status, estimate, norms and worst entry. To get the norms of any
 vector without a monitor, `import solvers/convergence/norms` and call `norms.measure(xs)`.
 
 demo/main.stet shows a solver ending in each of the four ways. Build it with
 `stet build demo/main.stet -o tmp/demo`, and run `tmp/demo`.
+
+## Groups whose variables aren't neighbors
+A group's `layout` says where its variables are, so you can pass your vectors as they stand.
+Positions count from 0, and each vector is still as long as all the sizes together.
+
+A `Pattern` has `width` neighboring entries from `first`, as many again `stride` further on, and so
+on until the group has its size. The width is 1 unless it's given. This solver stores three
+velocities, a pressure and a temperature for each cell.
+
+```stet
+import solvers/convergence { Group, Monitor, Pattern, Tolerance }
+
+fn flow_monitor(cells: Size, tolerance: Tolerance) -> Monitor {
+  velocity = Pattern { first: 0, width: 3, stride: 5 }
+  (pressure, heat) = (Pattern { first: 3, stride: 5 }, Pattern { first: 4, stride: 5 })
+  Monitor([
+    Group { name: "velocity", size: 3 * cells, tolerance, layout: :pattern(velocity) },
+    Group { name: "pressure", size: cells, tolerance, layout: :pattern(pressure) },
+    Group { name: "heat", size: cells, tolerance, layout: :pattern(heat) },
+  ])
+}
+```
+
+A list gives the positions in any order. Patterns and lists get their positions first, and then each
+group that gives neither takes the lowest that are left. So here "inside" has 1, 3 and 4, and
+"outlet" has 6 and 7.
+
+```stet
+var monitor = Monitor([
+  Group { name: "inside", size: 3, tolerance },
+  Group { name: "wall", size: 3, tolerance, layout: :list([5, 0, 2]) },
+  Group { name: "outlet", size: 2, tolerance },
+])
+```
+
+A group's report is the one that you'd get by copying its entries together in order of position, so
+`residual.worst` counts within the group. `answer_worst_at` and `residual_worst_at` say where the
+worst entries are in the whole vectors, for any group that isn't empty.
+
+A layout that doesn't fit its group's size or the vectors is refused with `:bad_layout(name)`, and
+so is a width below 1 or a stride below the width. A position that's given twice is refused with
+`:repeated_position(Repeat { position, first, second })`, which names the two groups.
 
 ## Groups in different units
 Groups in different units can be misjudged unless they have scales. A group with none measures its
@@ -140,6 +182,24 @@ bench/jobs.stet times the package's share of whole solves. These are averages on
 | The same on one core | 3.1 s | 1.0 ms |
 | `small`: 20,000 solves of 265 variables in four groups | 2.3 s | 0.73 µs |
 
+bench/cells.stet times one call for the flow solve above, on 250,000 cells. These are typical times.
+
+| The vectors are | Four cores | One core |
+|-|-:|-:|
+| Copied into field order first, which is counted | 3.4 ms | 4.8 ms |
+| Passed as they stand, with patterns | 1.0 ms | 4.1 ms |
+| Passed as they stand, with lists | 1.2 ms | 5.6 ms |
+
+Each group reads its own entries, so three fields take three passes over the same memory. That's why
+one core gains little, and can lose with lists or without AVX-512. During a call, a scattered
+group's entries are copied whole only if it has fewer than 131,072, or if the largest is a NaN, or
+isn't zero and is outside about 1e-135 to 1e135.
+
+If any group has a pattern or a list, making the monitor checks every position. That takes about
+10 ms for this solve, and at least a byte for each variable until it's done. The monitor then keeps
+nothing for each variable of a pattern, up to 16 bytes for each of a list, and up to 8 for each of
+a group that takes what's left.
+
 ## What's proved
 Of `measure`, for a vector of any length:
 - The worst entry and its position are those of a plain scan, and no NaN or infinity is missed.
@@ -154,7 +214,12 @@ Of the monitor, which goes by the norms that `measure` returns:
 - Whether a group with a scale has blown up depends on no other group. If its answer is finite, a
   residual that's within its scale is never a blow-up. No scale changes a limit, a norm, whether a
   group has converged, or whether another group has blown up.
-- Every variable is in exactly one group, and each group is judged on its own entries.
+- Every variable is in exactly one group. A group with a pattern or a list has just those positions,
+  and the others take the lowest that are left, in turn.
+- Each group is judged on its own entries. Whatever its layout, its norms and worst entries are, to
+  the last bit, those that `measure` gives for its entries in order of position.
+- A reported position in the whole vector is one of the group's own, and holds its worst entry.
+  Only an empty group has none.
 - A group's `miss` is its residual in the norm that its tolerance names, and its `limit` is the
   looser of its two tolerances. A relative one always refers to the group's first finite iteration.
 - `remaining` is 0 exactly when the group, or the whole solve, has converged. It's none for one that
@@ -166,8 +231,8 @@ Of the monitor, which goes by the norms that `measure` returns:
   full window only goes unstudied if its largest entry has fallen by more than `min_progress`.
 - A lagging group is named unless all have converged. No group has a graver status, or the same
   status and a longer estimate.
-- `Monitor(…)` accepts good groups, scales and options, and refuses bad ones. Which error it gives
-  is only tested.
+- `Monitor(…)` accepts good groups, scales, layouts and options, and refuses bad ones. Which error
+  it gives, and what that names, is only tested.
 - `observe` fails only for a vector of the wrong size, and then changes nothing.
 
 The two points on stalls compare the logarithms of norms, and the prover knows nothing about `ln`.
@@ -187,6 +252,8 @@ can't count past 2^56 iterations. That doesn't cover running out of memory.
   only noise is reported in the end if its answer stands still. Both are tried on drawn histories.
 - A scale changes nothing else in another group's report, such as a stall or an estimate. That's
   tried on drawn groups in different units.
+- A layout changes nothing else in a report, such as a stall, a swing or an estimate. Whole reports
+  are compared with those for copied vectors, on drawn layouts and on millions of variables.
 - The answer's units change no status, as long as its norm can be represented.
 - Whether a stuck group is `stalled` or `oscillating`, a running group's estimate, and the choice
   among groups with the same status and estimate. These are tried on made-up histories and on

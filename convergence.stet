@@ -147,6 +147,7 @@ spec fn are_usable(all: [Group]) -> Bool {
 }
 
 // Call this once for each iteration, starting with the first guess. A failure changes nothing.
+// It's `simd` because the compiler doesn't always make its faster AVX2 copy unasked.
 pub simd fn Monitor.observe(edit self, answer: [F64], residual: [F64]) -> Report fails WrongSize {
   claim never panics except [next_count]
   claim terminates
