@@ -1,7 +1,12 @@
 # Notes
 
 ## Open questions
-None.
+- Should a solve that has converged, or has a NaN or an infinity, be `out_of_iterations` from the
+  limit on? The ticket for `max_iterations` makes no exception, but rules 1 and 4 do, so for now
+  it's `converged` or `blown_up`.
+- Should a residual that's finite, but has grown by more than `max_growth`, also stay `blown_up`
+  there? No rule says so, so for now the solve is `out_of_iterations`, and only the group is
+  `blown_up`.
 
 ## Rules that must always hold
 1. I'm never told that my solver has converged unless every group meets its own tolerance, and its
@@ -14,8 +19,8 @@ None.
    falling, whichever norm its tolerance names.
 6. The lagging group is one that still misses its tolerance, and none is worse off.
 7. A solve that has really stopped making progress is still reported, with two exceptions that stay
-   `running` until my own limit on iterations stops them. Rule 5 wins when a stuck residual's norms
-   take turns to fall. And a residual may jitter, without repeating, while its answer drifts.
+   `running` until `max_iterations` stops them. Rule 5 wins when a stuck residual's norms take turns
+   to fall. And a residual may jitter, without repeating, while its answer drifts.
 8. Whether a group that has a scale has blown up never depends on any other group.
 9. Giving a group a scale never changes another group's report, or whether I'm told that the solve
    has converged.
@@ -23,10 +28,16 @@ None.
 11. I get the same report, to the last bit, as if I'd copied each group's entries together myself in
     order of position. Only the positions in the whole vector differ.
 12. The entry at a reported position in the whole vector is that group's worst entry.
+13. From my limit on iterations on, I'm never told that the solve is `running`, `stalled` or
+    `oscillating`. It's `out_of_iterations`, unless rule 1 or 4 applies.
+14. Before that limit, every report is the one that I'd get with no limit.
+15. That limit never changes a group's own report, which group is lagging, or the estimate.
 
 ## Other rules
-- There's one way to make a monitor. A program that lists every error or every field may need an
-  edit when one is added.
+- There's one way to make a monitor. A program that lists every error, status or field may need
+  an edit when one is added.
+- A blow-up doesn't restart the count toward `max_iterations`, and iterations that had converged
+  count too.
 - Each variable has one equation, so the answer and the residual have the same size and layout.
 - A group's entries count in the order of their positions, however they were listed. The worst is
   the first NaN, or else the first entry of the largest magnitude. The groups' reports, and ties for
@@ -55,7 +66,8 @@ None.
   within the fraction `noise` or about a 100,000th of `min_progress`, whichever is larger.
 - A residual that jitters without repeating is given a quarter as long to reach a new low as it took
   to reach the last one. It's also left running while the answer's norm drifts steadily.
-- A stalled or oscillating group decides the whole status, even while other groups make progress.
+- Before any limit on iterations, a stalled or oscillating group decides the whole status, even
+  while other groups make progress.
 - The estimate is fitted to the last half window. There's none at the first iteration, if the
   tolerance's norm isn't heading down, for a limit of zero, or unless the group is running or has
   converged.
