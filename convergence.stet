@@ -58,7 +58,13 @@ WrongSize is Shown {
 }
 
 // Follows one solve. It keeps no copy of the vectors that it's shown.
-pub type Monitor { watches: List<Watch>, size: Size, thresholds: Thresholds, iteration: Size = 0 }
+pub type Monitor {
+  watches: List<Watch>,
+  size: Size,
+  thresholds: Thresholds,
+  max_iterations: Int?,  // It isn't one of the thresholds, so that no group is judged by it.
+  iteration: Size = 0,
+}
   // No variable escapes being checked.
   claim covers(@watches.map(watch => watch.place), @size)
   claim every watch in @watches {
@@ -127,7 +133,7 @@ pub fn Monitor.new(groups_in_order: [Group], options: Options = Options {}) -> M
   }
 
   prove identical(watches.map(watch => watch.place), laid_out)
-  Monitor { watches, size, thresholds }
+  Monitor { watches, size, thresholds, max_iterations: options.max_iterations }
 }
 
 spec fn are_in_range(options: Options) -> Bool {
@@ -135,6 +141,7 @@ spec fn are_in_range(options: Options) -> Bool {
     and 0.0 <= options.min_progress < 1.0
     and 0.0 <= options.noise < 1.0
     and options.max_growth >= 1.0
+    and (options.max_iterations else 0) >= 0
 }
 
 spec fn are_usable(all: [Group]) -> Bool {
@@ -212,7 +219,9 @@ pub simd fn Monitor.observe(edit self, answer: [F64], residual: [F64]) -> Report
   }
 
   @iteration = next_count(@iteration)
-  summarize(context.iteration, found)
+  var report = summarize(context.iteration, found)
+  if @max_iterations is some(limit) and report.iteration >= limit { report.end_at_limit() }
+  report
 }
 
 // `observe`'s claims call this too, so they only say as much about growth as these do.

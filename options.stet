@@ -13,6 +13,9 @@ pub data Options {
   // this many times its absolute tolerance. A group with a scale goes by that and its own first
   // residual, and not by other groups'. It's at least 1, and infinity turns the test off.
   max_growth: F64 = 1e8,
+  // How many steps the solver may take. The first guess is iteration 0, and the solve is out of
+  // iterations from this one on. It's at least 0, or none for no limit.
+  max_iterations: Int? = none,
 }
 
 // The name of the first option that's out of range.
@@ -21,6 +24,7 @@ pub fn Options.first_invalid(self) -> Text? {
   if not 0.0 <= @min_progress < 1.0 { return "min_progress" }
   if not 0.0 <= @noise < 1.0 { return "noise" }
   if not @max_growth >= 1.0 { return "max_growth" }
+  if @max_iterations is some(limit) and limit < 0 { return "max_iterations" }
   none
 }
 

@@ -2,8 +2,8 @@
 
 import ./norms { Norms }
 
-// Each is graver than the one before.
-pub type Status = converged | running | stalled | oscillating | blown_up
+// Up to `blown_up`, each is graver than the one before. The last is only for the whole solve.
+pub type Status = converged | running | stalled | oscillating | blown_up | out_of_iterations
 
 pub data GroupReport {
   name: Text,
@@ -25,12 +25,13 @@ pub spec fn GroupReport.has_fitting_estimate(self) -> Bool {
     :converged => @remaining == 0
     :running => (@remaining else 1) >= 1
     :stalled | :oscillating | :blown_up => @remaining is none
+    :out_of_iterations => false
   }
 }
 
 pub data Report {
   iteration: Int,   // How many iterations came before this one.
-  status: Status,   // The lagging group's status, or `converged` if there's none.
+  status: Status,   // The lagging group's, `converged` if there's none, or `out_of_iterations`.
   lagging: Text?,   // The name of the group that's worst off.
   remaining: Int?,  // The lagging group's estimate, or 0 if there's none.
   groups: List<GroupReport>,
@@ -69,6 +70,17 @@ pub fn summarize(iteration: Int, take groups: List<GroupReport>) -> Report {
   Report { iteration, status, lagging: groups[at].name, remaining, groups }
 }
 
+// The limit on iterations doesn't hide convergence, a NaN or an infinity.
+pub fn Report.end_at_limit(edit self) {
+  if @status != :converged and @groups.all(group => group.is_finite()) {
+    @status = :out_of_iterations
+  }
+}
+
+fn GroupReport.is_finite(self) -> Bool {
+  @answer.has_finite_entries() and @residual.has_finite_entries() and @miss.is_finite()
+}
+
 // Of groups that are equally badly off, the first is chosen.
 fn find_lagging(groups: [GroupReport]) -> Size? {
   claim (result is none) == every group in groups { group.status == :converged }
@@ -99,11 +111,12 @@ fn GroupReport.is_behind(self, other: GroupReport) -> Bool {
 }
 
 table severity(status: Status) -> Int {
-  :converged   => 0
-  :running     => 1
-  :stalled     => 2
-  :oscillating => 3
-  :blown_up    => 4
+  :converged         => 0
+  :running           => 1
+  :stalled           => 2
+  :oscillating       => 3
+  :blown_up          => 4
+  :out_of_iterations => 5  // No group has this.
 }
 
 // How many times too large a residual is, as a power of two and a fraction. The ratio itself could

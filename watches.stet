@@ -274,6 +274,7 @@ pub spec fn Watch.tells_of_trend(
     :blown_up => residuals.is_empty()
     :running | :stalled | :oscillating => identical(residuals, earlier + [report.residual])
       and is_fair_verdict(report.status, residuals, @group.tolerance.norm, thresholds)
+    :out_of_iterations => false
   }
 }
 

@@ -26,7 +26,7 @@ simd fn Field.write(self, jitter: [F64], edit answer: [F64], edit residual: [F64
   }
 }
 
-type Tally { spent: Duration = 0s, calls: Int = 0, endings: [Int; 5] = [0; 5], digest: u64 = 0 }
+type Tally { spent: Duration = 0s, calls: Int = 0, endings: [Int; 6] = [0; 6], digest: u64 = 0 }
 
 fn Tally.mix(edit self, bits: u64) {
   @digest = (@digest.rotate_left(23) ^ bits) *% 0x9e37_79b9_7f4a_7c15
