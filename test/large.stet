@@ -1,6 +1,6 @@
 // Runs the built package on vectors as large as a real solver's.
 
-import convergence { Group, Monitor, Tolerance }
+import convergence { Group, Monitor, Options, Tolerance }
 import math
 import convergence/norms { Entry, measure }
 
@@ -53,4 +53,10 @@ fn main() {
   _ = scaled.observe(xs, List.filled(size, 0.0))
   statuses = scaled.observe(xs, xs.map(x => x * 1e12)).groups.map(group => group.status)
   check(statuses == [:running, :blown_up], "growth with and without a scale")
+
+  var limited = Monitor([Group { name: "all", size, tolerance }], Options { max_iterations: 1 })
+  missing = xs.map(x => x * 2.0)
+  check(limited.observe(xs, missing).status == :running, "the status before the limit")
+  check(limited.observe(xs, missing).status == :out_of_iterations, "the status at the limit")
+  check(limited.observe(spoiled, missing).status == :blown_up, "the status of a NaN after it")
 }

@@ -1,6 +1,8 @@
 // The limit on iterations.
 
-import convergence { Group, Monitor, Options, Report, Status, Tolerance, WrongSize }
+import convergence { Group, Monitor, Norm, Options, Report, Status, Tolerance, WrongSize }
+import sim
+import ./plain { CheckedMonitor }
 
 fn group(name: Str, size: Size = 1) -> Group {
   Group { name, size, tolerance: Tolerance { absolute: 1e-6 } }
@@ -102,4 +104,40 @@ test "the limit ends a solve that has only grown too much, unless another group 
   report = monitor.observe([1.0, other], [1e9, 1.0])
   expect report.status == status and report.lagging == "grown"
   expect report.groups[0].status == :blown_up
+}
+
+// Changes about one entry in four, so that groups converge, get stuck, grow and recover.
+fn disturb(edit vector: [F64]) {
+  for edit x in vector {
+    if not x.is_finite() or Sim.below(4) == 0 { x = sim.one_of([0.0, 0.0, 1.0, -1.0, 3.0, 100.0]) }
+    if Sim.below(60) == 0 { x = sim.one_of([F64.nan(), F64.infinity(), F64.max_value()]) }
+  }
+}
+
+test "on drawn solves, a limit only changes the whole status, and only once it's reached" (
+  extra: u8,
+) {
+  groups = List.filled_by(1 + Int(extra) % 3, i => {
+    tolerance = Tolerance { absolute: sim.one_of([0.0, 0.5, 2.0]), norm: sim.one_of(Norm.all) }
+    Group { name: "group {i}", size: Sim.below(3), tolerance, scale: sim.one_of([none, some(1.0)]) }
+  })
+
+  (limit, options) = (Sim.below(30), Options { window: 4 + Sim.below(4), max_growth: 16.0 })
+  var limited = CheckedMonitor(groups, Options { ..options, max_iterations: limit })
+  var unlimited = Monitor(groups, options)
+  size = groups.sum(each => each.size)
+  var answer = List.filled(size, 1.0), residual = List.filled(size, 1.0)
+  for k in 0..40 {
+    disturb(edit answer)
+    disturb(edit residual)
+    var found = limited.observe(answer, residual)
+    expected = unlimited.observe(answer, residual)
+    if k >= limit {
+      expect found.status is :out_of_iterations | :converged | :blown_up
+      if found.status == :out_of_iterations { found.status = expected.status }
+    }
+
+    // As text, a NaN equals itself.
+    expect "{found}" == "{expected}"
+  }
 }

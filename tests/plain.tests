@@ -6,7 +6,7 @@ import convergence {
 }
 import convergence/norms { Norms }
 
-// A monitor that compares its blow-ups, trends, estimates and lagging groups with the plain ones.
+// A monitor that compares its statuses, estimates and lagging groups with the plain ones.
 pub type CheckedMonitor {
   monitor: Monitor,
   groups: List<Group>,
@@ -14,6 +14,7 @@ pub type CheckedMonitor {
   options: Options,
   histories: List<History>,
   firsts: Map<Text, F64> = Map(),  // Each group's first finite residual.
+  steps_taken: Int = 0,
 }
 
 pub fn CheckedMonitor.new(groups: [Group], options: Options = Options {}) -> CheckedMonitor {
@@ -98,7 +99,18 @@ pub fn CheckedMonitor.observe(edit self, answer: [F64], residual: [F64]) -> Repo
   }
 
   expect report.lagging == lagging_of(report.groups)
+  numbers = answer + residual + report.groups.map(found => found.miss)
+  expect (report.iteration, report.status)
+    == (@steps_taken, @whole_status(report, numbers.all(x => x.is_finite())))
+  @steps_taken += 1
   report
+}
+
+fn CheckedMonitor.whole_status(self, report: Report, is_finite: Bool) -> Status {
+  if not is_finite { return :blown_up }
+  lagging = report.groups.first_where(found => report.lagging == found.name) else return :converged
+  limit = @options.max_iterations else return lagging.status
+  if @steps_taken < limit { lagging.status } else { :out_of_iterations }
 }
 
 fn has_grown(group: Group, found: GroupReport, firsts: Map<Text, F64>, options: Options) -> Bool {
