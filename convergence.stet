@@ -9,7 +9,7 @@ import ./layouts { are_apart, are_placed, are_well_formed, covers, lay_out }
 import ./norms { measure_at }
 import ./options as option { Thresholds }
 import ./patterns
-import ./reports { summarize }
+import ./reports { end_at_limit, summarize }
 import ./watches { Context, Measured, Watch }
 
 pub type Group = groups.Group
@@ -82,6 +82,7 @@ pub fn Monitor.new(groups_in_order: [Group], options: Options = Options {}) -> M
   }
 
   claim if succeeds { result.thresholds.follows(options) and result.iteration == 0 }
+  claim if succeeds { result.max_iterations == options.max_iterations }
   claim if succeeds {
     result.size == groups_in_order.sum(group => group.size)
       and are_placed(result.watches.map(watch => watch.place), groups_in_order, result.size)
@@ -161,7 +162,7 @@ pub simd fn Monitor.observe(edit self, answer: [F64], residual: [F64]) -> Report
   claim fails == (answer.size != @size or residual.size != @size)
   claim if fails { identical(self, old self) }
   claim @size == old @size and @watches.size == (old @watches).size
-  claim identical(@thresholds, old @thresholds)
+  claim identical(@thresholds, old @thresholds) and @max_iterations == old @max_iterations
   claim if succeeds {
     result.iteration == old @iteration and @iteration == old @iteration + 1
   }
@@ -192,6 +193,25 @@ pub simd fn Monitor.observe(edit self, answer: [F64], residual: [F64]) -> Report
     }
   }
 
+  // From the limit on, a solve is out of iterations unless it has converged or isn't finite.
+  claim if succeeds {
+    (result.status == :out_of_iterations)
+      == ((@max_iterations is some(limit) and result.iteration >= limit)
+        and result.status != :converged
+        and every watch in @watches {
+          watch.finds_finite(watch.place.entries_of(answer), watch.place.entries_of(residual))
+        })
+  }
+
+  // A solver that carries on past a stall or a swing is still stopped by its limit.
+  claim if succeeds and result.status is :running | :stalled | :oscillating {
+    if @max_iterations is some(limit) { result.iteration < limit }
+  }
+
+  claim if succeeds {
+    every group in result.groups { group.status != :out_of_iterations }
+  }
+
   if answer.size != @size or residual.size != @size {
     fail WrongSize { expected: @size, answer: answer.size, residual: residual.size }
   }
@@ -218,9 +238,14 @@ pub simd fn Monitor.observe(edit self, answer: [F64], residual: [F64]) -> Report
     found.push(watch.observe(answer, residual, measured, context))
   }
 
+  prove every i, watch in @watches {
+    reports.is_finite(found[i])
+      == watch.finds_finite(watch.place.entries_of(answer), watch.place.entries_of(residual))
+  }
+
   @iteration = next_count(@iteration)
   var report = summarize(context.iteration, found)
-  if @max_iterations is some(limit) and report.iteration >= limit { report.end_at_limit() }
+  if @max_iterations is some(limit) and report.iteration >= limit { end_at_limit(edit report) }
   report
 }
 

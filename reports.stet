@@ -37,15 +37,17 @@ pub data Report {
   groups: List<GroupReport>,
 }
 
-// The whole has converged only if every group has. Otherwise it takes its status and estimate from
-// the lagging group, and no group is worse off.
+// The whole has converged only if every group has. Otherwise no group is worse off than the lagging
+// one, whose estimate it takes, and whose status too unless it's out of iterations.
 pub spec fn Report.is_consistent(self) -> Bool {
   (@status == :converged) == (every group in @groups { group.status == :converged })
     and (@status == :converged) == (@lagging is none)
     and (@status != :converged or @remaining == 0)
-    and (every group in @groups { group.is_no_worse_than(@status, @remaining) })
-    and (@lagging is none or any group in @groups {
-      @lagging == group.name and @status == group.status and @remaining == group.remaining
+    and (@lagging is none or any worst in @groups {
+      @lagging == worst.name
+        and (@status == worst.status or @status == :out_of_iterations)
+        and @remaining == worst.remaining
+        and every group in @groups { group.is_no_worse_than(worst.status, worst.remaining) }
     })
 }
 
@@ -62,6 +64,7 @@ spec fn GroupReport.is_no_worse_than(self, status: Status, remaining: Int?) -> B
 pub fn summarize(iteration: Int, take groups: List<GroupReport>) -> Report {
   claim identical(result.groups, old groups) and result.iteration == iteration
   claim result.is_consistent()
+  claim result.status == :converged or any group in result.groups { group.status == result.status }
 
   at = find_lagging(groups)
     else return Report { iteration, status: :converged, lagging: none, remaining: 0, groups }
@@ -71,14 +74,18 @@ pub fn summarize(iteration: Int, take groups: List<GroupReport>) -> Report {
 }
 
 // The limit on iterations doesn't hide convergence, a NaN or an infinity.
-pub fn Report.end_at_limit(edit self) {
-  if @status != :converged and @groups.all(group => group.is_finite()) {
-    @status = :out_of_iterations
+pub fn end_at_limit(edit report: Report) {
+  claim identical(report, Report { ..old report, status: report.status })
+
+  if report.status != :converged and report.groups.all(is_finite) {
+    report.status = :out_of_iterations
   }
 }
 
-fn GroupReport.is_finite(self) -> Bool {
-  @answer.has_finite_entries() and @residual.has_finite_entries() and @miss.is_finite()
+pub fn is_finite(group: GroupReport) -> Bool {
+  group.answer.has_finite_entries()
+    and group.residual.has_finite_entries()
+    and group.miss.is_finite()
 }
 
 // Of groups that are equally badly off, the first is chosen.
