@@ -1,21 +1,22 @@
 # convergence
 Tells an iterative solver when to stop. At each iteration, show a `Monitor` the current answer and
-its residual. It says whether the solve has converged, stalled, begun oscillating or blown up, which
-group of variables is lagging, and about how many iterations remain.
+its residual. It says whether the solve has converged, stalled, begun oscillating, blown up or run
+out of iterations, which group of variables is lagging, and about how many iterations remain.
 
 Add it to a program with `stet add PATH/TO/THIS/FOLDER solvers/convergence`.
 
 ```stet
-import solvers/convergence { Group, Monitor, Tolerance }
+import solvers/convergence { Group, Monitor, Options, Tolerance }
 
 fn main() {
-  var monitor = Monitor([
+  groups = [
     Group { name: "flow", size: 2, tolerance: Tolerance { relative: 1e-8 } },
     Group { name: "heat", size: 1, tolerance: Tolerance { absolute: 1e-6, norm: :max } },
-  ])
+  ]
 
+  var monitor = Monitor(groups, Options { max_iterations: 1000 })
   var x = [0.0, 0.0, 0.0]
-  for _ in 0..1000 {
+  loop {
     residual = [x[1].cos() - x[0], x[0].sin() - x[1], x[0] - 0.1 * x[2]]
     report = monitor.observe(x, residual)
     if report.status != :running {
@@ -29,20 +30,19 @@ fn main() {
 
     for i in 0..3 { x[i] += residual[i] }
   }
-
-  Console.print("out of iterations")
 }
 ```
 
 Unless they give layouts, the groups divide up both vectors in order, so "flow" is the first two
 entries here. A group meets its tolerance when its residual's norm (`:l1`, `:l2` by default, or
 `:max`) is at most `absolute`, or at most `relative` times its first residual. Give `absolute` to a
-group that may start exact. Use a new monitor for each solve, and keep your own limit on iterations.
+group that may start exact. Use a new monitor for each solve. Set `max_iterations`, since some stuck
+solves stay `running`, and there's no limit by default.
 
 `report.groups` has each group's status, estimate, norms and worst entry. To get the norms of any
 vector without a monitor, `import solvers/convergence/norms` and call `norms.measure(xs)`.
 
-demo/main.stet shows a solver ending in each of the four ways. Build it with
+demo/main.stet shows a solver that converges, stalls, oscillates and blows up. Build it with
 `stet build demo/main.stet -o tmp/demo`, and run `tmp/demo`.
 
 ## Groups whose variables aren't neighbors
@@ -128,6 +128,16 @@ none), and then the one that's the most times over its tolerance, where a NaN is
 The report takes that group's status and estimate. A status describes the latest iteration, so it
 can change if you carry on.
 
+The whole solve has one more status, `out_of_iterations`. The first guess is iteration 0, so a
+`max_iterations` of 100 allows 100 steps, and the reports from iteration 100 on have that status.
+The lagging group, the estimate and each group's own report are the same as with no limit, so you
+can tell whether a longer run is worth it. A call that's refused for a wrong size doesn't count.
+
+The limit doesn't hide two things. A solve that has converged is still `converged`. One with a NaN
+or an infinity, or a residual whose norm is too large to represent, is still `blown_up`. If a
+residual has only grown by more than `max_growth`, its group is `blown_up`, but the solve is
+`out_of_iterations`.
+
 Pass `Options` as the monitor's second argument to change these:
 
 | Option | Default | Meaning |
@@ -136,6 +146,7 @@ Pass `Options` as the monitor's second argument to change these:
 | `min_progress` | 0.001 | The fraction by which a norm has to fall in half a window. |
 | `noise` | 1e-12 | An answer that moves by no more than this fraction of its size is standing still. |
 | `max_growth` | 1e8 | Measured from the largest of the group's `scale`, its first residual and its `absolute`. With no scale, from the largest first residual of any group, or the group's `absolute` if that's larger. |
+| `max_iterations` | none | How many steps the solver may take. It may be 0, but a negative one is refused with `:bad_option("max_iterations")`. |
 
 `stalled`, `oscillating` and the estimate are judgments from recent history, and can be wrong. The
 estimate assumes a steady rate, so it's too high for Newton's method.
@@ -144,12 +155,12 @@ estimate assumes a steady rate, so it's too high for Newton's method.
   a stall. Jacobi on a rod of 400 cells is called `stalled`, since it gains less than 0.1% in 25
   iterations. For a solver that slow, lower `min_progress` or widen the `window`. For one with long
   plateaus, such as conjugate gradients on a very badly conditioned matrix, widen the window. You
-  can also carry on past `stalled`, up to your own limit on iterations.
+  can also carry on past `stalled`, up to `max_iterations`.
 - **A stuck solve stays `running` while any norm happens to fall.** Noise or a cycle that never
   quite repeats can take many windows to be reported. A cycle that's longer than half the window may
-  never be, so widen the window, and keep that limit on iterations.
+  never be, so widen the window, and set `max_iterations`.
 - **So does one whose residual jitters without repeating while its answer drifts,** however long
-  that lasts. Only your own limit on iterations will stop it.
+  that lasts. Only `max_iterations` will stop it.
 - **A healthy solve whose residual jumps about or rises for a whole window can be called
   `oscillating`,** as can happen with Barzilai-Borwein steps. A wider window makes that rarer.
 
@@ -230,7 +241,11 @@ Of the monitor, which goes by the norms that `measure` returns:
   tolerance's norm varies by at most twice the least fall that counts as progress. A running group's
   full window only goes unstudied if its largest entry has fallen by more than `min_progress`.
 - A lagging group is named unless all have converged. No group has a graver status, or the same
-  status and a longer estimate.
+  status and a longer estimate. The report has that group's estimate, and its status too unless the
+  solve is `out_of_iterations`.
+- A solve is `out_of_iterations` exactly when it has reached `max_iterations`, hasn't converged, and
+  every group's entries and residual's norm are finite. From the limit on, it's never `running`,
+  `stalled` or `oscillating`. No group is ever `out_of_iterations`.
 - `Monitor(…)` accepts good groups, scales, layouts and options, and refuses bad ones. Which error
   it gives, and what that names, is only tested.
 - `observe` fails only for a vector of the wrong size, and then changes nothing.
@@ -254,6 +269,8 @@ can't count past 2^56 iterations. That doesn't cover running out of memory.
   tried on drawn groups in different units.
 - A layout changes nothing else in a report, such as a stall, a swing or an estimate. Whole reports
   are compared with those for copied vectors, on drawn layouts and on millions of variables.
+- A limit on iterations changes nothing before it's reached, and then only the whole status. Whole
+  reports are compared with those for no limit, on drawn solves.
 - The answer's units change no status, as long as its norm can be represented.
 - Whether a stuck group is `stalled` or `oscillating`, a running group's estimate, and the choice
   among groups with the same status and estimate. These are tried on made-up histories and on
