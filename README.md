@@ -214,48 +214,63 @@ a group that takes what's left.
 ## What's proved
 Of `measure`, for a vector of any length:
 - The worst entry and its position are those of a plain scan, and no NaN or infinity is missed.
-- If no entry is above 1e270 in magnitude, both sums are finite, and they're zero only if every
-  entry is. With larger finite entries, a sum is infinite only if it still is when it's redone
-  exactly. That exact sum is only tested, and so is every sum's accuracy.
+- A norm that can be represented doesn't overflow, and it's zero only if every entry is. That's
+  proved if no entry is above 1e270 in magnitude, and only tested for larger ones.
 
-Of the monitor, which goes by the norms that `measure` returns:
-- `converged` is reported exactly when every group's entries are finite and its residual's norm is
-  finite and meets its own tolerance. A group is `blown_up` exactly when the tables above say so,
-  with a scale or without one.
-- Whether a group with a scale has blown up depends on no other group. If its answer is finite, a
-  residual that's within its scale is never a blow-up. No scale changes a limit, a norm, whether a
-  group has converged, or whether another group has blown up.
-- Every variable is in exactly one group. A group with a pattern or a list has just those positions,
-  and the others take the lowest that are left, in turn.
-- Each group is judged on its own entries. Whatever its layout, its norms and worst entries are, to
-  the last bit, those that `measure` gives for its entries in order of position.
-- A reported position in the whole vector is one of the group's own, and holds its worst entry.
-  Only an empty group has none.
+The accuracy of the `:l1` and `:l2` norms is only tested. In the rules below, a norm is the number
+that `measure` returns.
+
+Of convergence and blow-ups:
+- A group has `converged` exactly when its entries are finite, and its residual's norm is finite and
+  meets its tolerance. The solve has converged exactly when every group has.
 - A group's `miss` is its residual in the norm that its tolerance names, and its `limit` is the
   looser of its two tolerances. A relative one always refers to the group's first finite iteration.
-- `remaining` is 0 exactly when the group, or the whole solve, has converged. It's none for one that
-  has stalled, is oscillating or has blown up, and otherwise it's none or at least 1.
-- No group is called stalled or oscillating before it has had a whole window, or while any norm of
-  its residual is falling.
-- A group isn't left `running` if no norm is falling in a full window, and the logarithm of its
-  tolerance's norm varies by at most twice the least fall that counts as progress. A running group's
-  full window only goes unstudied if its largest entry has fallen by more than `min_progress`.
-- A lagging group is named unless all have converged. No group has a graver status, or the same
-  status and a longer estimate. The report has that group's estimate, and its status too unless the
-  solve is `out_of_iterations`.
+- A group is `blown_up` exactly when the tables under Statuses say so.
+- Whether a group with a scale has blown up depends on no other group. If its answer is finite, a
+  residual that's within its scale is never a blow-up.
+- No scale changes a tolerance's limit, a norm, whether a group has converged, or whether another
+  group has blown up.
+
+Of layouts:
+- Every variable is in exactly one group. A group with a pattern or a list has just those positions,
+  and the others take the lowest that are left, in turn.
+- Whatever its layout, a group's norms and worst entries are, to the last bit, those that `measure`
+  gives for its own entries in order of position.
+- A reported position in the whole vector is one of the group's own, and holds its worst entry.
+  Only an empty group has none.
+
+Of stalls:
+- No group is called `stalled` or `oscillating` until it has missed its tolerance for a window's
+  worth of iterations, in a row or not, since it began or last blew up.
+- No group is called `stalled` or `oscillating` while any norm of its residual is falling. "Falling"
+  only compares the window's two halves, as Statuses says. So a healthy solve can still be stopped
+  if it's very slow, or if its residual has jumped and is on its way back down.
+- A level residual is reported. If no norm is falling in a full window, and the tolerance's norm
+  varies by no more than about twice `min_progress`, the group isn't left `running`. Reporting one
+  that cycles or jitters more widely is only tested.
+- The monitor only skips its study of a full window if the residual's largest entry has fallen by
+  more than `min_progress`.
+
+The monitor compares norms by their logarithms, so these rules on stalls rest on two facts that are
+only tested. A positive, finite norm has a finite logarithm, and a clear fall in a norm shows in it.
+
+Of the whole report:
+- A lagging group is named unless all have converged. No group is higher in the table of statuses,
+  or has the same status and a longer estimate. The report has that group's estimate, and its status
+  too unless the solve is `out_of_iterations`.
+- `remaining` is 0 exactly when the group, or the whole solve, has converged. It's none for a group
+  that has stalled, is oscillating or has blown up. For a running group it's none or at least 1, and
+  nothing more is proved about it.
 - A solve is `out_of_iterations` exactly when it has reached `max_iterations`, hasn't converged, and
-  every group's entries and residual's norm are finite. From the limit on, it's never `running`,
-  `stalled` or `oscillating`. No group is ever `out_of_iterations`.
+  every group's entries and residual's norm are finite. From that iteration on, it's never
+  `running`, `stalled` or `oscillating`. No group is ever `out_of_iterations`.
+
+Of failures:
 - `Monitor(…)` accepts good groups, scales, layouts and options, and refuses bad ones. Which error
   it gives, and what that names, is only tested.
 - `observe` fails only for a vector of the wrong size, and then changes nothing.
-
-The two points on stalls compare the logarithms of norms, and the prover knows nothing about `ln`.
-That a positive, finite norm has a finite logarithm is only tested. So is that a fall which is clear
-by its ratio also shows in the logarithms.
-
-`measure` and `observe` always end. Neither they nor `Monitor(…)` can panic, except that a monitor
-can't count past 2^56 iterations. That doesn't cover running out of memory.
+- `measure` and `observe` always end. Neither they nor `Monitor(…)` can panic, except that a monitor
+  can't count past 2^56 iterations. That doesn't cover running out of memory.
 
 ## What's only tested
 - The sums match plain ones to within rounding at every scale, and are never less than the largest
