@@ -71,3 +71,67 @@ README.md or NOTES.md allows each of these, but they could hurt a user.
 - **A group that starts exact, with only a relative tolerance, has a limit of zero.** A residual of
   1e-17 then leaves it `stalled`, and nothing warns of that.
 - **A swing can be called a stall.** The answer [1, (-1)^k] with the residual [1, 0.5] is `stalled`.
+
+## 2027-01-07, of 5ed3789
+This looked where the review above didn't, and found one more bug, in the smallest window. The code
+hasn't changed since, so both bugs above are still open. Cases have the same defaults as there.
+
+### What was tried
+All of it went through separate programs that added the package. The first three used Wasm and
+JavaScript builds, and the bug was confirmed in a native one.
+- BiCGSTAB, CGS, restarted GCR, conjugate gradients, Chebyshev, steepest descent, coordinate
+  descent, over-relaxation, power iteration and chaotic maps, both healthy and stuck.
+- Cycles of every period up to the window's, in windows of 4 to 10, 50 and 51. An insulated rod with
+  `min_progress` down to 0 in each norm, and in single precision, was always stopped.
+- 584,000 estimates for steady rates with a known end, which were all exact. JavaScript and Wasm
+  gave the same 180,000 reports.
+- Solves on several threads at once, with and without AVX-512, and going back to a copy of a monitor
+  after a detour. The norms, positions, statuses and estimates agreed to the last bit.
+- Sixteen programs on four cores, 65,536 interleaved groups, and a window of 2^56. Memory is about
+  what README.md says, and didn't grow in 30 million iterations with blow-ups.
+- The demo, and README.md's other three examples in a released program. A vector of 2^32 entries
+  didn't fit in memory, so that's untried.
+
+### Bugs
+**1. With a window of 4, a stuck solve is `running` for ever unless its residual is level.** That
+window is allowed, and nothing warns of this. These are the first reports that aren't `running`,
+in up to a million iterations.
+
+| The solve | Window of 4 | Window of 5 |
+|-|-|-|
+| Newton's method on x^3 - 2x + 2 from 0, with residuals 2, 1, 2, 1, ... | None | `oscillating` at 4 |
+| The same residuals, with an answer that's always 1 | None | `stalled` at 4 |
+| A residual drawn evenly from 1 to 2, with an answer that's always 1 | None | `stalled` at 183 |
+| Over-relaxation, once it's down to its rounding errors | None | `stalled` at 484 |
+
+The last has 20 cells from x = 0, r[i] = 0.1 - 2 x[i] + x[i-1] + x[i+1], a weight of 1.5 and a
+relative tolerance of 1e-20.
+
+Each should be reported, or the window refused. Rule 7 in NOTES.md says that a solve that has
+stopped making progress is reported, and neither of its exceptions covers the first two. Their
+windows' halves are equal, so no norm ever falls, and the residual repeats exactly. README.md does
+advise a cycle shorter than half the window. But the third is no cycle, and README.md says that a
+residual that's only noise is reported in the end if its answer stands still. NOTES.md only says
+that a window of 4 shows no swing, which suggests `stalled`, as an answer of (-1)^k with a residual
+of 1 gets at iteration 3. With `max_iterations: 1000`, the first solve runs to its limit, and its
+group is still `running` there.
+
+### For the owner to decide
+README.md or NOTES.md allows each of these, but they could hurt a user.
+- **A solve that can never converge gets a hopeful estimate at its limit.** The ticket's case 7 ends
+  `out_of_iterations` with 1,737 to go, though its residual is never below 1. Of its 1,001 reports,
+  516 have an estimate. The ticket uses that number to decide whether a longer run is worth it.
+- **A group that's disturbed after converging gets a wild estimate, and can be blamed for it.** The
+  residual of "a" is 0.5^k, and from 1,000 on it's 1e-4 × 0.5^(k - 1000). That of "b" is 0.988^k.
+  At 1,000, "a" is lagging with 1,466 to go. It really needs 7, and "b" needs 145.
+- **BiCGSTAB is stopped on an ordinary flow problem.** Take a grid of 100 by 100 from x = 0, with 4
+  on the diagonal, -1.5 and -0.5 to the left and right, -1 above and below, a right side of 1 and a
+  relative tolerance of 1e-8. It's `oscillating` at 53, or at 99 with a window of 100, and converges
+  at 161.
+- **So is a front that's crossing the grid, even with a `min_progress` of 0.** Take 200 cells from
+  x = 0, with r[i] = x[i-1] - x[i], a 1 flowing in, and x += r. It's `stalled` from 49 to 199, and
+  exact at 200.
+- **Entries whose squares are subnormal are about 45 times slower to measure.** 100,000 of about
+  1e-156 take 0.6 ms and not 13 µs, even if the largest entry is 1. README.md's times don't say so.
+- **The huge estimates of the earlier bug 2 can stop a JavaScript caller.** If a wrapper exports the
+  report as it is, the call throws, since the number is above 2^53. An insulated rod does it too.
