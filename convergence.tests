@@ -251,7 +251,7 @@ test "growth can be left unlimited" {
 
 test "options that make no sense are refused" {
   groups_of_one = [group("x", 1)]
-  expect Monitor(groups_of_one, Options { window: 3 }) fails :bad_option("window")
+  expect Monitor(groups_of_one, Options { window: each(3, 4) }) fails :bad_option("window")
   expect Monitor(groups_of_one, Options { noise: each(-0.1, 1.0, F64.nan()) }) fails :bad_option(
     "noise"
   )
@@ -265,8 +265,12 @@ test "options that make no sense are refused" {
 }
 
 // Shows a monitor one variable, whose answer and residual at each iteration come from `point`.
-fn follow(count: Size, point: fn(Int) -> (F64, F64)) -> List<Report> {
-  var monitor = Monitor([group("x", 1)]), seen = List<Report>()
+fn follow(
+  count: Size,
+  point: fn(Int) -> (F64, F64),
+  options: Options = Options {},
+) -> List<Report> {
+  var monitor = Monitor([group("x", 1)], options), seen = List<Report>()
   for k in 0..count {
     (answer, residual) = point(k)
     seen.push(monitor.observe([answer], [residual]))
@@ -330,6 +334,15 @@ test "a residual that stays level for a window has stalled" {
   seen = follow(80, k => (F64(k), 0.3))
   expect changes(seen) == [(0, :running), (49, :stalled)]
   expect seen[79].lagging == "x" and seen[79].remaining is none
+}
+
+test "the narrowest window reports a cycle of two, and noise" {
+  narrow = Options { window: 5 }
+  expect changes(follow(20, k => (1.0, F64(2 - k % 2)), narrow)) == [(0, :running), (4, :stalled)]
+  expect changes(follow(20, k => (F64(k % 2), F64(2 - k % 2)), narrow))
+    == [(0, :running), (4, :oscillating)]
+  expect changes(follow(95, k => (1.0, 2.0 + F64(k * k).sin()), narrow))
+    == [(0, :running), (94, :stalled)]
 }
 
 test "a stall is noticed after progress, and ends when progress resumes" {
