@@ -271,3 +271,21 @@ test "a residual that's only noise is reported, though its norms often happen to
 
   expect statuses.has(:stalled)
 }
+
+test "every window that's accepted reports a cycle of two, and noise" (seed: u8) {
+  var rng = random.new(Int(seed))
+  group = Group { name: "x", size: 1, tolerance: Tolerance { norm: sim.one_of(Norm.all) } }
+  for window in List.filled_by(12, i => i) + [12 + rng.below(60)] {
+    var cycling = Monitor([group], Options { window }) catch :bad_option(_) { continue }
+    var noisy = Monitor([group], Options { window })
+    cycle = [1.0 + rng.float(), 1.0 + rng.float()]
+    statuses = List.filled_by(window, k => cycling.observe([1.0], [cycle[k % 2]]).status)
+    expect (window, statuses[window - 1]) == (window, :stalled)
+
+    var waited = 0
+    while noisy.observe([1.0], [1.0 + rng.float()]).status != :stalled {
+      waited += 1
+      expect waited < 5000
+    }
+  }
+}
