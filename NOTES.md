@@ -61,7 +61,7 @@
   called stalled though their answers go back and forth.
 - A swing is looked for in the answer's Euclidean norm, and in the variable whose equation was worst
   when the window began. One that shows in neither is missed, and so is one that's a smaller
-  fraction of the answer than the norm's drift. A window of 4 is too short to show any swing.
+  fraction of the answer than the norm's drift.
 - A residual repeats if the lowest and the highest values in the window's two halves match, to
   within the fraction `noise` or about a 100,000th of `min_progress`, whichever is larger.
 - A residual that jitters without repeating is given a quarter as long to reach a new low as it took

@@ -142,7 +142,7 @@ Pass `Options` as the monitor's second argument to change these:
 
 | Option | Default | Meaning |
 |-|-|-|
-| `window` | 50 | The iterations that are studied, at least 4. No stall or oscillation is reported sooner, and a cycle should be shorter than half of it. |
+| `window` | 50 | The iterations that are studied, at least 5. No stall or oscillation is reported sooner, and a cycle should be shorter than half of it. |
 | `min_progress` | 0.001 | The fraction by which a norm has to fall in half a window. |
 | `noise` | 1e-12 | An answer that moves by no more than this fraction of its size is standing still. |
 | `max_growth` | 1e8 | Measured from the largest of the group's `scale`, its first residual and its `absolute`. With no scale, from the largest first residual of any group, or the group's `absolute` if that's larger. |
@@ -279,7 +279,8 @@ Of failures:
   float, where few digits are left, that can make a limit noticeably looser.
 - A residual that always misses its tolerance and repeats in less than half a window is reported
   within one. With the default `min_progress`, it only has to repeat to eight digits. One that's
-  only noise is reported in the end if its answer stands still. Both are tried on drawn histories.
+  only noise is reported in the end if its answer stands still. Both are tried on drawn histories,
+  down to the narrowest window.
 - A scale changes nothing else in another group's report, such as a stall or an estimate. That's
   tried on drawn groups in different units.
 - A layout changes nothing else in a report, such as a stall, a swing or an estimate. Whole reports

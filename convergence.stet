@@ -138,7 +138,7 @@ pub fn Monitor.new(groups_in_order: [Group], options: Options = Options {}) -> M
 }
 
 spec fn are_in_range(options: Options) -> Bool {
-  options.window >= 4
+  options.window >= 5
     and 0.0 <= options.min_progress < 1.0
     and 0.0 <= options.noise < 1.0
     and options.max_growth >= 1.0

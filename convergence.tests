@@ -378,10 +378,10 @@ test "groups that take turns to converge only see their own turns, and so stall"
 }
 
 test "a stalled group lags behind one that's further away but moving" {
-  var monitor = Monitor([group("moving", 1), group("stuck", 1)], Options { window: 4 })
-  seen = [1e9, 1e8, 1e7, 1e6].map(miss => monitor.observe([0.0; 2], [miss, 1e-5]))
-  expect seen[3].status == :stalled and seen[3].lagging == "stuck"
-  expect seen[3].groups[0].status == :running
+  var monitor = Monitor([group("moving", 1), group("stuck", 1)], Options { window: 5 })
+  seen = [1e9, 1e8, 1e7, 1e6, 1e5].map(miss => monitor.observe([0.0; 2], [miss, 1e-5]))
+  expect seen[4].status == :stalled and seen[4].lagging == "stuck"
+  expect seen[4].groups[0].status == :running
 }
 
 test "an answer that flips back and forth is oscillating, though no norm changes" {

@@ -1,7 +1,7 @@
 // The thresholds that a caller can change.
 
 pub data Options {
-  // How many iterations of each group are studied. It's at least 4.
+  // How many iterations of each group are studied. It's at least 5, since no swing shows in fewer.
   window: Size = 50,
   // The fraction by which any norm of a residual has to fall in half a window to count as progress.
   // It's at least 0 and less than 1.
@@ -20,7 +20,7 @@ pub data Options {
 
 // The name of the first option that's out of range.
 pub fn Options.first_invalid(self) -> Text? {
-  if @window < 4 { return "window" }
+  if @window < 5 { return "window" }
   if not 0.0 <= @min_progress < 1.0 { return "min_progress" }
   if not 0.0 <= @noise < 1.0 { return "noise" }
   if not @max_growth >= 1.0 { return "max_growth" }
@@ -31,7 +31,7 @@ pub fn Options.first_invalid(self) -> Text? {
 // How far a residual's logarithm has to fall to count as progress.
 pub fn Options.log_progress(self) -> F64 { -(-@min_progress).log1p() }
 
-pub type Window = Size where it >= 4
+pub type Window = Size where it >= 5
 
 // The options, with what's worked out from them just once.
 pub data Thresholds {
@@ -46,7 +46,7 @@ pub data Thresholds {
 }
 
 pub fn Thresholds.new(options: Options) -> Thresholds {
-  require options.window >= 4
+  require options.window >= 5
 
   Thresholds {
     window: options.window,

@@ -122,7 +122,7 @@ test "on drawn solves, a limit only changes the whole status, and only once it's
     Group { name: "group {i}", size: Sim.below(3), tolerance, scale: sim.one_of([none, some(1.0)]) }
   })
 
-  (limit, options) = (Sim.below(30), Options { window: 4 + Sim.below(4), max_growth: 16.0 })
+  (limit, options) = (Sim.below(30), Options { window: 5 + Sim.below(4), max_growth: 16.0 })
   var limited = CheckedMonitor(groups, Options { ..options, max_iterations: limit })
   var unlimited = Monitor(groups, options)
   size = groups.sum(each => each.size)

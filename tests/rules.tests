@@ -39,7 +39,7 @@ fn plain_norm(norm: Norm, xs: [F64]) -> F64 {
 test "the monitor agrees with a plain test for convergence" (group_count: u8) {
   groups = List.filled_by(1 + Int(group_count) % 3, i => any_group("group {i}"))
   size = groups.sum(group => group.size)
-  var monitor = Monitor(groups, Options { window: 4 }), firsts = Map<Text, F64>()
+  var monitor = Monitor(groups, Options { window: 5 }), firsts = Map<Text, F64>()
   for _ in 0..20 {
     answer = List.filled_by(size, _ => any_value())
     residual = List.filled_by(size, _ => any_value())
@@ -69,7 +69,7 @@ test "any floats get a report, which only says converged if they're finite" (
   points: List<(F64, F64, F64)>,
 ) {
   tolerance = Tolerance { absolute: 1e-300, relative: 1e-9 }
-  var monitor = Monitor([Group { name: "x", size: 2, tolerance }], Options { window: 4 })
+  var monitor = Monitor([Group { name: "x", size: 2, tolerance }], Options { window: 5 })
   for (a, b, c) in points {
     report = monitor.observe([a, b], [b, c])
     expect report.status == :blown_up or [a, b, c].all(x => x.is_finite())
@@ -122,7 +122,7 @@ test "with no estimates, the lagging group is the first than which none is worse
 
 test "a residual that keeps falling is never stopped, whatever the answer does" (extra: u8) {
   group = Group { name: "x", size: 1, tolerance: Tolerance {} }
-  var monitor = Monitor([group], Options { window: 4 + Int(extra) % 60 }), miss = 1e100
+  var monitor = Monitor([group], Options { window: 5 + Int(extra) % 60 }), miss = 1e100
   for _ in 0..100 {
     expect monitor.observe([sim.one_of(ordinary)], [miss]).status == :running
     miss *= sim.one_of([0.999, -0.999, 0.9, -0.01])
@@ -139,7 +139,7 @@ const whole_numbers = [0.0, 1.0, -1.0, 2.0, -3.0, 4.0, -4.0]
 fn any_solve() -> Solve {
   Solve {
     norm: sim.one_of(Norm.all),
-    options: Options { window: 4 + Sim.below(9), min_progress: sim.one_of([0.0, 0.001, 0.15]) },
+    options: Options { window: 5 + Sim.below(9), min_progress: sim.one_of([0.0, 0.001, 0.15]) },
     scale: 1.0.ldexp(sim.one_of([0, -1000, 1021])),
     entries: List.filled_by(2 + Sim.below(4), _ => sim.one_of(whole_numbers)),
   }

@@ -25,7 +25,7 @@ fn any_field(name: Str) -> Field {
 fn any_fields(count: Size) -> List<Field> { List.filled_by(count, i => any_field("group {i}")) }
 
 fn any_options() -> Options {
-  Options { window: 4, max_growth: sim.one_of([1.0, 4.0, 16.0, 16.0, F64.infinity()]) }
+  Options { window: 5, max_growth: sim.one_of([1.0, 4.0, 16.0, 16.0, F64.infinity()]) }
 }
 
 fn any_entry(unit: F64) -> F64 {

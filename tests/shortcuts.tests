@@ -36,7 +36,7 @@ fn Field.advance(edit self, edit rng: random.Rng) -> List<F64> {
 
 fn any_options() -> Options {
   Options {
-    window: sim.one_of([4, 5, 7, 8, 9, 16, 17, 33, 50, 50, 70]),
+    window: sim.one_of([5, 6, 7, 8, 9, 16, 17, 33, 50, 50, 70]),
     min_progress: sim.one_of([0.001, 0.001, 0.0, 1e-15, 0.5, 1.0 - 1e-15]),
     max_growth: sim.one_of([1e8, F64.infinity()]),
   }
@@ -94,7 +94,7 @@ test "the widest window that has running sums follows a solve into a stall" {
 
 test "any floats get the plain monitor's answers" (points: List<(F64, F64, F64)>, extra: u8) {
   tolerance = Tolerance { absolute: 5e-324, norm: sim.one_of(Norm.all) }
-  options = Options { window: 4 + Int(extra) % 8, max_growth: F64.infinity() }
+  options = Options { window: 5 + Int(extra) % 8, max_growth: F64.infinity() }
   var monitor = CheckedMonitor([Group { name: "x", size: 2, tolerance }], options)
   for (a, b, c) in points + points { _ = monitor.observe([a, b], [b, c]) }
 }
