@@ -97,12 +97,20 @@ test "so is a residual whose norm is infinite, but not an answer whose norm is" 
   expect monitor.observe([1.7e308; 2], [1.0; 2]).status == :out_of_iterations
 }
 
-test "the limit ends a solve that has only grown too much, unless another group has a NaN" {
-  (other, status) = each((1.0, Status.out_of_iterations), (F64.nan(), Status.blown_up))
+test "so is a residual that has grown too much" {
+  expect changes(follow(9, 12, k => (1.0, 10.0.powi(k)))) == [(0, :running), (9, :blown_up)]
+  expect changes(follow(5, 10, k => (1.0, 10.0.powi(k))))
+    == [(0, :running), (5, :out_of_iterations), (9, :blown_up)]
+  expect follow(1, 4, k => (1.0, [1.0, 1e9, 1.0, 0.0][k])).map(report => report.status)
+    == [:running, :blown_up, :out_of_iterations, :converged]
+}
+
+test "one group's growth is a blow-up at the limit, whatever the others do" {
+  other = each(1.0, F64.nan())
   var monitor = Monitor([group("grown"), group("other")], Options { max_iterations: 1 })
   _ = monitor.observe([1.0; 2], [1.0; 2])
   report = monitor.observe([1.0, other], [1e9, 1.0])
-  expect report.status == status and report.lagging == "grown"
+  expect report.status == :blown_up and report.lagging == "grown"
   expect report.groups[0].status == :blown_up
 }
 
