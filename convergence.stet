@@ -193,6 +193,11 @@ pub simd fn Monitor.observe(edit self, answer: [F64], residual: [F64]) -> Report
     }
   }
 
+  // Nothing hides a group's blow-up, whatever its reason, and nothing else is called one.
+  claim if succeeds {
+    (result.status == :blown_up) == any group in result.groups { group.status == :blown_up }
+  }
+
   // From the limit on, a solve is out of iterations unless it has converged or isn't finite.
   claim if succeeds {
     (result.status == :out_of_iterations)

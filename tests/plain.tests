@@ -99,15 +99,13 @@ pub fn CheckedMonitor.observe(edit self, answer: [F64], residual: [F64]) -> Repo
   }
 
   expect report.lagging == lagging_of(report.groups)
-  numbers = answer + residual + report.groups.map(found => found.miss)
-  expect (report.iteration, report.status)
-    == (@steps_taken, @whole_status(report, numbers.all(x => x.is_finite())))
+  expect (report.iteration, report.status) == (@steps_taken, @whole_status(report))
   @steps_taken += 1
   report
 }
 
-fn CheckedMonitor.whole_status(self, report: Report, is_finite: Bool) -> Status {
-  if not is_finite { return :blown_up }
+fn CheckedMonitor.whole_status(self, report: Report) -> Status {
+  if report.groups.any(found => found.status == :blown_up) { return :blown_up }
   lagging = report.groups.first_where(found => report.lagging == found.name) else return :converged
   limit = @options.max_iterations else return lagging.status
   if @steps_taken < limit { lagging.status } else { :out_of_iterations }
