@@ -1,12 +1,7 @@
 # Notes
 
 ## Open questions
-- Should a solve that has converged, or has a NaN or an infinity, be `out_of_iterations` from the
-  limit on? The ticket for `max_iterations` makes no exception, but rules 1 and 4 do, so for now
-  it's `converged` or `blown_up`.
-- Should a residual that's finite, but has grown by more than `max_growth`, also stay `blown_up`
-  there? No rule says so, so for now the solve is `out_of_iterations`, and only the group is
-  `blown_up`.
+None.
 
 ## Rules that must always hold
 1. I'm never told that my solver has converged unless every group meets its own tolerance, and its
@@ -29,9 +24,10 @@
     order of position. Only the positions in the whole vector differ.
 12. The entry at a reported position in the whole vector is that group's worst entry.
 13. From my limit on iterations on, I'm never told that the solve is `running`, `stalled` or
-    `oscillating`. It's `out_of_iterations`, unless rule 1 or 4 applies.
+    `oscillating`. It's `out_of_iterations`, unless it has converged or blown up.
 14. Before that limit, every report is the one that I'd get with no limit.
 15. That limit never changes a group's own report, which group is lagging, or the estimate.
+16. A solve is `blown_up` exactly when one of its groups is, whatever my limit on iterations.
 
 ## Other rules
 - There's one way to make a monitor. A program that lists every error, status or field may need

@@ -133,10 +133,8 @@ The whole solve has one more status, `out_of_iterations`. The first guess is ite
 The lagging group, the estimate and each group's own report are the same as with no limit, so you
 can tell whether a longer run is worth it. A call that's refused for a wrong size doesn't count.
 
-The limit doesn't hide two things. A solve that has converged is still `converged`. One with a NaN
-or an infinity, or a residual whose norm is too large to represent, is still `blown_up`. If a
-residual has only grown by more than `max_growth`, its group is `blown_up`, but the solve is
-`out_of_iterations`.
+The limit doesn't hide two things. A solve that has converged is still `converged`, and one is
+still `blown_up` whenever any group is, for whatever reason.
 
 Pass `Options` as the monitor's second argument to change these:
 
@@ -261,9 +259,10 @@ Of the whole report:
 - `remaining` is 0 exactly when the group, or the whole solve, has converged. It's none for a group
   that has stalled, is oscillating or has blown up. For a running group it's none or at least 1, and
   nothing more is proved about it.
-- A solve is `out_of_iterations` exactly when it has reached `max_iterations`, hasn't converged, and
-  every group's entries and residual's norm are finite. From that iteration on, it's never
-  `running`, `stalled` or `oscillating`. No group is ever `out_of_iterations`.
+- A solve is `blown_up` exactly when one of its groups is, whatever `max_iterations` is.
+- A solve is `out_of_iterations` exactly when it has reached `max_iterations`, and has neither
+  converged nor blown up. From that iteration on, it's never `running`, `stalled` or `oscillating`.
+  No group is ever `out_of_iterations`.
 
 Of failures:
 - `Monitor(…)` accepts good groups, scales, layouts and options, and refuses bad ones. Which error

@@ -198,14 +198,12 @@ pub simd fn Monitor.observe(edit self, answer: [F64], residual: [F64]) -> Report
     (result.status == :blown_up) == any group in result.groups { group.status == :blown_up }
   }
 
-  // From the limit on, a solve is out of iterations unless it has converged or isn't finite.
+  // From the limit on, a solve is out of iterations unless it has converged or blown up.
   claim if succeeds {
     (result.status == :out_of_iterations)
       == ((@max_iterations is some(limit) and result.iteration >= limit)
         and result.status != :converged
-        and every watch in @watches {
-          watch.finds_finite(watch.place.entries_of(answer), watch.place.entries_of(residual))
-        })
+        and result.status != :blown_up)
   }
 
   // A solver that carries on past a stall or a swing is still stopped by its limit.
@@ -241,11 +239,6 @@ pub simd fn Monitor.observe(edit self, answer: [F64], residual: [F64]) -> Report
 
     measured = if is_large { ahead[at] } else { Measured(answer, residual, watch.place) }
     found.push(watch.observe(answer, residual, measured, context))
-  }
-
-  prove every i, watch in @watches {
-    reports.is_finite(found[i])
-      == watch.finds_finite(watch.place.entries_of(answer), watch.place.entries_of(residual))
   }
 
   @iteration = next_count(@iteration)

@@ -73,19 +73,11 @@ pub fn summarize(iteration: Int, take groups: List<GroupReport>) -> Report {
   Report { iteration, status, lagging: groups[at].name, remaining, groups }
 }
 
-// The limit on iterations doesn't hide convergence, a NaN or an infinity.
+// The limit on iterations doesn't hide convergence or a blow-up.
 pub fn end_at_limit(edit report: Report) {
   claim identical(report, Report { ..old report, status: report.status })
 
-  if report.status != :converged and report.groups.all(is_finite) {
-    report.status = :out_of_iterations
-  }
-}
-
-pub fn is_finite(group: GroupReport) -> Bool {
-  group.answer.has_finite_entries()
-    and group.residual.has_finite_entries()
-    and group.miss.is_finite()
+  if report.status is not :converged | :blown_up { report.status = :out_of_iterations }
 }
 
 // Of groups that are equally badly off, the first is chosen.
