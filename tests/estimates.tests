@@ -1,0 +1,39 @@
+// When a group has an estimate, and what it goes by.
+
+import convergence { Group, Monitor, Options, Report, Tolerance }
+
+fn group(name: Str) -> Group {
+  Group { name, size: 1, tolerance: Tolerance { absolute: 1e-6 } }
+}
+
+// Shows a monitor one variable, whose answer is always 1.
+fn follow(count: Size, residual: fn(Int) -> F64) -> List<Report> {
+  var monitor = Monitor([group("x")])
+  List.filled_by(count, k => monitor.observe([1.0], [residual(k)]))
+}
+
+test "a residual that goes back and forth only has an estimate while its fit falls" {
+  seen = follow(100, k => F64(2 - k % 2))
+  for k in 0..100 by 2 { expect seen[k].remaining is none }
+  expect seen[1].remaining == 20 and seen[9].remaining == 658
+  expect follow(100, k => [1.0, 10.0][k % 2]).all(report => report.remaining is none)
+}
+
+test "a rod has no estimate while its largest entry is level" {
+  rod = Group { name: "rod", size: 100, tolerance: Tolerance { relative: 1e-6, norm: :max } }
+  var monitor = Monitor([rod]), x = List.filled(102, 0.0)
+  for _ in 0..=40 {
+    residual = List.filled_by(100, i => 0.1 - 2.0 * x[i + 1] + x[i] + x[i + 2])
+    expect monitor.observe(x[1..101], residual).remaining is none
+    for i, miss in residual { x[i + 1] += miss / 2.0 }
+  }
+}
+
+test "a fall of less than one part in 10^12 has no estimate" {
+  slow = follow(31, k => (1.0 - 1e-11).powi(k))[30]
+  expect slow.status == :running
+  expect slow.remaining is some(count) and 1_300_000_000_000 <= count <= 1_500_000_000_000
+
+  slower = follow(31, k => (1.0 - 1e-13).powi(k))[30]
+  expect slower.status == :running and slower.remaining is none
+}
