@@ -23,7 +23,7 @@ pub data GroupReport {
 pub spec fn GroupReport.has_fitting_estimate(self) -> Bool {
   match @status {
     :converged => @remaining == 0
-    :running => (@remaining else 1) >= 1
+    :running => 1 <= (@remaining else 1) <= 1 << 53  // A JavaScript caller can hold it.
     :stalled | :oscillating | :blown_up => @remaining is none
     :out_of_iterations => false
   }

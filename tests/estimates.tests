@@ -1,6 +1,8 @@
 // When a group has an estimate, and what it goes by.
 
 import convergence { Group, Monitor, Options, Report, Tolerance }
+import random
+import sim
 
 fn group(name: Str) -> Group {
   Group { name, size: 1, tolerance: Tolerance { absolute: 1e-6 } }
@@ -36,4 +38,25 @@ test "a fall of less than one part in 10^12 has no estimate" {
 
   slower = follow(31, k => (1.0 - 1e-13).powi(k))[30]
   expect slower.status == :running and slower.remaining is none
+}
+
+// A history that reads the same backward has a level fit, so the fitted rate is just its tilt. The
+// limit is as far off as it can be, and the rate is at least a quarter away from 10^-12.
+test "whatever its shape and size, a residual has an estimate if it's tilted by 10^-12" (
+  seed: u32,
+) {
+  var rng = random.new(Int(seed))
+  (level, jitter) = (sim.one_of([-700.0, 0.0, 700.0]), sim.one_of([0.0, 1e-15, 1e-9, 1.0]))
+  rate = sim.one_of([-1e-9, 0.0, 0.0, 1e-15, 7e-13, 1.3e-12, 1e-9])
+  half = List.filled_by(1 + rng.below(sim.one_of([12, 600])), _ => 1.0 + jitter * rng.float())
+  shape = half + half.reversed()[rng.below(min(half.size, 2))..]
+
+  far = Group { name: "x", size: 1, tolerance: Tolerance { absolute: 5e-324 } }
+  var monitor = Monitor([far], Options { window: 5 + 2 * shape.size }), last: Int? = none
+  for k, factor in shape {
+    last = monitor.observe([1.0], [level.exp() * factor * (-rate * F64(k)).exp()]).remaining
+    expect (last else 1) <= 1 << 53
+  }
+
+  expect (last is not none) == (rate > 1e-12)
 }
