@@ -28,6 +28,7 @@ None.
 14. Before that limit, every report is the one that I'd get with no limit.
 15. That limit never changes a group's own report, which group is lagging, or the estimate.
 16. A solve is `blown_up` exactly when one of its groups is, whatever my limit on iterations.
+17. No estimate is above 2^53.
 
 ## Other rules
 - There's one way to make a monitor. A program that lists every error, status or field may need
@@ -65,8 +66,8 @@ None.
 - Before any limit on iterations, a stalled or oscillating group decides the whole status, even
   while other groups make progress.
 - The estimate is fitted to the last half window. There's none at the first iteration, if the
-  tolerance's norm isn't heading down, for a limit of zero, or unless the group is running or has
-  converged.
+  tolerance's norm is falling by less than about one part in 10^12 an iteration, for a limit of
+  zero, or unless the group is running or has converged.
 - Of groups that are equally badly off, the first is the lagging one. A NaN residual is further over
   its limit than any other. Next come an infinite one and one that misses a limit of zero, which
   tie. So do all that are within their limits, and have only blown up by their answers.

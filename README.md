@@ -147,7 +147,8 @@ Pass `Options` as the monitor's second argument to change these:
 | `max_iterations` | none | How many steps the solver may take. It may be 0, but a negative one is refused with `:bad_option("max_iterations")`. |
 
 `stalled`, `oscillating` and the estimate are judgments from recent history, and can be wrong. The
-estimate assumes a steady rate, so it's too high for Newton's method.
+estimate assumes a steady rate, so it's too high for Newton's method. There's none if the fitted
+rate is a fall of less than about one part in 10^12 an iteration, and so none is above 2^53.
 
 - **A healthy solve can look level in all three norms,** and the monitor doesn't try to tell it from
   a stall. Jacobi on a rod of 400 cells is called `stalled`, since it gains less than 0.1% in 25
@@ -257,8 +258,9 @@ Of the whole report:
   or has the same status and a longer estimate. The report has that group's estimate, and its status
   too unless the solve is `out_of_iterations`.
 - `remaining` is 0 exactly when the group, or the whole solve, has converged. It's none for a group
-  that has stalled, is oscillating or has blown up. For a running group it's none or at least 1, and
-  nothing more is proved about it.
+  that has stalled, is oscillating or has blown up. For a running group it's none or from 1 to 2^53,
+  and nothing more is proved about it. That upper bound is checked on every call. It's only tested
+  that the least rate keeps an estimate within it.
 - A solve is `blown_up` exactly when one of its groups is, whatever `max_iterations` is.
 - A solve is `out_of_iterations` exactly when it has reached `max_iterations`, and has neither
   converged nor blown up. From that iteration on, it's never `running`, `stalled` or `oscillating`.

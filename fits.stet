@@ -2,6 +2,7 @@
 // It only answers when its error is too small to change the answer of a full least-squares fit.
 
 import ./rings { Ring }
+import ./trends { least_rate }
 
 // A logarithm in units of 2^-32. Whole numbers can be taken out of a sum without leaving an error.
 type RoughLog = Int where -largest_log <= it <= largest_log
@@ -76,7 +77,7 @@ pub type Estimate = iterations(Int) | no_estimate | too_close_to_call
 
 // How long the line takes to fall from the latest residual to the limit.
 pub inline fn Fit.estimate(self, log_limit: F64) -> Estimate {
-  claim if result is :iterations(needed) { needed >= 1 }
+  claim if result is :iterations(needed) { 1 <= needed <= 1 << 53 }
 
   if log_limit == -F64.infinity() { return :no_estimate }
   if @next_iteration < @usable_from { return :too_close_to_call }
@@ -87,11 +88,12 @@ pub inline fn Fit.estimate(self, log_limit: F64) -> Estimate {
   fall = -F64(@moment)
   spread = count * (count * count - 1.0) * (1.0 / 6.0)
   fall_error = count * count * (log_error / 2.0)
-  if fall < -fall_error { return :no_estimate }
+  least_fall = spread * (least_rate / unit)
+  if fall + fall_error < least_fall { return :no_estimate }
 
   distance = F64(@logs.aged(0)) - log_limit * (1.0 / unit)
   guess = (distance * spread / fall).ceil()
-  is_sure = fall > fall_error
+  is_sure = fall - fall_error > least_fall
     and 1.0 <= guess < 1e15
     and (guess - 1.0) * (fall + fall_error) < (distance - log_error) * spread
     and (distance + log_error) * spread < guess * (fall - fall_error)

@@ -217,7 +217,7 @@ table verdict(residual: Trend, answer_norm: Motion, variable: Motion) -> Status 
 pub inline fn History.remaining(edit self, log_limit: F64, thresholds: Thresholds) -> Int? {
   proved require @goes_by(thresholds)
   claim @goes_by(thresholds) and identical(@residuals, old @residuals)
-  claim (result else 1) >= 1
+  claim 1 <= (result else 1) <= 1 << 53
 
   match @fit.estimate(log_limit) {
     :iterations(count) => count

@@ -85,19 +85,24 @@ fn track_of(samples: [LogSample], norm: Norm) -> Track {
   track
 }
 
+// A logarithm that falls by less in each iteration is level, but for its rounding errors. At this
+// rate, a fall across every float takes 1.5e15 iterations, which is within `largest_estimate`.
+pub const least_rate = 1e-12
+const largest_estimate = 1 << 53
+
 // How many more iterations would bring the residual down to its limit, if it kept its recent rate.
 // There's no estimate if it isn't falling, or would never get there.
 pub fn remaining(recent: [LogSample], norm: Norm, log_limit: F64) -> Int? {
-  claim (result else 1) >= 1
+  claim 1 <= (result else 1) <= largest_estimate
 
   if recent.size < 2 { return none }
   slope = fitted_slope(recent, norm)
-  if not slope < 0.0 { return none }
+  if not slope < -least_rate { return none }
 
   iterations = (log_limit - recent[recent.size - 1].log(norm)) / slope
 
   // Two close numbers can have the same logarithm, but a miss always needs another iteration.
-  max(try iterations.ceil().to_int(), 1)
+  max(try iterations.ceil().to_int(high: largest_estimate), 1)
 }
 
 // The least-squares slope, which a zigzag disturbs less than it does the slope between two samples.

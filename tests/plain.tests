@@ -295,12 +295,13 @@ fn track_of(samples: [Sample], value: fn(Sample) -> F64) -> Track {
 }
 
 // How many more iterations would bring the residual down to `limit`, if it kept its recent rate.
-// There's no estimate if it isn't falling, or would never get there.
+// There's no estimate if it falls by less than one part in 10^12 an iteration, or would never get
+// there.
 fn History.remaining(self, limit: F64, options: Options) -> Int? {
   recent = @samples.last_items(options.window / 2)
   if recent.size < 2 { return none }
   slope = fitted_slope(recent)
-  if not slope < 0.0 { return none }
+  if not slope < -1e-12 { return none }
 
   iterations = (limit.ln() - recent[recent.size - 1].log_miss) / slope
 
