@@ -60,3 +60,26 @@ test "whatever its shape and size, a residual has an estimate if it's tilted by 
 
   expect (last is not none) == (rate > 1e-12)
 }
+
+test "a group that's disturbed after converging goes by what it has done since" {
+  var monitor = Monitor([group("a"), group("b")])
+  seen = List.filled_by(1008, k => {
+    a = if k < 1000 { 0.5.powi(k) } else { 1e-4 * 0.5.powi(k - 1000) }
+    monitor.observe([1.0; 2], [a, 0.988.powi(k)])
+  })
+
+  expect seen[1000].groups[0].remaining is none
+  expect seen[1000].lagging == "a" and seen[1000].remaining is none
+  expect seen[1001].groups[0].remaining == 6
+  expect seen[1001].lagging == "b" and seen[1001].remaining == 144
+  expect seen[1007].groups[0].status == :converged
+}
+
+test "a group that hovers around its tolerance has no estimate, and can still stall" {
+  seen = follow(5, k => [1.0, 0.0, 0.5, 0.0, 0.25][k])
+  expect [0, 2, 4].all(k => seen[k].remaining is none)
+
+  stuck = follow(99, k => F64(1 - k % 2))
+  for k in 0..=96 by 2 { expect stuck[k].status == :running }
+  expect stuck[98].status == :stalled
+}
