@@ -83,3 +83,30 @@ test "a group that hovers around its tolerance has no estimate, and can still st
   for k in 0..=96 by 2 { expect stuck[k].status == :running }
   expect stuck[98].status == :stalled
 }
+
+test "once a group has met its tolerance, it gets the estimates that a new monitor would" (
+  seed: u32,
+) {
+  var rng = random.new(Int(seed))
+  window = sim.one_of([5, 6, 9, 50, 300, 3000])
+  options = Options { window, max_growth: F64.infinity() }
+  tolerance = sim.one_of([Tolerance { absolute: 1e-6 }, Tolerance { relative: 1e-6 }])
+  var monitor = Monitor([Group { name: "x", size: 1, tolerance }], options)
+  _ = monitor.observe([1.0], [1.0])
+  for _ in 0..6 {
+    for _ in 0..sim.one_of([1, 1, 2, 40]) { _ = monitor.observe([1.0], [1e-6 * rng.float()]) }
+
+    var fresh = Monitor([group("x")], options)
+    (start, rate) = (sim.one_of([1.0, 1e3]), sim.one_of([0.9, 0.999, 0.999999, 1.0, 1.01]))
+    jitter = sim.one_of([0.0, 0.0, 0.1])
+    for k in 0..1 + rng.below(min(window, 100)) {
+      residual = [start * rate.powi(k) * (1.0 + jitter * rng.float())]
+      (found, expected) = (monitor.observe([1.0], residual), fresh.observe([1.0], residual))
+
+      // A stall still goes by the whole window, and has no estimate.
+      if found.status == :running and expected.status == :running {
+        expect found.remaining == expected.remaining
+      }
+    }
+  }
+}
