@@ -28,7 +28,8 @@ None.
 14. Before that limit, every report is the one that I'd get with no limit.
 15. That limit never changes a group's own report, which group is lagging, or the estimate.
 16. A solve is `blown_up` exactly when one of its groups is, whatever my limit on iterations.
-17. No estimate is above 2^53.
+17. No estimate is above 2^53, or goes by a residual from before the group last met its tolerance,
+    apart from the first residual's part in a relative tolerance.
 
 ## Other rules
 - There's one way to make a monitor. A program that lists every error, status or field may need
@@ -65,8 +66,7 @@ None.
   to reach the last one. It's also left running while the answer's norm drifts steadily.
 - Before any limit on iterations, a stalled or oscillating group decides the whole status, even
   while other groups make progress.
-- The estimate is fitted to the last half window. There's none at the first iteration, if the
-  tolerance's norm is falling by less than about one part in 10^12 an iteration, for a limit of
+- There's no estimate at the first iteration, at the first miss after a blow-up, for a limit of
   zero, or unless the group is running or has converged.
 - Of groups that are equally badly off, the first is the lagging one. A NaN residual is further over
   its limit than any other. Next come an infinite one and one that misses a limit of zero, which

@@ -123,6 +123,11 @@ norm is falling if its lowest or its highest value in the window's newer half is
 half's by more than `min_progress`. One that's too large to represent anywhere in the window is left
 out. Everything else, including the estimate, goes by the norm that the tolerance names.
 
+A group's estimate is fitted to the iterations since it last met its tolerance, and to the last half
+window of those. It takes two of them, so a group that hovers around its tolerance often has no
+estimate. There's also none if the fitted rate is a fall of less than about one part in 10^12 an
+iteration, so none is above 2^53.
+
 The lagging group is the one highest in that table, then the one with the longest estimate (or
 none), and then the one that's the most times over its tolerance, where a NaN is the most of all.
 The report takes that group's status and estimate. A status describes the latest iteration, so it
@@ -147,8 +152,7 @@ Pass `Options` as the monitor's second argument to change these:
 | `max_iterations` | none | How many steps the solver may take. It may be 0, but a negative one is refused with `:bad_option("max_iterations")`. |
 
 `stalled`, `oscillating` and the estimate are judgments from recent history, and can be wrong. The
-estimate assumes a steady rate, so it's too high for Newton's method. There's none if the fitted
-rate is a fall of less than about one part in 10^12 an iteration, and so none is above 2^53.
+estimate assumes a steady rate, so it's too high for Newton's method.
 
 - **A healthy solve can look level in all three norms,** and the monitor doesn't try to tell it from
   a stall. Jacobi on a rod of 400 cells is called `stalled`, since it gains less than 0.1% in 25
@@ -292,6 +296,8 @@ Of failures:
 - Whether a stuck group is `stalled` or `oscillating`, a running group's estimate, and the choice
   among groups with the same status and estimate. These are tried on made-up histories and on
   Newton's method, Jacobi, Gauss-Seidel, over-relaxation and conjugate gradients.
+- An estimate goes by nothing from before its group last met its tolerance, apart from the limit.
+  It's compared with a new monitor's, on drawn solves that converge and are disturbed.
 - The shortcuts change no answer. Statuses, estimates and the lagging group are compared with a
   plain history on real and drawn solves, and unscaled sums with a plain loop, to the last bit.
 - The estimate from running sums is the full fit's, in drawn windows up to the widest that uses

@@ -241,8 +241,8 @@ pub simd fn Monitor.observe(edit self, answer: [F64], residual: [F64]) -> Report
     found.push(watch.observe(answer, residual, measured, context))
   }
 
+  var report = summarize(@iteration, found)
   @iteration = next_count(@iteration)
-  var report = summarize(context.iteration, found)
   if @max_iterations is some(limit) and report.iteration >= limit { end_at_limit(edit report) }
   report
 }
@@ -253,7 +253,7 @@ fn Monitor.context(self) -> Context {
   claim every watch in @watches { (watch.first_miss else 0.0) <= result.baseline }
   claim result.baseline == 0.0 or any watch in @watches { watch.first_miss == result.baseline }
 
-  Context { iteration: @iteration, baseline: largest_first_miss(@watches), thresholds: @thresholds }
+  Context { baseline: largest_first_miss(@watches), thresholds: @thresholds }
 }
 
 // With fewer variables, waking the threads costs about as much as they save.

@@ -16,22 +16,18 @@ const unit = 1.0.ldexp(-32)
 // 1 in each of its samples. The rest covers the rounding here.
 const log_error = 4.0
 
-// Within these limits the sums fit in an Int, and the full fit rounds as little as was just said.
+// Within this limit the sums fit in an Int, and the full fit rounds as little as was just said.
 const most_samples = 1024
-const most_iterations = 1 << 42
 
-// A line through the residuals of the last `span` iterations that it was given.
+// A line through the residuals of the last `size` iterations, which is at most `span`.
 pub type Fit {
   span: Size,
+  pub readonly size: Size = 0,
   logs: Ring<RoughLog>,
   total: Int = 0,
   moment: Int = 0,  // Each logarithm is weighted by twice its distance from the middle.
-  // The sums take the iterations to be consecutive, so they're no use until a gap has left the
-  // span.
-  next_iteration: Int = 0,
-  usable_from: Int = 0,
 }
-  claim @logs.capacity == @span
+  claim @logs.capacity == @span and (@span > most_samples or @logs.size() == @size)
   // However long a solve runs, the sums are exactly those of the logarithms in the span.
   claim @total == @logs.in_order().sum() and @moment == moment_of(@logs.in_order())
 
@@ -41,18 +37,18 @@ pub fn Fit.new(span: Size) -> Fit {
   Fit { span, logs: Ring.new(span) }
 }
 
-pub inline fn Fit.add(edit self, iteration: Int, miss: F64) {
+pub inline fn Fit.clear(edit self) {
+  @logs.clear()
+  (@size, @total, @moment) = (0, 0, 0)
+}
+
+pub inline fn Fit.add(edit self, miss: F64) {
   claim never panics
 
-  if @span > most_samples or iteration > most_iterations {
-    @usable_from = Int.max_value()
-    return
-  }
+  @size = min(@size + 1, @span)
+  if @span > most_samples { return }
 
   count = @logs.size()
-  if iteration != @next_iteration and count > 0 { @usable_from = iteration + @span }
-  @next_iteration = iteration + 1
-
   log = rough_log(miss)
   spec all = @logs.in_order() + [log]
   proof moment_gains(@logs.in_order(), log)
@@ -80,8 +76,8 @@ pub inline fn Fit.estimate(self, log_limit: F64) -> Estimate {
   claim if result is :iterations(needed) { 1 <= needed <= 1 << 53 }
 
   if log_limit == -F64.infinity() { return :no_estimate }
-  if @next_iteration < @usable_from { return :too_close_to_call }
-  if @logs.size() < 2 { return :no_estimate }
+  if @size < 2 { return :no_estimate }
+  if @span > most_samples { return :too_close_to_call }
 
   // The line falls by `fall / spread` units in each iteration.
   count = F64(@logs.size())

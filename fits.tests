@@ -19,7 +19,7 @@ test "that holds farthest from each anchor, at every scale" {
 
 fn estimate_after(misses: [F64], limit: F64) -> Estimate {
   var fit = Fit(3)
-  for iteration, miss in misses { fit.add(iteration, miss) }
+  for miss in misses { fit.add(miss) }
   fit.estimate(limit.ln())
 }
 
@@ -34,9 +34,14 @@ test estimate_after {
 // The running sums, beside the samples that a full fit needs.
 type BothFits { fit: Fit, samples: List<LogSample> = [] }
 
-fn BothFits.add(edit self, iteration: Int, miss: F64) {
-  @fit.add(iteration, miss)
-  @samples.push(LogSample { iteration, log_norms: [miss.ln(); 3] })
+fn BothFits.add(edit self, miss: F64) {
+  @fit.add(miss)
+  @samples.push(LogSample { log_norms: [miss.ln(); 3] })
+}
+
+fn BothFits.clear(edit self) {
+  @fit.clear()
+  @samples.clear()
 }
 
 // Returns whether the running sums gave an answer.
@@ -75,11 +80,10 @@ test "at any span, the running sums agree with the full fit right up to each ste
   jitter = sim.one_of([0.0, 1e-9, 0.5, 1500.0])
   top = sim.one_of([709.0, 0.0, -700.0])
   var both = BothFits { fit: Fit(span) }
-  var iteration = sim.one_of([0, 0, (1 << 42) - 2 * span])
   for k in 0..3 * span {
-    iteration += if rng.below(4 * span) == 0 { 2 + rng.below(span) } else { 1 }
+    if rng.below(4 * span) == 0 { both.clear() }
     miss = (top - rate * F64(k) + jitter * (rng.float() - 0.5)).exp()
-    both.add(iteration, miss.clamp(5e-324, F64.max_value()))
+    both.add(miss.clamp(5e-324, F64.max_value()))
     if rng.below(span) < 3 { both.compare_near_step(sim.one_of([1, 30, 1000, 1_000_000])) }
   }
 }
@@ -87,7 +91,7 @@ test "at any span, the running sums agree with the full fit right up to each ste
 test "at the widest span, the running sums answer for a fall across every float" {
   var both = BothFits { fit: Fit(1024) }
   for k in 0..2048 {
-    both.add(k, if k < 1536 { F64.max_value() } else { 1e-323 })
+    both.add(if k < 1536 { F64.max_value() } else { 1e-323 })
   }
 
   expect both.compare(5e-324.ln()) and both.compare(-2000.0)

@@ -19,7 +19,6 @@ part history_proofs
 
 // Only iterations that missed their tolerance are sampled.
 type Sample {
-  iteration: Int,
   norms: [F64; 3],  // The residual in each Norm.
   floor: F64,       // No sample in the window that ends here has a lower `max` norm.
   answer_norm: F64,
@@ -84,7 +83,6 @@ pub fn History.new(norm: Norm, size: Size, window: Window) -> History {
 
 // An iteration that missed its tolerance. Its entries and its miss are finite.
 pub data Step {
-  iteration: Int,
   miss: F64,
   residual_norms: Norms,
   worst_at: Size,  // Where the group's worst equation is in the whole vectors.
@@ -104,7 +102,6 @@ pub inline fn History.record(edit self, step: Step, thresholds: Thresholds) {
   if @samples.has_finished_lap() { (@last_lap_low, @lap_low) = (@lap_low, F64.infinity()) }
   @lap_low = lower(residual.max, @lap_low)
   @samples.push(Sample {
-    iteration: step.iteration,
     norms: [residual.l1, residual.l2, residual.max],
     floor: lower(@lap_low, @last_lap_low),
     // An infinite norm would make every move look like noise.
@@ -119,8 +116,15 @@ pub inline fn History.record(edit self, step: Step, thresholds: Thresholds) {
 
   proof drops_remain(old @residuals, residual, thresholds)
   @clear_windows(residual.max, thresholds)
-  @fit.add(step.iteration, step.miss)
+  @fit.add(step.miss)
   @followers.advance(step.answer, step.worst_at, @count - 1 - @first_open)
+}
+
+// An iteration that met its tolerance. The window carries on, but the estimate starts again.
+pub inline fn History.restart_estimate(edit self) {
+  claim identical(self, History { ..old self, fit: @fit })
+
+  @fit.clear()
 }
 
 // This panics after 2^56 iterations. It has a name so that claims can allow just that panic.
@@ -222,13 +226,13 @@ pub inline fn History.remaining(edit self, log_limit: F64, thresholds: Threshold
   match @fit.estimate(log_limit) {
     :iterations(count) => count
     :no_estimate => none
-    :too_close_to_call => @fit_in_full(log_limit, thresholds.window / 2)
+    :too_close_to_call => @fit_in_full(log_limit)
   }
 }
 
-fn History.fit_in_full(edit self, log_limit: F64, span: Size) -> Int? {
+fn History.fit_in_full(edit self, log_limit: F64) -> Int? {
   @update_logs()
-  trends.remaining(@logs.last_items(span), @norm, log_limit)
+  trends.remaining(@logs.last_items(@fit.size), @norm, log_limit)
 }
 
 // Logarithms are slow, so each is taken at most once, and only if it's needed.
@@ -242,8 +246,8 @@ fn History.update_logs(edit self) {
   for age in reverse 0..missing {
     invariant @logs.size == size - age and are_logs_until(@logs, @residuals, @count - age)
 
-    Sample { iteration, norms, .. } = @samples.aged(age)
-    @logs.push(LogSample { iteration, log_norms: [norms[0].ln(), norms[1].ln(), norms[2].ln()] })
+    norms = @samples.aged(age).norms
+    @logs.push(LogSample { log_norms: [norms[0].ln(), norms[1].ln(), norms[2].ln()] })
   }
 
   @count_at_logs = @count

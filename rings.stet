@@ -49,6 +49,13 @@ pub inline fn Ring.push(edit self, item: T) {
   @next += 1
 }
 
+pub inline fn Ring.clear(edit self) {
+  claim @in_order().is_empty() and @capacity == old @capacity
+
+  @items.clear()
+  @next = 0
+}
+
 // The newest item's age is 0.
 pub inline fn Ring.aged(self, age: Size) -> edit T { @items[@slot_of(age)] }
 

@@ -7,7 +7,7 @@ import ./tracks { Track }
 
 // A residual's logarithm in each Norm. It's infinite for a sum that's too large to represent, but
 // never in the norm that the tolerance names.
-pub data LogSample { iteration: Int, log_norms: [F64; 3] }
+pub data LogSample { log_norms: [F64; 3] }
 
 fn LogSample.log(self, norm: Norm) -> F64 { @log_norms[Int(norm)] }
 
@@ -91,7 +91,8 @@ pub const least_rate = 1e-12
 const largest_estimate = 1 << 53
 
 // How many more iterations would bring the residual down to its limit, if it kept its recent rate.
-// There's no estimate if it isn't falling, or would never get there.
+// The samples are of consecutive iterations. There's no estimate if the residual isn't falling, or
+// would never get there.
 pub fn remaining(recent: [LogSample], norm: Norm, log_limit: F64) -> Int? {
   claim 1 <= (result else 1) <= largest_estimate
 
@@ -111,13 +112,11 @@ fn fitted_slope(samples: [LogSample], norm: Norm) -> F64 {
 
   // Measuring from the first sample makes the slope of a constant residual exactly zero.
   origin = samples[0]
-  var total_time = 0.0
-  for sample in samples { total_time += F64(sample.iteration) }
-  mean_time = total_time / F64(samples.size)
+  middle = F64(samples.size - 1) / 2.0
 
   var covariance = 0.0, variance = 0.0
-  for sample in samples {
-    time = F64(sample.iteration) - mean_time
+  for at, sample in samples {
+    time = F64(at) - middle
     covariance += time * (sample.log(norm) - origin.log(norm))
     variance += time * time
   }

@@ -22,7 +22,7 @@ pub type Watch {
   claim if @first_miss is some(first) { first.is_finite() }
 
 // What all the groups share at one iteration. One with no scale measures growth from `baseline`.
-pub data Context { iteration: Int, baseline: F64, thresholds: Thresholds }
+pub data Context { baseline: F64, thresholds: Thresholds }
 
 pub fn Watch.new(take group: Group, take place: Place, window: Window) -> Watch {
   proved require group.tolerance.is_valid() and group.has_valid_scale() and place.size == group.size
@@ -116,17 +116,10 @@ pub fn Watch.observe(
   var status = Status.blown_up, remaining: Int? = none
   if is_finite and miss <= limit {
     (status, remaining) = (:converged, 0)
+    @history.restart_estimate()
   } else if is_finite and not has_grown {
     worst_at = residual_worst_at else panic("an empty residual missed its tolerance")
-    step = Step {
-      iteration: context.iteration,
-      miss,
-      residual_norms,
-      worst_at,
-      answer: whole_answer,
-      answer_norms,
-    }
-
+    step = Step { miss, residual_norms, worst_at, answer: whole_answer, answer_norms }
     @history.record(step, context.thresholds)
     status = @history.diagnose(answer_norms.max, context.thresholds)
     if status == :running {

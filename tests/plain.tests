@@ -80,6 +80,7 @@ pub fn CheckedMonitor.observe(edit self, answer: [F64], residual: [F64]) -> Repo
 
     edit history = @histories[at]
     if found.status == :blown_up { history = History() }
+    if found.status == :converged { history.last_met = report.iteration }
     if found.status is :blown_up | :converged { continue }
 
     step = Step {
@@ -167,6 +168,7 @@ type History {
   lowest_log_miss: F64 = F64.infinity(),
   before_lowest: Int = 0,
   since_lowest: Int = 0,
+  last_met: Int = -1,  // The latest iteration that met the tolerance.
 }
 
 fn History.new() -> History { History {} }
@@ -298,7 +300,8 @@ fn track_of(samples: [Sample], value: fn(Sample) -> F64) -> Track {
 // There's no estimate if it falls by less than one part in 10^12 an iteration, or would never get
 // there.
 fn History.remaining(self, limit: F64, options: Options) -> Int? {
-  recent = @samples.last_items(options.window / 2)
+  since_met = @samples.filter(sample => sample.iteration > @last_met)
+  recent = since_met.last_items(options.window / 2)
   if recent.size < 2 { return none }
   slope = fitted_slope(recent)
   if not slope < -1e-12 { return none }
