@@ -4,49 +4,51 @@
 import ./rings { Ring }
 import ./trends { least_rate }
 
-// A logarithm in units of 2^-32. Whole numbers can be taken out of a sum without leaving an error.
+// A logarithm in units of 2^-40. Whole numbers can be taken out of a sum without leaving an error.
 type RoughLog = Int where -largest_log <= it <= largest_log
 
 // No float has a logarithm beyond 745 either way.
-const largest_log = 1024 << 32
+const largest_log = 1024 << 40
 
-const unit = 1.0.ldexp(-32)
+const unit = 1.0.ldexp(-40)
 
-// In units. A rough logarithm is off by less than 2, and the full fit's rounding is worth less than
-// 1 in each of its samples. The rest covers the rounding here.
+// In units. A rough logarithm is off by less than 2. The rest covers the rounding here, and all of
+// the full fit's but that of its sums.
 const log_error = 4.0
 
-// Within this limit the sums fit in an Int, and the full fit rounds as little as was just said.
-const most_samples = 1024
+// With no more than this, the sums fit in an i128.
+const most_samples = 1 << 36
 
 // A line through the residuals of the last `size` iterations, which is at most `span`.
 pub type Fit {
   span: Size,
   pub readonly size: Size = 0,
   logs: Ring<RoughLog>,
-  total: Int = 0,
-  moment: Int = 0,  // Each logarithm is weighted by twice its distance from the middle.
+  total: i128 = 0,
+  moment: i128 = 0,  // Each logarithm is weighted by twice its distance from the middle.
+  // Every logarithm since the fit was cleared is between these.
+  low: RoughLog = largest_log,
+  high: RoughLog = -largest_log,
 }
-  claim @logs.capacity == @span and (@span > most_samples or @logs.size() == @size)
+  claim @size <= @span and @logs.capacity == min(@span, most_samples)
+  claim @logs.size() == min(@size, most_samples)
   // However long a solve runs, the sums are exactly those of the logarithms in the span.
   claim @total == @logs.in_order().sum() and @moment == moment_of(@logs.in_order())
 
 pub fn Fit.new(span: Size) -> Fit {
   proved require span > 0
 
-  Fit { span, logs: Ring.new(span) }
+  Fit { span, logs: Ring.new(min(span, most_samples)) }
 }
 
 pub inline fn Fit.clear(edit self) {
   @logs.clear()
   (@size, @total, @moment) = (0, 0, 0)
+  (@low, @high) = (largest_log, -largest_log)
 }
 
 pub inline fn Fit.add(edit self, miss: F64) {
   claim never panics
-
-  @size = min(@size + 1, @span)
-  if @span > most_samples { return }
 
   count = @logs.size()
   log = rough_log(miss)
@@ -58,15 +60,17 @@ pub inline fn Fit.add(edit self, miss: F64) {
   proof sums_fit(all[1..])
   prove count == 0 or all[1..] == @logs.in_order()[1..] + [log]
 
-  @moment += count * log - @total
+  @moment += i128(count) * log - @total
   @total += log
-  if count == @span {
+  if count == @logs.capacity {
     oldest = @logs.aged(count - 1)
     @total -= oldest
-    @moment += count * oldest - @total
+    @moment += i128(count) * oldest - @total
   }
 
   @logs.push(log)
+  @size = min(@size + 1, @span)
+  (@low, @high) = (min(@low, log), max(@high, log))
 }
 
 pub type Estimate = iterations(Int) | no_estimate | too_close_to_call
@@ -77,13 +81,16 @@ pub inline fn Fit.estimate(self, log_limit: F64) -> Estimate {
 
   if log_limit == -F64.infinity() { return :no_estimate }
   if @size < 2 { return :no_estimate }
-  if @span > most_samples { return :too_close_to_call }
+  if @size > most_samples { return :too_close_to_call }
 
   // The line falls by `fall / spread` units in each iteration.
-  count = F64(@logs.size())
-  fall = -F64(@moment)
+  count = F64(@size)
+  fall = -to_float(@moment)
   spread = count * (count * count - 1.0) * (1.0 / 6.0)
-  fall_error = count * count * (log_error / 2.0)
+
+  // The full fit rounds its sums at each sample, so its error grows with their number and range.
+  sample_error = log_error + count * F64(@high - @low) * F64.epsilon()
+  fall_error = count * count * sample_error / 2.0
   least_fall = spread * (least_rate / unit)
   if fall + fall_error < least_fall { return :no_estimate }
 
@@ -94,6 +101,11 @@ pub inline fn Fit.estimate(self, log_limit: F64) -> Estimate {
     and (guess - 1.0) * (fall + fall_error) < (distance - log_error) * spread
     and (distance + log_error) * spread < guess * (fall - fall_error)
   if is_sure and guess.to_int() is some(whole) { :iterations(whole) } else { :too_close_to_call }
+}
+
+// Converting an i128 is slow, and a narrow window's sums are small enough to do without.
+inline fn to_float(sum: i128) -> F64 {
+  if Int.of(sum) is some(small) { F64(small) } else { F64(sum) }
 }
 
 // The range from 1 to 2 is cut into 128 intervals, and each has an anchor at its middle.
@@ -112,16 +124,16 @@ fn make_anchors() -> [Anchor; 128] {
   all
 }
 
-// Adding this to a logarithm leaves a float whose last 43 bits are its units, with their sign.
-const rounder = 1.5.ldexp(20)
+// Adding this to a logarithm leaves a float whose last 51 bits are its units, with their sign.
+const rounder = 1.5.ldexp(12)
 
 // For a positive, finite number.
 inline fn rough_log(x: F64) -> RoughLog {
   log = if x >= F64.smallest_normal() { log_from_anchor(x) } else { x.ln() }
-  Int.wrap((log + rounder).bits() <<% 21) >> 21
+  Int.wrap((log + rounder).bits() <<% 13) >> 13
 }
 
-// The number is within 2^-8 of an anchor, so three terms of the series are good to 2^-34.
+// The number is within 2^-8 of an anchor, so four terms of the series are good to 2^-42.
 inline fn log_from_anchor(x: F64) -> F64 {
   bits = x.bits()
   exponent = Int(bits >> 52) - 1023
@@ -129,7 +141,7 @@ inline fn log_from_anchor(x: F64) -> F64 {
   anchor = anchors[Int(fraction >> 45)]
   excess = F64.from_bits(fraction | 1.0.bits()) * anchor.inverse - 1.0
   (F64(exponent) * log_of_two + anchor.log + excess)
-    + excess * excess * (excess * (1.0 / 3.0) - 0.5)
+    + excess * excess * (excess * (1.0 / 3.0 - excess * 0.25) - 0.5)
 }
 
 // The middle is at (size - 1) / 2.

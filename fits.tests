@@ -65,7 +65,7 @@ fn BothFits.compare_near_step(self, count: Int) {
   far = 1e18 / F64(roughly)
   rate = far / F64(@in_full(latest - far) else panic("a falling line has no estimate"))
   distance = rate * F64(count)
-  for digits in 1..40 by 2 {
+  for digits in 1..50 by 2 {
     for sign in [-1.0, 1.0] {
       _ = @compare(latest - distance * (1.0 + sign.ldexp(-digits)))
     }
@@ -75,8 +75,9 @@ fn BothFits.compare_near_step(self, count: Int) {
 test "at any span, the running sums agree with the full fit right up to each step" (seed: u32) {
   set_time_limit(120s)
   var rng = random.new(Int(seed))
-  span = sim.one_of([2 + rng.below(40), 2 + rng.below(1023), 1023, 1024, 1025])
-  rate = sim.one_of([0.0, 1e-11, 1e-8, 1e-5, 0.01, 0.3, -0.01])
+  span =
+    sim.one_of([2 + rng.below(40), 2 + rng.below(40), 2 + rng.below(1023), 1024 + rng.below(9000)])
+  rate = sim.one_of([0.0, 1e-12, 1e-11, 1e-8, 1e-5, 0.01, 0.3, -0.01])
   jitter = sim.one_of([0.0, 1e-9, 0.5, 1500.0])
   top = sim.one_of([709.0, 0.0, -700.0])
   var both = BothFits { fit: Fit(span) }
@@ -88,10 +89,11 @@ test "at any span, the running sums agree with the full fit right up to each ste
   }
 }
 
-test "at the widest span, the running sums answer for a fall across every float" {
-  var both = BothFits { fit: Fit(1024) }
-  for k in 0..2048 {
-    both.add(if k < 1536 { F64.max_value() } else { 1e-323 })
+test "the running sums answer for a fall across every float" {
+  span = each(1024, 100_000)
+  var both = BothFits { fit: Fit(span) }
+  for k in 0..2 * span {
+    both.add(if k < 3 * span / 2 { F64.max_value() } else { 1e-323 })
   }
 
   expect both.compare(5e-324.ln()) and both.compare(-2000.0)

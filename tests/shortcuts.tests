@@ -84,7 +84,7 @@ test "drawn solves get the plain monitor's estimates in wide windows" (seed: u32
   compare_drawn_solve(Options { ..any_options(), window }, 1, window / 2 + 200, seed)
 }
 
-test "the widest window that has running sums follows a solve into a stall" {
+test "a wide window follows a solve into a stall" {
   set_time_limit(120s)
   group = Group { name: "x", size: 1, tolerance: Tolerance { absolute: 1e-30 } }
   var monitor = CheckedMonitor([group], Options { window: 2049 })
