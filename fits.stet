@@ -1,5 +1,6 @@
 // Estimates the iterations that remain in constant time, from running sums of rough logarithms.
-// It only answers when its error is too small to change the answer of a full least-squares fit.
+// It only answers when its error is too small to change the answer of a full least-squares fit, or
+// for an answer above 100,000, to move it by more than one part in 100,000.
 
 import ./rings { Ring }
 import ./trends { least_rate }
@@ -15,6 +16,10 @@ const unit = 1.0.ldexp(-40)
 // In units. A rough logarithm is off by less than 2. The rest covers the rounding here, and all of
 // the full fit's but that of its sums.
 const log_error = 4.0
+
+// The fraction by which an estimate may be off, rounded down to whole iterations. It's a little
+// under one part in 100,000, which leaves every estimate up to 100,000 exact.
+const leeway = 9e-6
 
 // With no more than this, the sums fit in an i128.
 const most_samples = 1 << 36
@@ -96,10 +101,11 @@ pub inline fn Fit.estimate(self, log_limit: F64) -> Estimate {
 
   distance = F64(@logs.aged(0)) - log_limit * (1.0 / unit)
   guess = (distance * spread / fall).ceil()
+  slack = (guess * leeway).floor()
   is_sure = fall - fall_error > least_fall
     and 1.0 <= guess < 1e15
-    and (guess - 1.0) * (fall + fall_error) < (distance - log_error) * spread
-    and (distance + log_error) * spread < guess * (fall - fall_error)
+    and (guess - slack - 1.0) * (fall + fall_error) < (distance - log_error) * spread
+    and (distance + log_error) * spread < (guess + slack) * (fall - fall_error)
   if is_sure and guess.to_int() is some(whole) { :iterations(whole) } else { :too_close_to_call }
 }
 

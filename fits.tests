@@ -48,8 +48,13 @@ fn BothFits.clear(edit self) {
 fn BothFits.compare(self, log_limit: F64) -> Bool {
   estimate = @fit.estimate(log_limit)
   if estimate == :too_close_to_call { return false }
-  expect estimate
-    == if @in_full(log_limit) is some(count) { :iterations(count) } else { :no_estimate }
+  match (estimate, @in_full(log_limit)) {
+    (:iterations(found), some(count)) if count > 100_000 =>
+      expect (found - count).abs() <= count / 100_000
+    (_, some(count)) => expect estimate == :iterations(count)
+    (_, none) => expect estimate == :no_estimate
+  }
+
   true
 }
 
@@ -85,7 +90,9 @@ test "at any span, the running sums agree with the full fit right up to each ste
     if rng.below(4 * span) == 0 { both.clear() }
     miss = (top - rate * F64(k) + jitter * (rng.float() - 0.5)).exp()
     both.add(miss.clamp(5e-324, F64.max_value()))
-    if rng.below(span) < 3 { both.compare_near_step(sim.one_of([1, 30, 1000, 1_000_000])) }
+    if rng.below(span) < 3 {
+      both.compare_near_step(sim.one_of([1, 30, 1000, 100_000, 111_112, 1_000_000]))
+    }
   }
 }
 

@@ -1,5 +1,6 @@
 // The plain way to judge a solve, which studies the whole window afresh at every iteration. The
-// package takes shortcuts, and has to give exactly these answers. Don't share code with it.
+// package takes shortcuts, and has to give exactly these answers, except that an estimate above
+// 100,000 may move by one part in 100,000. Don't share code with it.
 
 import convergence {
   Group, GroupReport, Monitor, Norm, Options, Repeat, Report, SetupError, Status,
@@ -95,8 +96,12 @@ pub fn CheckedMonitor.observe(edit self, answer: [F64], residual: [F64]) -> Repo
     history.record(step, @options)
     status = history.diagnose(found.answer, @options)
     remaining = if status == :running { history.remaining(found.limit, @options) } else { none }
-    expect (report.iteration, found.status, found.remaining)
-      == (report.iteration, status, remaining)
+    expect (report.iteration, found.status) == (report.iteration, status)
+    if remaining is some(count) and count > 100_000 {
+      expect found.remaining is some(estimate) and (estimate - count).abs() <= count / 100_000
+    } else {
+      expect (report.iteration, found.remaining) == (report.iteration, remaining)
+    }
   }
 
   expect report.lagging == lagging_of(report.groups)
