@@ -7,6 +7,7 @@ import cpu/simd512
 import ./options { Window }
 import ./tracks { Track, shrunk_gap }
 import ./rings { Ring }
+import ./trails { Trails }
 
 const lanes = 8
 
@@ -20,8 +21,9 @@ type Row {
   shrunk_distance: [F64; lanes] = [0.0; lanes],
 }
 
-// The newest row has `filled` followers, and the others are full.
-pub type Followers { rows: Ring<Row>, filled: Int where 0 <= it <= lanes = lanes }
+// The newest row has `filled` followers, and the others are full. A follower that has a trail still
+// has its place in a row, but the track there isn't kept up.
+pub type Followers { rows: Ring<Row>, filled: Int where 0 <= it <= lanes = lanes, trails: Trails }
 
 // It has the last `window` of `count` followers, and each one's position is below `size`.
 pub spec fn Followers.are_ready(self, count: Int, window: Int, size: Int) -> Bool {
@@ -31,31 +33,35 @@ pub spec fn Followers.are_ready(self, count: Int, window: Int, size: Int) -> Boo
 pub spec fn Followers.kept(self) -> Int { (@rows.size() - 1) * lanes + @filled }
 
 pub spec fn Followers.are_within(self, size: Int) -> Bool {
-  every row in @rows.unordered() {
+  @trails.are_within(size) and every row in @rows.unordered() {
     every k in 0..lanes { row.position[k] < size }
   }
 }
 
 pub fn Followers.new(window: Window) -> Followers {
-  Followers { rows: Ring.new(1 + (window - 1).ceil_div(lanes)) }
+  Followers { rows: Ring.new(1 + (window - 1).ceil_div(lanes)), trails: Trails(window) }
 }
 
 // Shows the answer to at least the newest `wanted` followers, and starts another at `position`.
 pub simd fn Followers.advance(edit self, answer: [F64], position: Size, wanted: Size) {
   proved require position < answer.size and wanted <= @kept() and @are_within(answer.size)
+  proved require wanted < 1 << 56
   claim never panics
   claim @are_within(answer.size) and @rows.capacity == old @rows.capacity
   claim @kept() > min((old self).kept(), (@rows.capacity - 1) * lanes)
 
   simd.enable_gathers()
   simd512.enable()
-  for age in 0..(wanted + 2 * lanes - 1 - @filled) / lanes {
+  for age in (@trails.covered + lanes - @filled) / lanes
+      ..(wanted + 2 * lanes - 1 - @filled) / lanes {
     invariant @are_within(answer.size)
       and @rows.size() == (old @rows).size()
       and @rows.capacity == old @rows.capacity
 
     @rows.aged(age).add(answer)
   }
+
+  if @trails.are_used() { @trails.advance(answer, position, wanted) }
 
   if @filled == lanes {
     @rows.push(Row {})
@@ -87,6 +93,8 @@ inline fn Row.add(edit self, answer: [F64]) {
 pub fn Followers.aged(self, age: Size) -> Track {
   from_end = age + lanes - @filled
   (row, k) = (@rows.aged(from_end / lanes), lanes - 1 - from_end % lanes)
+  if @trails.track_of(row.position[k], age) is some(track) { return track }
+
   Track {
     low: row.low[k],
     high: row.high[k],

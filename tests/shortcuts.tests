@@ -77,6 +77,12 @@ test "drawn solves get the plain monitor's answers" (seed: u32) {
   compare_drawn_solve(options, 1 + Sim.below(3), 60 + 4 * options.window, seed)
 }
 
+test "drawn solves get the plain monitor's statuses in windows that keep trails" (seed: u32) {
+  set_time_limit(120s)
+  window = 128 + Sim.below(150)
+  compare_drawn_solve(Options { ..any_options(), window }, 1, 3 * window, seed)
+}
+
 // The plain monitor is slow here, so each solve ends soon after the fitted half window has filled.
 test "drawn solves get the plain monitor's estimates in wide windows" (seed: u32) {
   set_time_limit(120s)
