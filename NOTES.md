@@ -66,7 +66,8 @@ None.
   to reach the last one. It's also left running while the answer's norm drifts steadily.
 - Before any limit on iterations, a stalled or oscillating group decides the whole status, even
   while other groups make progress.
-- An estimate above 100,000 may be off from a least-squares fit's by one part in 100,000.
+- With a window of 130 or more, an estimate above 100,000 may be off from a least-squares fit's by
+  one part in 100,000.
 - There's no estimate at the first iteration, at the first miss after a blow-up, for a limit of
   zero, or unless the group is running or has converged.
 - Of groups that are equally badly off, the first is the lagging one. A NaN residual is further over

@@ -298,9 +298,10 @@ Of failures:
   Newton's method, Jacobi, Gauss-Seidel, over-relaxation and conjugate gradients.
 - An estimate goes by nothing from before its group last met its tolerance, apart from the limit.
   It's compared with a new monitor's, on drawn solves that converge and are disturbed.
-- The shortcuts change no answer, except that an estimate above 100,000 may move by one part in
-  100,000. Statuses, estimates and the lagging group are compared with a plain history on real and
-  drawn solves, and unscaled sums with a plain loop, to the last bit.
+- The shortcuts change no answer, except that with a window of 130 or more, an estimate above
+  100,000 may move by one part in 100,000. Statuses, estimates and the lagging group are compared
+  with a plain history on real and drawn solves, and unscaled sums with a plain loop, to the last
+  bit.
 - The estimate from running sums is the full fit's, with the same exception, in drawn windows of up
   to 20,000. It's proved that those sums never drift or overflow, but not that their margin for
   error is wide enough.

@@ -1,6 +1,6 @@
 // Estimates the iterations that remain in constant time, from running sums of rough logarithms.
 // It only answers when its error is too small to change the answer of a full least-squares fit, or
-// for an answer above 100,000, to move it by more than one part in 100,000.
+// in a wide window, to move one that's above 100,000 by more than one part in 100,000.
 
 import ./rings { Ring }
 import ./trends { least_rate }
@@ -17,8 +17,13 @@ const unit = 1.0.ldexp(-40)
 // the full fit's but that of its sums.
 const log_error = 4.0
 
-// The fraction by which an estimate may be off, rounded down to whole iterations. It's a little
-// under one part in 100,000, which leaves every estimate up to 100,000 exact.
+// A residual can fall by a factor of e^16 before the error has to be worked out again.
+const spare_reach = 16 << 40
+
+// Up to this size, the full fit is quick enough for every estimate to be exact. A larger fit's may
+// be off by this fraction, rounded down to whole iterations, which leaves those up to 100,000
+// exact.
+const exact_size = 64
 const leeway = 9e-6
 
 // With no more than this, the sums fit in an i128.
@@ -31,9 +36,13 @@ pub type Fit {
   logs: Ring<RoughLog>,
   total: i128 = 0,
   moment: i128 = 0,  // Each logarithm is weighted by twice its distance from the middle.
-  // Every logarithm since the fit was cleared is between these.
-  low: RoughLog = largest_log,
-  high: RoughLog = -largest_log,
+  latest: RoughLog = 0,
+  // Every logarithm since the fit was cleared is within `reach` of the first.
+  first: RoughLog = 0,
+  reach: Int = 0,
+  // These follow from `size` and `reach`. The line rises by `moment / spread` in each iteration.
+  spread: F64 = 0.0,
+  moment_error: F64 = 0.0,
 }
   claim @size <= @span and @logs.capacity == min(@span, most_samples)
   claim @logs.size() == min(@size, most_samples)
@@ -47,9 +56,9 @@ pub fn Fit.new(span: Size) -> Fit {
 }
 
 pub inline fn Fit.clear(edit self) {
+  if @size == 0 { return }
   @logs.clear()
   (@size, @total, @moment) = (0, 0, 0)
-  (@low, @high) = (largest_log, -largest_log)
 }
 
 pub inline fn Fit.add(edit self, miss: F64) {
@@ -65,17 +74,28 @@ pub inline fn Fit.add(edit self, miss: F64) {
   proof sums_fit(all[1..])
   prove count == 0 or all[1..] == @logs.in_order()[1..] + [log]
 
-  @moment += i128(count) * log - @total
-  @total += log
   if count == @logs.capacity {
     oldest = @logs.aged(count - 1)
-    @total -= oldest
-    @moment += i128(count) * oldest - @total
+    total = @total + (log - oldest)
+    @moment += i128(count) * (log + oldest) - @total - total
+    @total = total
+  } else {
+    @moment += i128(count) * log - @total
+    @total += log
   }
 
   @logs.push(log)
+  @latest = log
+  if @size == @span and (log - @first).abs() <= @reach { return }
+
+  if @size == 0 { (@first, @reach) = (log, 0) }
   @size = min(@size + 1, @span)
-  (@low, @high) = (min(@low, log), max(@high, log))
+  @reach = max(@reach, (log - @first).abs() + spare_reach)
+
+  // The full fit rounds its sums at each sample, so its error grows with their number and range.
+  size = F64(@size)
+  @spread = size * (size * size - 1.0) * (1.0 / 6.0)
+  @moment_error = size * size * (log_error / 2.0 + size * F64(@reach) * F64.epsilon())
 }
 
 pub type Estimate = iterations(Int) | no_estimate | too_close_to_call
@@ -84,29 +104,23 @@ pub type Estimate = iterations(Int) | no_estimate | too_close_to_call
 pub inline fn Fit.estimate(self, log_limit: F64) -> Estimate {
   claim if result is :iterations(needed) { 1 <= needed <= 1 << 53 }
 
-  if log_limit == -F64.infinity() { return :no_estimate }
   if @size < 2 { return :no_estimate }
   if @size > most_samples { return :too_close_to_call }
 
-  // The line falls by `fall / spread` units in each iteration.
-  count = F64(@size)
   fall = -to_float(@moment)
-  spread = count * (count * count - 1.0) * (1.0 / 6.0)
+  (slowest, fastest) = (fall - @moment_error, fall + @moment_error)
+  level = @spread * (least_rate / unit)
+  if slowest <= level {
+    return if fastest < level { :no_estimate } else { :too_close_to_call }
+  }
 
-  // The full fit rounds its sums at each sample, so its error grows with their number and range.
-  sample_error = log_error + count * F64(@high - @low) * F64.epsilon()
-  fall_error = count * count * sample_error / 2.0
-  least_fall = spread * (least_rate / unit)
-  if fall + fall_error < least_fall { return :no_estimate }
-
-  distance = F64(@logs.aged(0)) - log_limit * (1.0 / unit)
-  guess = (distance * spread / fall).ceil()
-  slack = (guess * leeway).floor()
-  is_sure = fall - fall_error > least_fall
-    and 1.0 <= guess < 1e15
-    and (guess - slack - 1.0) * (fall + fall_error) < (distance - log_error) * spread
-    and (distance + log_error) * spread < (guess + slack) * (fall - fall_error)
-  if is_sure and guess.to_int() is some(whole) { :iterations(whole) } else { :too_close_to_call }
+  // The full fit's answer is at least `fewest`, and it's sure enough if it can't be above `most`.
+  distance = F64(@latest) - log_limit * (1.0 / unit)
+  fewest = ((distance - log_error) * @spread / fastest).ceil()
+  most = if @size > exact_size { fewest + (fewest * leeway).floor() } else { fewest }
+  is_sure = (distance + log_error) * @spread < most * slowest
+  if is_sure and fewest.to_int(1, 1 << 53) is some(whole) { return :iterations(whole) }
+  if log_limit == -F64.infinity() { :no_estimate } else { :too_close_to_call }
 }
 
 // Converting an i128 is slow, and a narrow window's sums are small enough to do without.
@@ -146,8 +160,9 @@ inline fn log_from_anchor(x: F64) -> F64 {
   fraction = bits & ((1 << 52) - 1)
   anchor = anchors[Int(fraction >> 45)]
   excess = F64.from_bits(fraction | 1.0.bits()) * anchor.inverse - 1.0
-  (F64(exponent) * log_of_two + anchor.log + excess)
-    + excess * excess * (excess * (1.0 / 3.0 - excess * 0.25) - 0.5)
+  square = excess * excess
+  (F64(exponent) * log_of_two + anchor.log + excess - square * 0.5)
+    + square * excess * (1.0 / 3.0 - excess * 0.25)
 }
 
 // The middle is at (size - 1) / 2.

@@ -49,7 +49,7 @@ fn BothFits.compare(self, log_limit: F64) -> Bool {
   estimate = @fit.estimate(log_limit)
   if estimate == :too_close_to_call { return false }
   match (estimate, @in_full(log_limit)) {
-    (:iterations(found), some(count)) if count > 100_000 =>
+    (:iterations(found), some(count)) if count > 100_000 and @fit.size > 64 =>
       expect (found - count).abs() <= count / 100_000
     (_, some(count)) => expect estimate == :iterations(count)
     (_, none) => expect estimate == :no_estimate

@@ -61,7 +61,8 @@ fn is_falling(samples: [LogSample], norm: Norm, step: F64) -> Bool {
     and (older.low - newer.low > step or older.high - newer.high > step)
 }
 
-fn track_halves(samples: [LogSample], norm: Norm) -> (Track, Track) {
+// These two are `inline` so that a caller only pays for the parts of a Track that it reads.
+inline fn track_halves(samples: [LogSample], norm: Norm) -> (Track, Track) {
   spec logs = logs_of(samples, norm)
   claim if are_of_positives(logs) {
     result.0.spans(logs[..logs.size / 2]) and result.1.spans(logs[logs.size / 2..])
@@ -70,7 +71,7 @@ fn track_halves(samples: [LogSample], norm: Norm) -> (Track, Track) {
   (track_of(samples[..samples.size / 2], norm), track_of(samples[samples.size / 2..], norm))
 }
 
-fn track_of(samples: [LogSample], norm: Norm) -> Track {
+inline fn track_of(samples: [LogSample], norm: Norm) -> Track {
   require not samples.is_empty()
   spec logs = logs_of(samples, norm)
   claim if are_of_positives(logs) { result.spans(logs) }

@@ -1,6 +1,6 @@
 // The plain way to judge a solve, which studies the whole window afresh at every iteration. The
-// package takes shortcuts, and has to give exactly these answers, except that an estimate above
-// 100,000 may move by one part in 100,000. Don't share code with it.
+// package takes shortcuts, and has to give exactly these answers, except that in a wide window, an
+// estimate above 100,000 may move by one part in 100,000. Don't share code with it.
 
 import convergence {
   Group, GroupReport, Monitor, Norm, Options, Repeat, Report, SetupError, Status,
@@ -97,7 +97,7 @@ pub fn CheckedMonitor.observe(edit self, answer: [F64], residual: [F64]) -> Repo
     status = history.diagnose(found.answer, @options)
     remaining = if status == :running { history.remaining(found.limit, @options) } else { none }
     expect (report.iteration, found.status) == (report.iteration, status)
-    if remaining is some(count) and count > 100_000 {
+    if remaining is some(count) and count > 100_000 and @options.window >= 130 {
       expect found.remaining is some(estimate) and (estimate - count).abs() <= count / 100_000
     } else {
       expect (report.iteration, found.remaining) == (report.iteration, remaining)
