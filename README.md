@@ -156,9 +156,10 @@ estimate assumes a steady rate, so it's too high for Newton's method.
 
 - **A healthy solve can look level in all three norms,** and the monitor doesn't try to tell it from
   a stall. Jacobi on a rod of 400 cells is called `stalled`, since it gains less than 0.1% in 25
-  iterations. For a solver that slow, lower `min_progress` or widen the `window`. For one with long
-  plateaus, such as conjugate gradients on a very badly conditioned matrix, widen the window. You
-  can also carry on past `stalled`, up to `max_iterations`.
+  iterations. For a solver that slow, lower `min_progress` first, since a wider `window` costs
+  memory and can cost time (see Speed). For one with long plateaus, such as conjugate gradients on a
+  very badly conditioned matrix, widen the window. You can also carry on past `stalled`, up to
+  `max_iterations`.
 - **A stuck solve stays `running` while any norm happens to fall.** Noise or a cycle that never
   quite repeats can take many windows to be reported. A cycle that's longer than half the window may
   never be, so widen the window, and set `max_iterations`.
@@ -170,8 +171,8 @@ estimate assumes a steady rate, so it's too high for Newton's method.
 ## Speed
 `measure` reads a vector once, or twice if its largest entry is outside about 1e-135 to 1e135. A sum
 that overflows is redone exactly, which is slower. `observe` measures both vectors and keeps no copy
-of them. It adds under 100 ns for a group whose largest residual keeps falling, and about 400 ns for
-one whose window has to be studied.
+of them. With the default window, it adds under 100 ns for a group whose largest residual keeps
+falling, and about 400 ns for one whose window has to be studied.
 
 `observe` uses several cores from 131,072 variables up, and `measure` does from 524,288 entries. The
 answers are the same to the last bit on any number of cores. `STET_CORES` limits how many a program
@@ -213,6 +214,26 @@ If any group has a pattern or a list, making the monitor checks every position. 
 10 ms for this solve, and at least a byte for each variable until it's done. The monitor then keeps
 nothing for each variable of a pattern, up to 16 bytes for each of a list, and up to 8 for each of
 a group that takes what's left.
+
+### Wide windows
+A wide window adds no time to a residual whose largest entry keeps falling, as long as its worst
+entry stays among a few variables. That's one for each 128 of the window, up to 64, in any half
+window. Other costs still grow with the window. These are the best times for a whole call with one
+group, from bench/windows.stet, on the same machine while it was busy.
+
+| The residual is | Window of 50 | 500 | 2,048 | 10,000 |
+|-|-:|-:|-:|-:|
+| Falling | 0.24 µs | 0.23 µs | 0.22 µs | 0.24 µs |
+| Falling, with a worst entry that wanders among 200 | 0.39 µs | 0.57 µs | 2.0 µs | 8.7 µs |
+| Falling, with an estimate right on a whole number, which needs a full fit | 0.40 µs | 1.0 µs | 3.2 µs | 17 µs |
+| Falling in its sums, while the largest of 200 entries is level | 0.62 µs | 1.7 µs | 5.9 µs | 28 µs |
+| Stuck | 1.0 µs | 10 µs | 39 µs | 200 µs |
+
+Jacobi on a rod of 1,000 cells converges after 2.8 million iterations. That takes 4.2 s with a
+`min_progress` of 1e-5, 4.3 s with a window of 2,048, and 4.7 s with one of 10,000.
+
+With a window of 10,000, a monitor keeps about 1.5 MB for each group, or up to 9 MB if its worst
+entry wanders.
 
 ## What's proved
 Of `measure`, for a vector of any length:
@@ -305,3 +326,5 @@ Of failures:
 - The estimate from running sums is the full fit's, with the same exception, in drawn windows of up
   to 20,000. It's proved that those sums never drift or overflow, but not that their margin for
   error is wide enough.
+- A wide window doesn't slow a residual that keeps falling. Drawn ones are timed against the default
+  window, and have to take less than five times as long.

@@ -3,30 +3,27 @@
 import convergence { Group, Monitor, Options, Tolerance }
 import random
 
-const calls = 100_000
+const calls = 20_000
 
-// Prints the time for each call, once the window is full. Each call moves the worst equation to any
-// of the first `spread` variables.
-fn time_calls(name: Str, rate: F64, spread: Size) {
-  times = [50, 500, 2048, 10_000, 100_000].map(window => {
-    group = Group { name, size: spread, tolerance: Tolerance { absolute: 1e-200 } }
-    var monitor = Monitor([group], Options { window }), rng = random.new(1), miss = 1.0
-    var residual = List.filled(spread, 0.0), started = Clock.monotonic()
-    answer = List.filled(spread, 1.0)
-    timed = if rate == 1.0 { calls * 500 / window } else { calls }
-    for k in 0..window + timed {
+// Prints the time for each call, once the window is full. `advance` moves the residual on to the
+// given iteration.
+fn time_calls(name: Str, size: Size, advance: fn(Int, edit List<F64>)) {
+  times = [50, 500, 2048, 10_000].map(window => {
+    group = Group { name, size, tolerance: Tolerance { absolute: 1e-200 } }
+    var monitor = Monitor([group], Options { window }), residual = List.filled(size, 0.0)
+    answer = List.filled(size, 1.0)
+    var started = Clock.monotonic()
+    for k in 0..window + calls {
       if k == window { started = Clock.monotonic() }
-      worst_at = rng.below(spread)
-      residual[worst_at] = miss
+      advance(k, edit residual)
       _ = monitor.observe(answer, residual)
-      residual[worst_at] = 0.0
-      miss *= rate
     }
 
-    "{(Clock.monotonic() - started).float_seconds() * 1e9 / F64(timed)}".cut('.').0 + " ns"
+    seconds = (Clock.monotonic() - started).float_seconds()
+    "{window}: {(seconds * 1e6 / F64(calls)).to_fixed(2)} us"
   })
 
-  Console.print("{name}: {times.join(", ")}")
+  Console.print("{name}, with a window of {times.join(", ")}")
 }
 
 // Jacobi on a heated rod of 1,000 cells. Its ends are held at zero.
@@ -51,9 +48,25 @@ fn time_rod(options: Options) {
 }
 
 fn main() {
-  time_calls("falling", 0.999, 1)
-  time_calls("falling, with a worst entry that wanders", 0.999, 200)
-  time_calls("stuck", 1.0, 1)
+  time_calls("falling", 1, (k, edit residual) => { residual[0] = (-1e-3 * F64(k)).exp() })
+
+  var rng = random.new(1), worst_at = 0
+  time_calls("falling, worst entry wanders", 200, (k, edit residual) => {
+    residual[worst_at] = 0.0
+    worst_at = rng.below(200)
+    residual[worst_at] = (-1e-3 * F64(k)).exp()
+  })
+
+  time_calls("falling, estimate on a whole number", 1, (k, edit residual) => {
+    residual[0] = 1e-200 * (1e-3 * F64(50_000 - k)).exp()
+  })
+
+  time_calls("falling, largest entry level", 200, (k, edit residual) => {
+    residual.fill((-1e-4 * F64(k)).exp())
+    residual[0] = 1.0
+  })
+
+  time_calls("stuck", 1, (_, edit residual) => { residual[0] = 1.0 })
   time_rod(Options { min_progress: 1e-5 })
   time_rod(Options { window: 2048 })
   time_rod(Options { window: 10_000 })
