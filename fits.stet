@@ -71,8 +71,10 @@ pub inline fn Fit.add(edit self, miss: F64) {
   proof moment_loses(all)
   proof sums_fit(@logs.in_order())
   proof sums_fit(all)
-  proof sums_fit(all[1..])
   prove count == 0 or all[1..] == @logs.in_order()[1..] + [log]
+
+  // The oldest logarithm leaves the sum as the new one joins it.
+  prove count == 0 or all[1..].sum() == @total + log - @logs.in_order()[0]
 
   if count == @logs.capacity {
     oldest = @logs.aged(count - 1)

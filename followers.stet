@@ -42,7 +42,8 @@ pub fn Followers.new(window: Window) -> Followers {
   Followers { rows: Ring.new(1 + (window - 1).ceil_div(lanes)), trails: Trails(window) }
 }
 
-// Shows the answer to at least the newest `wanted` followers, and starts another at `position`.
+// Shows the answer to at least the newest `wanted` followers, or to their trails, and starts
+// another at `position`.
 pub simd fn Followers.advance(edit self, answer: [F64], position: Size, wanted: Size) {
   proved require position < answer.size and wanted <= @kept() and @are_within(answer.size)
   proved require wanted < 1 << 56
@@ -52,12 +53,8 @@ pub simd fn Followers.advance(edit self, answer: [F64], position: Size, wanted: 
 
   simd.enable_gathers()
   simd512.enable()
-  for age in (@trails.covered + lanes - @filled) / lanes
-      ..(wanted + 2 * lanes - 1 - @filled) / lanes {
-    invariant @are_within(answer.size)
-      and @rows.size() == (old @rows).size()
-      and @rows.capacity == old @rows.capacity
-
+  covered_rows = (@trails.covered + lanes - @filled) / lanes
+  for age in covered_rows..(wanted + 2 * lanes - 1 - @filled) / lanes {
     @rows.aged(age).add(answer)
   }
 
