@@ -1,17 +1,14 @@
 import ./norms { measure }
-
-fn group(name: Str, size: Size, absolute: F64 = 1e-6) -> Group {
-  Group { name, size, tolerance: Tolerance { absolute } }
-}
+import ./tests/helpers { changes, follow, group }
 
 fn flow_monitor() -> Monitor {
-  Monitor([group("velocity", 2, 1e-3), group("pressure", 1, 10.0)])
+  Monitor([group("velocity", 2, absolute: 1e-3), group("pressure", absolute: 10.0)])
 }
 
 fn steel_monitor(strain: F64? = none, stress: F64? = none) -> Monitor {
   Monitor([
-    Group { ..group("strain", 1, 1e-9), scale: strain },
-    Group { ..group("stress", 1, 1.0), scale: stress },
+    Group { ..group("strain", absolute: 1e-9), scale: strain },
+    Group { ..group("stress", absolute: 1.0), scale: stress },
   ])
 }
 
@@ -32,7 +29,7 @@ test "each group has to meet its own tolerance" {
 }
 
 test "a group's report has its own norms and positions" {
-  var monitor = Monitor([group("a", 1), group("b", 2)])
+  var monitor = Monitor([group("a"), group("b", 2)])
   b = monitor.observe([9.0, 1.0, -2.0], [9.0, -4.0, 3.0]).groups[1]
   expect b.answer == measure([1.0, -2.0]) and b.residual == measure([-4.0, 3.0])
   expect b.name == "b" and b.miss == 5.0 and b.limit == 1e-6
@@ -98,7 +95,7 @@ test "an answer may be too large for its norm" {
 }
 
 test "a group with no variables has converged" {
-  var monitor = Monitor([group("none", 0), group("x", 1)])
+  var monitor = Monitor([group("none", 0), group("x")])
   expect monitor.observe([1.0], [1.0]).groups.map(each => each.status) == [:converged, :running]
 }
 
@@ -107,35 +104,35 @@ test "with no estimates, the lagging group is the one that's the most times too 
   var monitor = flow_monitor()
   expect monitor.observe([0.0; 3], residual).lagging == lagging
 
-  var tied = Monitor([group("a", 1, 1e-300), group("b", 1, 1e-300)])
+  var tied = Monitor([group("a", absolute: 1e-300), group("b", absolute: 1e-300)])
   expect tied.observe([0.0; 2], [1e100, 1e101]).lagging == "b"
   expect tied.observe([0.0; 2], [1e101, 1e102]).lagging == "b"
-  expect Monitor([group("a", 1), group("b", 1)]).observe([0.0; 2], [1.0; 2]).lagging == "a"
+  expect Monitor([group("a"), group("b")]).observe([0.0; 2], [1.0; 2]).lagging == "a"
 }
 
 test "of groups that have blown up, one whose residual has a NaN lags, wherever it's listed" {
   residual = each([1e9, F64.nan(), 1e20], [F64.nan(), 1e9, 1e20], [F64.infinity(), 1e9, F64.nan()])
   names = residual.map(miss => "{miss}")
-  var monitor = Monitor(names.map(name => group(name, 1)))
+  var monitor = Monitor(names.map(name => group(name)))
   _ = monitor.observe([0.0; 3], [1.0; 3])
   expect monitor.observe([0.0; 3], residual).lagging == "NaN"
 }
 
 test "a group that meets a tolerance of zero doesn't lag behind one that misses by infinity" {
-  var monitor = Monitor([group("exact", 1, 0.0), group("infinite", 1)])
+  var monitor = Monitor([group("exact", absolute: 0.0), group("infinite")])
   expect monitor.observe([F64.infinity(), 0.0], [0.0, F64.infinity()]).lagging == "infinite"
 }
 
 test "of groups that are both twice their limits, the first lags" {
   limit = F64(each(1..100))
-  var monitor = Monitor([group("a", 1, 1.0), group("b", 1, limit)])
+  var monitor = Monitor([group("a", absolute: 1.0), group("b", absolute: limit)])
   expect monitor.observe([0.0; 2], [2.0, 2.0 * limit]).lagging == "a"
 }
 
 test "groups that make no sense are refused" {
   expect Monitor([]) fails :no_groups
-  expect Monitor([group("a", 1), group("a", 2)]) fails :repeated_name("a")
-  expect Monitor([group("a", 1 << 56), group("b", 1)]) fails :too_many_variables
+  expect Monitor([group("a"), group("a", 2)]) fails :repeated_name("a")
+  expect Monitor([group("a", 1 << 56), group("b")]) fails :too_many_variables
 
   bad = each(-1e-9, F64.nan(), F64.infinity())
   expect monitor_with(1, Tolerance { absolute: bad }) fails :bad_tolerance("x")
@@ -157,7 +154,7 @@ test "a vector of the wrong size is refused, and isn't counted" {
 }
 
 test "a residual that has grown too much has blown up" {
-  var monitor = Monitor([group("x", 1)], Options { max_growth: 100.0 })
+  var monitor = Monitor([group("x")], Options { max_growth: 100.0 })
   statuses = [2.0, 200.0, 201.0, 3.0].map(miss => monitor.observe([0.0], [miss]).status)
   expect statuses == [:running, :running, :blown_up, :running]
 }
@@ -168,7 +165,11 @@ test "a huge first residual hasn't blown up" {
 }
 
 test "a group that starts exact hasn't blown up when another disturbs it" {
-  var monitor = Monitor([group("a", 1, 1e-12), group("b", 1, 1e-12), group("large", 1, 1e4)])
+  var monitor = Monitor([
+    group("a", absolute: 1e-12),
+    group("b", absolute: 1e-12),
+    group("large", absolute: 1e4),
+  ])
   _ = monitor.observe([0.0; 3], [each(0.0, 1e-17), 1.0, 0.0])
   expect monitor.observe([0.0; 3], [5.0, 0.5, 1e10]).status == :running
 }
@@ -176,7 +177,10 @@ test "a group that starts exact hasn't blown up when another disturbs it" {
 // This is what a scale is for.
 test "a group that starts exact has blown up when disturbed, if its units are far smaller" {
   (max_growth, status) = each((1e8, Status.blown_up), (1e12, Status.running))
-  var monitor = Monitor([group("strain", 1, 1e-9), group("stress", 1, 1.0)], Options { max_growth })
+  var monitor = Monitor([group("strain", absolute: 1e-9), group("stress", absolute: 1.0)], Options {
+    max_growth,
+  })
+
   _ = monitor.observe([0.0; 2], [1e-3, 0.0])
   expect monitor.observe([1e-3, 0.0], [0.0, 2e8]).status == status
 }
@@ -224,7 +228,7 @@ test "growth is measured from the largest of a group's scale, first residual and
     (16.0, [1.0, 16384.0, 16385.0], Status.converged),
   )
 
-  scaled = Group { ..group("x", 1, absolute), scale: 4.0 }
+  scaled = Group { ..group("x", absolute: absolute), scale: 4.0 }
   var monitor = Monitor([scaled], Options { max_growth: 1024.0 })
   expect misses.map(miss => monitor.observe([1.0], [miss]).status) == [first, :running, :blown_up]
 }
@@ -238,19 +242,19 @@ test "a scale changes no limit, and doesn't excuse a NaN" {
 }
 
 test "a group with a scale can't have grown at its first finite iteration" {
-  var monitor = Monitor([Group { ..group("x", 1), scale: 1.0 }])
+  var monitor = Monitor([Group { ..group("x"), scale: 1.0 }])
   statuses = [F64.infinity(), 1e20, 1e27, 1e29].map(miss => monitor.observe([1.0], [miss]).status)
   expect statuses == [:blown_up, :running, :running, :blown_up]
 }
 
 test "growth can be left unlimited" {
-  var monitor = Monitor([group("x", 1)], Options { max_growth: F64.infinity() })
+  var monitor = Monitor([group("x")], Options { max_growth: F64.infinity() })
   _ = monitor.observe([0.0], [1.0])
   expect monitor.observe([0.0], [F64.max_value()]).status == :running
 }
 
 test "options that make no sense are refused" {
-  groups_of_one = [group("x", 1)]
+  groups_of_one = [group("x")]
   expect Monitor(groups_of_one, Options { window: each(3, 4) }) fails :bad_option("window")
   expect Monitor(groups_of_one, Options { noise: each(-0.1, 1.0, F64.nan()) }) fails :bad_option(
     "noise"
@@ -262,21 +266,6 @@ test "options that make no sense are refused" {
   expect Monitor(groups_of_one, Options { max_growth: each(0.5, F64.nan()) }) fails :bad_option(
     "max_growth"
   )
-}
-
-// Shows a monitor one variable, whose answer and residual at each iteration come from `point`.
-fn follow(
-  count: Size,
-  point: fn(Int) -> (F64, F64),
-  options: Options = Options {},
-) -> List<Report> {
-  var monitor = Monitor([group("x", 1)], options), seen = List<Report>()
-  for k in 0..count {
-    (answer, residual) = point(k)
-    seen.push(monitor.observe([answer], [residual]))
-  }
-
-  seen
 }
 
 test "the estimate counts down to the iteration that converges" {
@@ -314,20 +303,13 @@ test "a blow-up restarts the history" {
 }
 
 test "the lagging group is the one that will take longest, or may never finish" {
-  var monitor = Monitor([group("far", 1), group("slow", 1)])
+  var monitor = Monitor([group("far"), group("slow")])
   _ = monitor.observe([0.0; 2], [1e6, 1.0])
   report = monitor.observe([0.0; 2], [1e3, 0.5])
   expect report.lagging == "slow" and report.remaining == 19
 
   unsure = monitor.observe([0.0; 2], [1.0, 2.0])
   expect unsure.lagging == "slow" and unsure.remaining is none
-}
-
-// Each run of equal statuses, as the iteration that began it.
-fn changes(seen: [Report]) -> List<(Int, Status)> {
-  var runs = seen.map(report => (report.iteration, report.status))
-  runs.dedup_by(run => run.1)
-  runs
 }
 
 test "a residual that stays level for a window has stalled" {
@@ -372,13 +354,13 @@ test "a long time within tolerance doesn't count toward a stall" {
 }
 
 test "groups that take turns to converge only see their own turns, and so stall" {
-  var monitor = Monitor([group("a", 1), group("b", 1)])
+  var monitor = Monitor([group("a"), group("b")])
   seen = List.filled_by(120, k => monitor.observe([F64(k % 2); 2], [F64(k % 2), F64(1 - k % 2)]))
   expect changes(seen) == [(0, :running), (98, :stalled)]
 }
 
 test "a stalled group lags behind one that's further away but moving" {
-  var monitor = Monitor([group("moving", 1), group("stuck", 1)], Options { window: 5 })
+  var monitor = Monitor([group("moving"), group("stuck")], Options { window: 5 })
   seen = [1e9, 1e8, 1e7, 1e6, 1e5].map(miss => monitor.observe([0.0; 2], [miss, 1e-5]))
   expect seen[4].status == :stalled and seen[4].lagging == "stuck"
   expect seen[4].groups[0].status == :running
@@ -441,7 +423,7 @@ test "a residual that repeats while the answer drifts off has stalled" {
 }
 
 test "a blow-up outranks an oscillation, which outranks a stall" {
-  var monitor = Monitor([group("stuck", 1), group("flipping", 1), group("spoiled", 1)])
+  var monitor = Monitor([group("stuck"), group("flipping"), group("spoiled")])
   seen = List.filled_by(51, k => {
     monitor.observe([1.0, (-1.0).powi(k), if k < 50 { 1.0 } else { F64.nan() }], [9.0, 1.0, 0.0])
   })

@@ -4,13 +4,10 @@
 import convergence { Group, Layout, Monitor, Pattern, Report, Tolerance }
 import random
 import convergence/norms { Entry }
+import ./checks { check, check_same }
 
 const stride = 5
 const fields = [("velocity", 0, 3), ("pressure", 3, 1), ("heat", 4, 1)]
-
-fn check(holds: Bool, what: Str) {
-  if not holds { panic("{what} is wrong") }
-}
 
 fn positions_of(first: Int, width: Int, cells: Size) -> List<Int> {
   var positions = List<Int>()
@@ -57,9 +54,8 @@ fn Comparison.observe(edit self, answer: [F64], residual: [F64], what: Str) -> R
     group.residual_worst_at = group.residual_worst_at.map(at => Size(order[at]))
   }
 
-  // As text, a NaN equals itself.
   for edit monitor in @monitors {
-    check("{monitor.observe(answer, residual)}" == "{expected}", what)
+    check_same(monitor.observe(answer, residual), expected, what)
   }
 
   expected

@@ -3,12 +3,9 @@
 import convergence { Group, Monitor, Options, Tolerance }
 import math
 import convergence/norms { Entry, measure }
+import ./checks { check }
 
 const size = 10_000_003
-
-fn check(holds: Bool, what: Str) {
-  if not holds { panic("{what} is wrong") }
-}
 
 fn main() {
   var xs = List.filled_by(size, i => F64(i % 1009 * 7 % 1013 - 500) / 997.0)

@@ -3,13 +3,10 @@
 
 import convergence { Group, Monitor, Options, Report, Tolerance }
 import random
+import ./checks { check }
 
 // A call that went through a window of 10,000 would be slower by 50 times or more.
 const most_slowdown = 5
-
-fn check(holds: Bool, what: Str) {
-  if not holds { panic("{what} is wrong") }
-}
 
 // A residual's logarithm falls by `rate` in each iteration, give or take `jitter` times that. Its
 // worst entry moves among `spread` variables.

@@ -1,24 +1,15 @@
 // When a group has an estimate, and what it goes by.
 
-import convergence { Group, Monitor, Options, Report, Tolerance }
+import convergence { Group, Monitor, Options, Tolerance }
 import random
 import sim
-
-fn group(name: Str) -> Group {
-  Group { name, size: 1, tolerance: Tolerance { absolute: 1e-6 } }
-}
-
-// Shows a monitor one variable, whose answer is always 1.
-fn follow(count: Size, residual: fn(Int) -> F64) -> List<Report> {
-  var monitor = Monitor([group("x")])
-  List.filled_by(count, k => monitor.observe([1.0], [residual(k)]))
-}
+import ./helpers { follow, group }
 
 test "a residual that goes back and forth only has an estimate while its fit falls" {
-  seen = follow(100, k => F64(2 - k % 2))
+  seen = follow(100, k => (1.0, F64(2 - k % 2)))
   for k in 0..100 by 2 { expect seen[k].remaining is none }
   expect seen[1].remaining == 20 and seen[9].remaining == 658
-  expect follow(100, k => [1.0, 10.0][k % 2]).all(report => report.remaining is none)
+  expect follow(100, k => (1.0, [1.0, 10.0][k % 2])).all(report => report.remaining is none)
 }
 
 test "a rod has no estimate while its largest entry is level" {
@@ -32,11 +23,11 @@ test "a rod has no estimate while its largest entry is level" {
 }
 
 test "a fall of less than one part in 10^12 has no estimate" {
-  slow = follow(31, k => (1.0 - 1e-11).powi(k))[30]
+  slow = follow(31, k => (1.0, (1.0 - 1e-11).powi(k)))[30]
   expect slow.status == :running
   expect slow.remaining is some(count) and 1_300_000_000_000 <= count <= 1_500_000_000_000
 
-  slower = follow(31, k => (1.0 - 1e-13).powi(k))[30]
+  slower = follow(31, k => (1.0, (1.0 - 1e-13).powi(k)))[30]
   expect slower.status == :running and slower.remaining is none
 }
 
@@ -76,10 +67,10 @@ test "a group that's disturbed after converging goes by what it has done since" 
 }
 
 test "a group that hovers around its tolerance has no estimate, and can still stall" {
-  seen = follow(5, k => [1.0, 0.0, 0.5, 0.0, 0.25][k])
+  seen = follow(5, k => (1.0, [1.0, 0.0, 0.5, 0.0, 0.25][k]))
   expect [0, 2, 4].all(k => seen[k].remaining is none)
 
-  stuck = follow(99, k => F64(1 - k % 2))
+  stuck = follow(99, k => (1.0, F64(1 - k % 2)))
   for k in 0..=96 by 2 { expect stuck[k].status == :running }
   expect stuck[98].status == :stalled
 }

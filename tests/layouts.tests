@@ -3,10 +3,7 @@
 import convergence {
   Group, GroupReport, Layout, Monitor, Options, Pattern, Repeat, SetupError, Status, Tolerance,
 }
-
-fn group(name: Str, size: Size, take layout: Layout = :rest) -> Group {
-  Group { name, size, tolerance: Tolerance { absolute: 1e-6 }, layout }
-}
+import ./helpers { group }
 
 fn pattern(first: Int, stride: Int, width: Int = 1) -> Layout {
   :pattern(Pattern { first, width, stride })
@@ -124,7 +121,7 @@ test "a pattern with one row may have any stride" {
 }
 
 fn with_list(take positions: List<Int>, absolute: F64 = 1e-6) -> Monitor {
-  c = Group { name: "c", size: 1, tolerance: Tolerance { absolute } }
+  c = group("c", absolute: absolute)
   Monitor([group("a", 3, pattern(0, 3)), group("b", 3, :list(positions)), c])
 }
 

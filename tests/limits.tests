@@ -1,31 +1,15 @@
 // The limit on iterations.
 
-import convergence { Group, Monitor, Norm, Options, Report, Status, Tolerance, WrongSize }
+import convergence { Group, Monitor, Norm, Options, Status, Tolerance, WrongSize }
 import sim
+import ../test/checks { check_same }
+import ./helpers { changes, follow, group }
 import ./plain { CheckedMonitor }
 
-fn group(name: Str, size: Size = 1) -> Group {
-  Group { name, size, tolerance: Tolerance { absolute: 1e-6 } }
-}
-
-// Shows a monitor one variable, whose answer and residual at each iteration come from `point`.
-fn follow(max_iterations: Int?, count: Size, point: fn(Int) -> (F64, F64)) -> List<Report> {
-  var monitor = Monitor([group("x")], Options { max_iterations })
-  List.filled_by(count, k => {
-    (answer, residual) = point(k)
-    monitor.observe([answer], [residual])
-  })
-}
-
-// Each run of equal statuses, as the iteration that began it.
-fn changes(seen: [Report]) -> List<(Int, Status)> {
-  var runs = seen.map(report => (report.iteration, report.status))
-  runs.dedup_by(run => run.1)
-  runs
-}
+fn up_to(max_iterations: Int?) -> Options { Options { max_iterations } }
 
 test "a solve is out of iterations from its limit on, and keeps its lagging group and estimate" {
-  seen = follow(5, 7, k => (1.0, 0.5.powi(k)))
+  seen = follow(7, k => (1.0, 0.5.powi(k)), up_to(5))
   expect changes(seen) == [(0, :running), (5, :out_of_iterations)]
   expect seen[5].lagging == "x" and seen[5].remaining == 15
   expect seen[6].lagging == "x" and seen[6].remaining == 14
@@ -34,11 +18,12 @@ test "a solve is out of iterations from its limit on, and keeps its lagging grou
 
 test "a limit that isn't reached is as good as none" {
   limit = each(some(100), some(Int.max_value()), none)
-  expect changes(follow(limit, 21, k => (1.0, 0.5.powi(k)))) == [(0, :running), (20, :converged)]
+  expect changes(follow(21, k => (1.0, 0.5.powi(k)), up_to(limit)))
+    == [(0, :running), (20, :converged)]
 }
 
 test "a limit of 0 ends a solve at its first guess" {
-  first = follow(0, 1, _ => (1.0, 1.0))[0]
+  first = follow(1, _ => (1.0, 1.0), up_to(0))[0]
   expect first.status == :out_of_iterations and first.lagging == "x" and first.remaining is none
 }
 
@@ -49,14 +34,14 @@ test "a negative limit is refused" {
 
 test "the limit ends a solve that has stalled or is oscillating" {
   (sign, stuck) = each((1.0, Status.stalled), (-1.0, Status.oscillating))
-  seen = follow(60, 61, k => (sign.powi(k), 1.0))
+  seen = follow(61, k => (sign.powi(k), 1.0), up_to(60))
   expect changes(seen) == [(0, :running), (49, stuck), (60, :out_of_iterations)]
   expect seen[60].lagging == "x" and seen[60].remaining is none
   expect seen[60].groups[0].status == stuck
 }
 
 test "each group keeps its own status at the limit" {
-  var monitor = Monitor([group("fast"), group("slow")], Options { max_iterations: 25 })
+  var monitor = Monitor([group("fast"), group("slow")], up_to(25))
   seen = List.filled_by(26, k => monitor.observe([1.0; 2], [0.5.powi(k), 0.9.powi(k)]))
   expect changes(seen) == [(0, :running), (25, :out_of_iterations)]
   expect seen[25].lagging == "slow" and seen[25].remaining == 107
@@ -64,7 +49,7 @@ test "each group keeps its own status at the limit" {
 }
 
 test "a call that's refused doesn't count toward the limit" {
-  var monitor = Monitor([group("x")], Options { max_iterations: 2 })
+  var monitor = Monitor([group("x")], up_to(2))
   first = monitor.observe([1.0], [1.0])
   expect monitor.observe([1.0], [1.0, 1.0]) fails WrongSize { expected: 1, answer: 1, residual: 2 }
   seen = [first, monitor.observe([1.0], [0.5]), monitor.observe([1.0], [0.25])]
@@ -73,41 +58,42 @@ test "a call that's refused doesn't count toward the limit" {
 }
 
 test "the limit ends a solve whose residual jitters while its answer drifts" {
-  seen = follow(1000, 1001, k => (F64(k + 1), 2.0 + F64(k * k).sin()))
+  seen = follow(1001, k => (F64(k + 1), 2.0 + F64(k * k).sin()), up_to(1000))
   expect changes(seen) == [(0, :running), (1000, :out_of_iterations)]
 }
 
 test "convergence is still reported at the limit, and after it" {
-  expect follow(0, 1, _ => (1.0, 0.0))[0].status == :converged
-  expect changes(follow(20, 21, k => (1.0, 0.5.powi(k)))) == [(0, :running), (20, :converged)]
-  expect changes(follow(19, 22, k => (1.0, 0.5.powi(k % 21))))
+  expect follow(1, _ => (1.0, 0.0), up_to(0))[0].status == :converged
+  expect changes(follow(21, k => (1.0, 0.5.powi(k)), up_to(20)))
+    == [(0, :running), (20, :converged)]
+  expect changes(follow(22, k => (1.0, 0.5.powi(k % 21)), up_to(19)))
     == [(0, :running), (19, :out_of_iterations), (20, :converged), (21, :out_of_iterations)]
 }
 
 test "a NaN or an infinity is still a blow-up at the limit, and after it" {
   bad = each(F64.nan(), F64.infinity(), -F64.infinity())
   spoiled = each((bad, 1.0), (bad, 0.0), (1.0, bad))
-  expect changes(follow(1, 4, k => if k % 2 == 1 { spoiled } else { (1.0, 1.0) }))
+  expect changes(follow(4, k => if k % 2 == 1 { spoiled } else { (1.0, 1.0) }, up_to(1)))
     == [(0, :running), (1, :blown_up), (2, :out_of_iterations), (3, :blown_up)]
 }
 
 test "so is a residual whose norm is infinite, but not an answer whose norm is" {
-  var monitor = Monitor([group("x", 2)], Options { max_iterations: 0 })
+  var monitor = Monitor([group("x", 2)], up_to(0))
   expect monitor.observe([1.0; 2], [1.7e308; 2]).status == :blown_up
   expect monitor.observe([1.7e308; 2], [1.0; 2]).status == :out_of_iterations
 }
 
 test "so is a residual that has grown too much" {
-  expect changes(follow(9, 12, k => (1.0, 10.0.powi(k)))) == [(0, :running), (9, :blown_up)]
-  expect changes(follow(5, 10, k => (1.0, 10.0.powi(k))))
+  expect changes(follow(12, k => (1.0, 10.0.powi(k)), up_to(9))) == [(0, :running), (9, :blown_up)]
+  expect changes(follow(10, k => (1.0, 10.0.powi(k)), up_to(5)))
     == [(0, :running), (5, :out_of_iterations), (9, :blown_up)]
-  expect follow(1, 4, k => (1.0, [1.0, 1e9, 1.0, 0.0][k])).map(report => report.status)
+  expect follow(4, k => (1.0, [1.0, 1e9, 1.0, 0.0][k]), up_to(1)).map(report => report.status)
     == [:running, :blown_up, :out_of_iterations, :converged]
 }
 
 test "one group's growth is a blow-up at the limit, whatever the others do" {
   other = each(1.0, F64.nan())
-  var monitor = Monitor([group("grown"), group("other")], Options { max_iterations: 1 })
+  var monitor = Monitor([group("grown"), group("other")], up_to(1))
   _ = monitor.observe([1.0; 2], [1.0; 2])
   report = monitor.observe([1.0, other], [1e9, 1.0])
   expect report.status == :blown_up and report.lagging == "grown"
@@ -145,7 +131,6 @@ test "on drawn solves, a limit only changes the whole status, and only once it's
       if found.status == :out_of_iterations { found.status = expected.status }
     }
 
-    // As text, a NaN equals itself.
-    expect "{found}" == "{expected}"
+    check_same(found, expected)
   }
 }

@@ -2,6 +2,7 @@
 
 import convergence { Group, Monitor, Norm, Options, Tolerance }
 import sim
+import ../test/checks { check_same }
 import ./plain { CheckedMonitor }
 
 // Powers of two make exact ties with the greatest growth common.
@@ -57,8 +58,7 @@ test "a group with a scale gets the report that it would get alone" (extra: u8) 
     expected.answer_worst_at = expected.answer_worst_at.map(position => 2 * at + position)
     expected.residual_worst_at = expected.residual_worst_at.map(position => 2 * at + position)
 
-    // As text, a NaN equals itself.
-    expect "{found}" == "{expected}"
+    check_same(found, expected)
   }
 }
 
@@ -81,6 +81,6 @@ test "a scale changes no other group's report, no limit or norm, and no converge
     var groups_found = copy found.groups
     groups_found[at].status = expected.groups[at].status
     groups_found[at].remaining = expected.groups[at].remaining
-    expect "{groups_found}" == "{expected.groups}"
+    check_same(groups_found, expected.groups)
   }
 }

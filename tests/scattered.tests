@@ -3,6 +3,7 @@
 import convergence { Group, Layout, Monitor, Norm, Options, Pattern, Report, Tolerance }
 import random
 import sim
+import ../test/checks { check_same }
 import ./plain { CheckedMonitor, positions_of }
 
 fn group_of(at: Int, size: Size, take layout: Layout) -> Group {
@@ -85,8 +86,7 @@ fn expect_same(found: Report, copied: Report, positions: [List<Int>]) {
     group.residual_worst_at = group.residual.worst.map(worst => Size(positions[at][worst.position]))
   }
 
-  // As text, a NaN equals itself.
-  expect "{found}" == "{expected}"
+  check_same(found, expected)
 }
 
 // Some variables flip their signs, which no norm shows, so a status depends on which is followed.
