@@ -4,6 +4,7 @@ import convergence { Group, Monitor, Options, Tolerance }
 import random
 import sim
 import ./helpers { follow, group }
+import ./rods { jacobi_step, rod_residuals }
 
 test "a residual that goes back and forth only has an estimate while its fit falls" {
   seen = follow(100, k => (1.0, F64(2 - k % 2)))
@@ -14,11 +15,11 @@ test "a residual that goes back and forth only has an estimate while its fit fal
 
 test "a rod has no estimate while its largest entry is level" {
   rod = Group { name: "rod", size: 100, tolerance: Tolerance { relative: 1e-6, norm: :max } }
-  var monitor = Monitor([rod]), x = List.filled(102, 0.0)
+  var monitor = Monitor([rod]), x = List.filled(100, 0.0)
   for _ in 0..=40 {
-    residual = List.filled_by(100, i => 0.1 - 2.0 * x[i + 1] + x[i] + x[i + 2])
-    expect monitor.observe(x[1..101], residual).remaining is none
-    for i, miss in residual { x[i + 1] += miss / 2.0 }
+    residual = rod_residuals(x, [0.1; 100])
+    expect monitor.observe(x, residual).remaining is none
+    jacobi_step(edit x, residual)
   }
 }
 

@@ -3,6 +3,7 @@
 
 import convergence { Group, Options, Status, Tolerance }
 import ./plain { CheckedMonitor }
+import ./rods { jacobi_step, rod_residual }
 
 // The first iteration that isn't `running`, and its status. Every variable begins at `start`.
 fn first_stop(
@@ -51,10 +52,8 @@ fn jacobi_on_rod(
 ) -> (Int, Status) {
   first_stop(
     groups,
-    (x, i) => heat(i) - 2.0 * x[i] + (x.get(i - 1) else 0.0) + (x.get(i + 1) else 0.0),
-    (edit x, residual) => {
-      for i, miss in residual { x[i] += weight * miss / 2.0 }
-    },
+    (x, i) => rod_residual(x, i, heat(i)),
+    (edit x, residual) => jacobi_step(edit x, residual, weight),
     options,
   )
 }

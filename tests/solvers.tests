@@ -4,6 +4,7 @@ import convergence { Group, Options, Report, Status, Tolerance }
 import math
 import random
 import ./plain { CheckedMonitor }
+import ./rods { rod_residuals, rod_times }
 
 fn monitor_for(size: Size, relative: F64, options: Options = Options {}) -> CheckedMonitor {
   CheckedMonitor([Group { name: "x", size, tolerance: Tolerance { relative } }], options)
@@ -70,16 +71,6 @@ test "a solve with no answer runs on if its residual jitters while its answer dr
   }
 }
 
-// The matrix of a heated rod, with 2 on its diagonal and -1 on each side.
-fn rod_times(x: [F64]) -> List<F64> {
-  List.filled_by(x.size, i => 2.0 * x[i] - (x.get(i - 1) else 0.0) - (x.get(i + 1) else 0.0))
-}
-
-fn residual_of(x: [F64], heat: [F64]) -> List<F64> {
-  product = rod_times(x)
-  List.filled_by(x.size, i => heat[i] - product[i])
-}
-
 fn uneven_heat(size: Size, seed: Int = 1) -> List<F64> {
   var rng = random.new(seed)
   List.filled_by(size, _ => rng.float() - 0.5)
@@ -90,7 +81,7 @@ fn relax(heat: [F64], relative: F64, weight: F64) -> List<Report> {
   var monitor = monitor_for(heat.size, relative), seen = List<Report>()
   var x = List.filled(heat.size, 0.0)
   for _ in 0..2000 {
-    seen.push(monitor.observe(x, residual_of(x, heat)))
+    seen.push(monitor.observe(x, rod_residuals(x, heat)))
     if seen[seen.size - 1].status != :running { return seen }
     for i in 0..x.size {
       x[i] = (1.0 - weight) * x[i]
