@@ -3,8 +3,42 @@
 import convergence { Group, Monitor, Options, Tolerance }
 import random
 import sim
-import ./helpers { follow, group }
+import ./helpers { follow, group, monitor_with }
 import ./rods { jacobi_step, rod_residuals }
+
+test "the estimate counts down to the iteration that converges" {
+  (rate, needed) = each((0.5, 20), (-0.5, 20), (0.9, 132))
+  seen = follow(needed + 1, k => (rate.powi(k), rate.powi(k)))
+  expect seen[0].remaining is none and seen[needed].status == :converged
+  for k in 1..=needed { expect seen[k].remaining == needed - k }
+}
+
+test "the estimate forgets a fast start" {
+  seen = follow(40, k => (0.0, 0.9.powi(k) + 1e6 * 0.1.powi(k)))
+  expect seen[39].remaining == 132 - 39
+}
+
+test "the estimate sees through a zigzag" {
+  seen = follow(60, k => (0.0, 0.9.powi(k) * if k % 2 == 0 { 1.0 } else { 2.0 }))
+  for k in 25..60 { expect seen[k].remaining is some(n) and 132 <= k + n <= 138 }
+}
+
+test "there's no estimate unless the residual is heading for its limit" {
+  rate = each(1.0, 1.01)
+  expect follow(10, k => (0.0, 0.3 * rate.powi(k))).all(report => report.remaining is none)
+
+  var exact = monitor_with(1, Tolerance {})
+  expect [1.0, 0.5, 0.25].all(miss => exact.observe([0.0], [miss]).remaining is none)
+}
+
+test "a miss by the last bit needs one more iteration" {
+  expect follow(2, k => (0.0, [1.0, 1e-6.nextafter(1.0)][k]))[1].remaining == 1
+}
+
+test "a blow-up restarts the history" {
+  seen = follow(5, k => (0.0, [1.0, 0.01, F64.nan(), 1.0, 0.5][k]))
+  expect seen[2].remaining is none and seen[3].remaining is none and seen[4].remaining == 19
+}
 
 test "a residual that goes back and forth only has an estimate while its fit falls" {
   seen = follow(100, k => (1.0, F64(2 - k % 2)))

@@ -12,6 +12,14 @@ pub fn group(
   Group { name, size, tolerance: Tolerance { absolute }, layout }
 }
 
+pub fn monitor_with(size: Size, tolerance: Tolerance) -> Monitor {
+  Monitor([Group { name: "x", size, tolerance }])
+}
+
+pub fn flow_monitor() -> Monitor {
+  Monitor([group("velocity", 2, absolute: 1e-3), group("pressure", absolute: 10.0)])
+}
+
 // Shows a monitor one variable, whose answer and residual at each iteration come from `point`.
 pub fn follow(
   count: Size,
