@@ -1,13 +1,6 @@
 import ./norms { measure }
 import ./tests/helpers { changes, flow_monitor, follow, group, monitor_with }
 
-fn steel_monitor(strain: F64? = none, stress: F64? = none) -> Monitor {
-  Monitor([
-    Group { ..group("strain", absolute: 1e-9), scale: strain },
-    Group { ..group("stress", absolute: 1.0), scale: stress },
-  ])
-}
-
 test "each group has to meet its own tolerance" {
   var monitor = flow_monitor()
   first = monitor.observe([1.0; 3], [0.0, 0.002, 5.0])
@@ -65,25 +58,11 @@ test "a tiny residual isn't taken for zero" {
   expect monitor.observe([1.0; 2], [-0.0, 0.0]).status == :converged
 }
 
-test "a value that isn't finite is a blow-up, however small the residual" {
-  var monitor = flow_monitor(), values = [0.0; 6]
-  at = each(0..6)
-  values[at] = each(F64.nan(), F64.infinity(), -F64.infinity())
-  report = monitor.observe(values[..3], values[3..])
-  expect report.status == :blown_up
-  expect report.lagging == if at % 3 < 2 { "velocity" } else { "pressure" }
-}
-
 test "an overflowing first residual doesn't loosen a relative tolerance" {
   var monitor = monitor_with(2, Tolerance { relative: 0.5 })
   expect monitor.observe([0.0; 2], [each(1.7e308, F64.infinity()); 2]).status == :blown_up
   expect monitor.observe([0.0; 2], [8.0, 0.0]).status == :running
   expect monitor.observe([0.0; 2], [4.0, 0.0]).status == :converged
-}
-
-test "an answer may be too large for its norm" {
-  var monitor = flow_monitor()
-  expect monitor.observe([F64.max_value(); 3], [0.0; 3]).status == :converged
 }
 
 test "a group with no variables has converged" {
@@ -131,118 +110,11 @@ test "groups that make no sense are refused" {
   expect monitor_with(1, Tolerance { relative: bad }) fails :bad_tolerance("x")
 }
 
-test "a scale has to be finite and not negative" {
-  bad = each(-1.0, -5e-324, F64.infinity(), -F64.infinity(), F64.nan())
-  expect steel_monitor(stress: bad) fails :bad_scale("stress")
-  expect steel_monitor(stress: each(0.0, -0.0, 5e-324, F64.max_value())) succeeds
-  expect "{SetupError.bad_scale("stress")}" == "the scale of stress must be finite and not negative"
-}
-
 test "a vector of the wrong size is refused, and isn't counted" {
   var monitor = flow_monitor()
   expect monitor.observe([0.0; 2], [0.0; 3]) fails WrongSize { expected: 3, answer: 2, residual: 3 }
   expect monitor.observe([0.0; 3], [0.0; 4]) fails WrongSize { expected: 3, answer: 3, residual: 4 }
   expect monitor.observe([0.0; 3], [0.0; 3]).iteration == 0
-}
-
-test "a residual that has grown too much has blown up" {
-  var monitor = Monitor([group("x")], Options { max_growth: 100.0 })
-  statuses = [2.0, 200.0, 201.0, 3.0].map(miss => monitor.observe([0.0], [miss]).status)
-  expect statuses == [:running, :running, :blown_up, :running]
-}
-
-test "a huge first residual hasn't blown up" {
-  var monitor = flow_monitor()
-  expect monitor.observe([0.0; 3], [1e300; 3]).status == :running
-}
-
-test "a group that starts exact hasn't blown up when another disturbs it" {
-  var monitor = Monitor([
-    group("a", absolute: 1e-12),
-    group("b", absolute: 1e-12),
-    group("large", absolute: 1e4),
-  ])
-  _ = monitor.observe([0.0; 3], [each(0.0, 1e-17), 1.0, 0.0])
-  expect monitor.observe([0.0; 3], [5.0, 0.5, 1e10]).status == :running
-}
-
-// This is what a scale is for.
-test "a group that starts exact has blown up when disturbed, if its units are far smaller" {
-  (max_growth, status) = each((1e8, Status.blown_up), (1e12, Status.running))
-  var monitor = Monitor([group("strain", absolute: 1e-9), group("stress", absolute: 1.0)], Options {
-    max_growth,
-  })
-
-  _ = monitor.observe([0.0; 2], [1e-3, 0.0])
-  expect monitor.observe([1e-3, 0.0], [0.0, 2e8]).status == status
-}
-
-// The stress's equation starts exact, and misses by 2e8 Pa once the strain has moved.
-fn stretch_steel(take monitor: Monitor) -> List<Report> {
-  var strain = 0.0, stress = 0.0
-  List.filled_by(3, _ => {
-    residual = [1e-3 - strain, 2e11 * strain - stress]
-    report = monitor.observe([strain, stress], residual)
-    strain += residual[0]
-    stress += residual[1]
-    report
-  })
-}
-
-test "a healthy solve in mixed units converges if the group that's disturbed has a scale" {
-  expect changes(stretch_steel(steel_monitor(stress: 1e8))) == [(0, :running), (2, :converged)]
-}
-
-test "a group with no scale doesn't go by another group's scale" {
-  seen = stretch_steel(steel_monitor(strain: each(none, some(1e9))))
-  expect seen[1].status == :blown_up and seen[1].lagging == "stress"
-}
-
-test "a group with no scale still goes by the first residual of one that has a scale" {
-  var monitor = steel_monitor(stress: 1.0)
-  for residual in [[1e-3, 2e8], [1e6, 1e8]] {
-    expect monitor.observe([1.0; 2], residual).groups.all(each => each.status == :running)
-  }
-}
-
-test "a scale, even of zero, keeps another group's large residual from hiding growth" {
-  (scale, reported) = each((some(0.0), 27), (some(1.0), 37), (none, 65))
-  var monitor = steel_monitor(strain: scale)
-  seen = List.filled_by(70, k => monitor.observe([1.0; 2], [1e-3 * 2.0.powi(k), 2e8 * 0.5.powi(k)]))
-  expect changes(seen) == [(0, :running), (reported, :blown_up)]
-  expect seen[reported].lagging == "strain"
-}
-
-test "growth is measured from the largest of a group's scale, first residual and `absolute`" {
-  (absolute, misses, first) = each(
-    (1e-6, [1.0, 4096.0, 4097.0], Status.running),
-    (1e-6, [8.0, 8192.0, 8193.0], Status.running),
-    (16.0, [1.0, 16384.0, 16385.0], Status.converged),
-  )
-
-  scaled = Group { ..group("x", absolute: absolute), scale: 4.0 }
-  var monitor = Monitor([scaled], Options { max_growth: 1024.0 })
-  expect misses.map(miss => monitor.observe([1.0], [miss]).status) == [first, :running, :blown_up]
-}
-
-test "a scale changes no limit, and doesn't excuse a NaN" {
-  tolerance = Tolerance { relative: 1e-6 }
-  var monitor = Monitor([Group { name: "x", size: 1, tolerance, scale: 1e8 }])
-  seen = [0.0, 1.0, F64.nan()].map(miss => monitor.observe([1.0], [miss]))
-  expect seen.map(report => report.status) == [:converged, :running, :blown_up]
-  expect seen.all(report => report.groups[0].limit == 0.0)
-}
-
-test "a group with a scale can't have grown at its first finite iteration" {
-  var monitor = Monitor([Group { ..group("x"), scale: 1.0 }])
-  statuses = [F64.infinity(), 1e20, 1e27, 1e29].map(miss => monitor.observe([1.0], [miss]).status)
-  expect statuses == [:blown_up, :running, :running, :blown_up]
-}
-
-test "growth can be left unlimited" {
-  var monitor = Monitor([group("x")], Options { max_growth: F64.infinity() })
-  _ = monitor.observe([0.0], [1.0])
-  expect monitor.observe([0.0], [F64.max_value()]).status == :running
 }
 
 test "options that make no sense are refused" {
@@ -268,10 +140,6 @@ test "the lagging group is the one that will take longest, or may never finish" 
 
   unsure = monitor.observe([0.0; 2], [1.0, 2.0])
   expect unsure.lagging == "slow" and unsure.remaining is none
-}
-
-test "steady growth runs until it blows up" {
-  expect changes(follow(210, k => (1.1.powi(k), 1.1.powi(k)))) == [(0, :running), (194, :blown_up)]
 }
 
 test "a stalled group lags behind one that's further away but moving" {

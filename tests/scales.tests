@@ -1,9 +1,30 @@
-// What a group's scale does and doesn't change, on drawn solves whose groups have different units.
+// What a group's scale does and doesn't change, in examples and then on drawn solves whose groups
+// have different units.
 
-import convergence { Group, Monitor, Norm, Options, Tolerance }
+import convergence { Group, Monitor, Norm, Options, Report, SetupError, Status, Tolerance }
 import sim
 import ../test/checks { check_same }
+import ./helpers { changes, group }
 import ./plain { CheckedMonitor }
+
+fn steel_monitor(strain: F64? = none, stress: F64? = none) -> Monitor {
+  Monitor([
+    Group { ..group("strain", absolute: 1e-9), scale: strain },
+    Group { ..group("stress", absolute: 1.0), scale: stress },
+  ])
+}
+
+// The stress's equation starts exact, and misses by 2e8 Pa once the strain has moved.
+fn stretch_steel(take monitor: Monitor) -> List<Report> {
+  var strain = 0.0, stress = 0.0
+  List.filled_by(3, _ => {
+    residual = [1e-3 - strain, 2e11 * strain - stress]
+    report = monitor.observe([strain, stress], residual)
+    strain += residual[0]
+    stress += residual[1]
+    report
+  })
+}
 
 // Powers of two make exact ties with the greatest growth common.
 const sizes = [0.0, 0.0, 0.25, 1.0, 1.0, 4.0, 16.0, 64.0, 1024.0]
@@ -36,6 +57,74 @@ fn any_entry(unit: F64) -> F64 {
 
 fn any_vector(fields: [Field]) -> List<F64> {
   List.filled_by(2 * fields.size, i => any_entry(fields[i / 2].unit))
+}
+
+test "a scale has to be finite and not negative" {
+  bad = each(-1.0, -5e-324, F64.infinity(), -F64.infinity(), F64.nan())
+  expect steel_monitor(stress: bad) fails :bad_scale("stress")
+  expect steel_monitor(stress: each(0.0, -0.0, 5e-324, F64.max_value())) succeeds
+  expect "{SetupError.bad_scale("stress")}" == "the scale of stress must be finite and not negative"
+}
+
+// This is what a scale is for.
+test "a group that starts exact has blown up when disturbed, if its units are far smaller" {
+  (max_growth, status) = each((1e8, Status.blown_up), (1e12, Status.running))
+  var monitor = Monitor([group("strain", absolute: 1e-9), group("stress", absolute: 1.0)], Options {
+    max_growth,
+  })
+
+  _ = monitor.observe([0.0; 2], [1e-3, 0.0])
+  expect monitor.observe([1e-3, 0.0], [0.0, 2e8]).status == status
+}
+
+test "a healthy solve in mixed units converges if the group that's disturbed has a scale" {
+  expect changes(stretch_steel(steel_monitor(stress: 1e8))) == [(0, :running), (2, :converged)]
+}
+
+test "a group with no scale doesn't go by another group's scale" {
+  seen = stretch_steel(steel_monitor(strain: each(none, some(1e9))))
+  expect seen[1].status == :blown_up and seen[1].lagging == "stress"
+}
+
+test "a group with no scale still goes by the first residual of one that has a scale" {
+  var monitor = steel_monitor(stress: 1.0)
+  for residual in [[1e-3, 2e8], [1e6, 1e8]] {
+    expect monitor.observe([1.0; 2], residual).groups.all(each => each.status == :running)
+  }
+}
+
+test "a scale, even of zero, keeps another group's large residual from hiding growth" {
+  (scale, reported) = each((some(0.0), 27), (some(1.0), 37), (none, 65))
+  var monitor = steel_monitor(strain: scale)
+  seen = List.filled_by(70, k => monitor.observe([1.0; 2], [1e-3 * 2.0.powi(k), 2e8 * 0.5.powi(k)]))
+  expect changes(seen) == [(0, :running), (reported, :blown_up)]
+  expect seen[reported].lagging == "strain"
+}
+
+test "growth is measured from the largest of a group's scale, first residual and `absolute`" {
+  (absolute, misses, first) = each(
+    (1e-6, [1.0, 4096.0, 4097.0], Status.running),
+    (1e-6, [8.0, 8192.0, 8193.0], Status.running),
+    (16.0, [1.0, 16384.0, 16385.0], Status.converged),
+  )
+
+  scaled = Group { ..group("x", absolute: absolute), scale: 4.0 }
+  var monitor = Monitor([scaled], Options { max_growth: 1024.0 })
+  expect misses.map(miss => monitor.observe([1.0], [miss]).status) == [first, :running, :blown_up]
+}
+
+test "a scale changes no limit, and doesn't excuse a NaN" {
+  tolerance = Tolerance { relative: 1e-6 }
+  var monitor = Monitor([Group { name: "x", size: 1, tolerance, scale: 1e8 }])
+  seen = [0.0, 1.0, F64.nan()].map(miss => monitor.observe([1.0], [miss]))
+  expect seen.map(report => report.status) == [:converged, :running, :blown_up]
+  expect seen.all(report => report.groups[0].limit == 0.0)
+}
+
+test "a group with a scale can't have grown at its first finite iteration" {
+  var monitor = Monitor([Group { ..group("x"), scale: 1.0 }])
+  statuses = [F64.infinity(), 1e20, 1e27, 1e29].map(miss => monitor.observe([1.0], [miss]).status)
+  expect statuses == [:blown_up, :running, :running, :blown_up]
 }
 
 test "groups with and without scales blow up when the plain monitor says so" (extra: u8) {
