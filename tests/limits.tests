@@ -60,6 +60,9 @@ test "a call that's refused doesn't count toward the limit" {
 test "the limit ends a solve whose residual jitters while its answer drifts" {
   seen = follow(1001, k => (F64(k + 1), 2.0 + F64(k * k).sin()), up_to(1000))
   expect changes(seen) == [(0, :running), (1000, :out_of_iterations)]
+
+  // It can never converge, but its last half window happens to fall.
+  expect seen[1000].remaining == 1737
 }
 
 test "convergence is still reported at the limit, and after it" {

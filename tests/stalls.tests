@@ -84,6 +84,20 @@ test "an answer that only moves in its last bits has stalled" {
     == [(0, :running), (49, :stalled)]
 }
 
+test "a swing that's no larger than `noise` is a stall" {
+  (options, status) =
+    each((Options {}, Status.oscillating), (Options { noise: 1e-6 }, Status.stalled))
+  expect changes(follow(120, k => (1.0 + 1e-7 * F64(k % 2), 1e-5), options))
+    == [(0, :running), (49, status)]
+}
+
+test "a swing that no norm shows is only noticed in the worst equation's variable" {
+  (residual, status) = each(([1.0, 0.5], Status.stalled), ([0.5, 1.0], Status.oscillating))
+  var monitor = Monitor([group("x", 2)])
+  seen = List.filled_by(120, k => monitor.observe([1.0, (-1.0).powi(k)], residual))
+  expect changes(seen) == [(0, :running), (49, status)]
+}
+
 test "a swing is noticed when it's in another variable than the worst equation's" {
   var monitor = Monitor([group("x", 2)])
   seen = List.filled_by(60, k => monitor.observe([1.0, F64(k % 2)], [1.0, 0.0]))

@@ -1,7 +1,7 @@
 // When a group has converged.
 
-import convergence { Monitor, Norm, Tolerance }
-import ./helpers { flow_monitor, group, monitor_with }
+import convergence { Group, Monitor, Norm, Tolerance }
+import ./helpers { changes, flow_monitor, group, monitor_with }
 
 test "each group has to meet its own tolerance" {
   var monitor = flow_monitor()
@@ -28,6 +28,17 @@ test "the looser of the absolute and relative tolerances applies" {
   expect monitor.observe([0.0], [first]).status == :running
   expect monitor.observe([0.0], [limit + 0.001]).status == :running
   expect monitor.observe([0.0], [limit]).status == :converged
+}
+
+test "a group that starts exact has a limit of zero if its only tolerance is relative" {
+  exact = Group { name: "x", size: 1, tolerance: Tolerance { relative: 1e-6 } }
+  var alone = Monitor([exact])
+  expect [0.0, 1e-17].map(miss => alone.observe([1.0], [miss]).status) == [:converged, :blown_up]
+
+  var monitor = Monitor([exact, group("y")])
+  seen = List.filled_by(51, k => monitor.observe([1.0; 2], [1e-17 * F64(min(k, 1)), 0.5.powi(k)]))
+  expect changes(seen) == [(0, :running), (50, :stalled)]
+  expect seen[50].lagging == "x" and seen[50].groups[0].limit == 0.0
 }
 
 test "a tiny residual isn't taken for zero" {
