@@ -4,12 +4,12 @@ pub module
 
 import parallel
 import ./groups
-import ./history { next_count }
 import ./layouts { are_apart, are_placed, are_well_formed, covers, lay_out }
 import ./norms { measure_at }
 import ./options as option { Thresholds }
 import ./patterns
 import ./reports { end_at_limit, summarize }
+import ./samples { next_count }
 import ./watches { Context, Measured, Watch }
 
 pub type Group = groups.Group

@@ -1,6 +1,6 @@
 import random
 import sim
-import ./trends { LogSample }
+import ./samples { LogSample }
 
 fn is_within_a_unit(x: F64) -> Bool { (F64(rough_log(x)) * unit).is_near(x.ln(), unit) }
 

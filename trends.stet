@@ -3,17 +3,8 @@
 import ./groups { Norm }
 import ./options { Thresholds }
 import ./progress { are_finite, are_of_positives, falls, is_level }
+import ./samples { LogSample, logs_of }
 import ./tracks { Track }
-
-// A residual's logarithm in each Norm. It's infinite for a sum that's too large to represent, but
-// never in the norm that the tolerance names.
-pub data LogSample { log_norms: [F64; 3] }
-
-fn LogSample.log(self, norm: Norm) -> F64 { @log_norms[Int(norm)] }
-
-pub spec fn logs_of(samples: [LogSample], norm: Norm) -> [F64] {
-  samples.map(sample => sample.log_norms[Int(norm)])
-}
 
 pub type Trend = falling | level | erratic | rising
 

@@ -1,12 +1,13 @@
 // Judges one group at each iteration.
 
 import ./groups { Group, Tolerance }
-import ./history { History, Step, next_count }
+import ./history { History, Step }
 import ./norms { Norms, measure, measure_at }
 import ./options { Thresholds, Window }
 import ./places { Place }
 import ./progress { is_fair_verdict }
 import ./reports { GroupReport, Status }
+import ./samples { next_count }
 
 // One group, where its variables are, and what's remembered about it.
 pub type Watch {
@@ -18,7 +19,7 @@ pub type Watch {
 }
   claim @group.tolerance.is_valid() and @group.has_valid_scale()
   claim @place.size == @group.size
-  claim @history.norm == @group.tolerance.norm and @history.size == @place.vector_size
+  claim @history.norm == @group.tolerance.norm and @history.vector_size == @place.vector_size
   claim if @first_miss is some(first) { first.is_finite() }
 
 // What all the groups share at one iteration. One with no scale measures growth from `baseline`.
@@ -261,7 +262,7 @@ pub spec fn Watch.tells_of_trend(
   report: GroupReport,
   thresholds: Thresholds,
 ) -> Bool {
-  (earlier, residuals) = (before.history.residuals, @history.residuals)
+  (earlier, residuals) = (before.history.residuals(), @history.residuals())
   match report.status {
     :converged => identical(residuals, earlier)
     :blown_up => residuals.is_empty()
@@ -271,4 +272,4 @@ pub spec fn Watch.tells_of_trend(
   }
 }
 
-pub spec fn Watch.is_new(self) -> Bool { @first_miss is none and @history.residuals.is_empty() }
+pub spec fn Watch.is_new(self) -> Bool { @first_miss is none and @history.residuals().is_empty() }
