@@ -1,9 +1,6 @@
 // Remembers a group's recent iterations, and says where they're heading.
-//
-// Samples are numbered from 0, and a window has its oldest sample's number. In a healthy solve, a
-// window is seen to be falling as soon as its newer half begins. It's then *cleared*, and is never
-// studied.
 
+import ./clearing { Clearing }
 import ./fits { Fit }
 import ./followers { Followers }
 import ./groups { Norm }
@@ -11,7 +8,7 @@ import ./norms { Norms }
 import ./options { Thresholds, Window }
 import ./progress { has_dropped, is_fair_verdict }
 import ./reports { Status }
-import ./samples { Samples, is_floor, next_count }
+import ./samples { Samples, next_count }
 import ./tracks { Motion }
 import ./trends { Trend }
 
@@ -19,31 +16,22 @@ pub type History {
   pub readonly norm: Norm,  // The one that the tolerance names.
   pub readonly vector_size: ProofOnly<Size>,
   samples: Samples,
-  first_open: Size = 0,  // Every window before this one is cleared, or has ended.
+  clearing: Clearing = Clearing(),
   // The lowest miss so far, and how many samples there were once it had been reached.
   lowest_miss: F64 = F64.infinity(),
   count_at_lowest: Size = 0,
   fit: Fit,
   followers: Followers,
 }
-  claim @first_open <= @samples.count
 
 // Every residual that has been recorded, oldest first.
 pub spec fn History.residuals(self) -> [Norms] { @samples.residuals }
 
 // A history has to be given the same thresholds throughout.
 pub spec fn History.goes_by(self, thresholds: Thresholds) -> Bool {
-  @has_cleared_by(thresholds)
-    and @followers.are_ready(@samples.count, thresholds.window, @vector_size)
-}
-
-// The largest entry has dropped in every window that's cleared and hasn't ended.
-spec fn History.has_cleared_by(self, thresholds: Thresholds) -> Bool {
   @samples.window() == thresholds.window
-    and 0.0 <= thresholds.kept_low <= 1.0
-    and every start in max(@samples.count - thresholds.window, 0)..@first_open {
-      has_dropped(@residuals(), start, thresholds)
-    }
+    and @clearing.is_right_for(@residuals(), thresholds)
+    and @followers.are_ready(@samples.count, thresholds.window, @vector_size)
 }
 
 pub fn History.new(norm: Norm, vector_size: Size, window: Window) -> History {
@@ -80,10 +68,9 @@ pub inline fn History.record(edit self, step: Step, thresholds: Thresholds) {
     (@lowest_miss, @count_at_lowest) = (step.miss, @samples.count)
   }
 
-  proof drops_remain((old self).residuals(), residual, thresholds)
-  @clear_windows(residual.max, thresholds)
+  @clearing.advance(@samples, residual.max, thresholds)
   @fit.add(step.miss)
-  @followers.advance(step.answer, step.worst_at, @samples.count - 1 - @first_open)
+  @followers.advance(step.answer, step.worst_at, @clearing.open - 1)
 }
 
 // An iteration that met its tolerance. The window carries on, but the estimate starts again.
@@ -91,37 +78,6 @@ pub inline fn History.restart_estimate(edit self) {
   claim identical(self, History { ..old self, fit: @fit })
 
   @fit.clear()
-}
-
-// A window is falling if a sample in its newer half is well below all of its older half. This goes
-// by the largest entry, since a sum that overflowed later in the window would be left out.
-inline fn History.clear_windows(edit self, largest: F64, thresholds: Thresholds) {
-  proved require @has_cleared_by(thresholds)
-    and @first_open < @samples.count
-    and identical(largest, @residuals()[@samples.count - 1].max)
-  claim @has_cleared_by(thresholds)
-    and identical(self, History { ..old self, first_open: @first_open })
-  claim 0 < @samples.count - @first_open <= thresholds.window
-  claim never panics
-
-  half = thresholds.window / 2
-  var open = min(@samples.count - @first_open, thresholds.window)
-  while open > half and thresholds.is_clear_progress(@samples.floor(open - half), largest) {
-    // Each pass clears the oldest open window, by the floor at the end of its older half.
-    invariant every start in max(@samples.count - thresholds.window, 0)..@samples.count - open {
-      has_dropped(@residuals(), start, thresholds)
-    }
-
-    proof floor_shows_drop(
-      @samples.floor(open - half),
-      @residuals(),
-      @samples.count - open,
-      thresholds,
-    )
-    open -= 1
-  }
-
-  @first_open = @samples.count - open
 }
 
 // Nothing is held against a solver until it has had a whole window.
@@ -138,11 +94,7 @@ pub inline fn History.diagnose(edit self, answer_max: F64, thresholds: Threshold
   }
 
   proof drop_is_in_window(@residuals(), thresholds)
-  if @samples.count - @first_open < thresholds.window {
-    :running
-  } else {
-    @study(answer_max, thresholds)
-  }
+  if @clearing.needs_study(thresholds) { @study(answer_max, thresholds) } else { :running }
 }
 
 fn History.study(edit self, answer_max: F64, thresholds: Thresholds) -> Status {
@@ -200,28 +152,6 @@ pub inline fn History.remaining(edit self, log_limit: F64, thresholds: Threshold
 fn History.fit_in_full(edit self, log_limit: F64) -> Int? {
   @samples.update_logs()
   trends.remaining(@samples.logs().last_items(@fit.size), @norm, log_limit)
-}
-
-proof fn floor_shows_drop(floor: F64, residuals: [Norms], start: Int, thresholds: Thresholds) {
-  spec middle = start + thresholds.window / 2
-
-  require start >= 0 and middle < residuals.size and 0.0 <= thresholds.kept_low <= 1.0
-  require is_floor(floor, residuals, start, middle)
-  require 0.0 <= residuals[residuals.size - 1].max < floor * thresholds.kept_low
-
-  claim has_dropped(residuals, start, thresholds)
-
-  prove every older in start..middle {
-    floor * thresholds.kept_low <= residuals[older].max * thresholds.kept_low
-  }
-}
-
-proof fn drops_remain(residuals: [Norms], next: Norms, thresholds: Thresholds) {
-  claim every start in 0..residuals.size {
-    if has_dropped(residuals, start, thresholds) {
-      has_dropped(residuals + [next], start, thresholds)
-    }
-  }
 }
 
 proof fn drop_is_in_window(residuals: [Norms], thresholds: Thresholds) {
