@@ -9,17 +9,15 @@ import ./options { Thresholds, Window }
 import ./progress { has_dropped, is_fair_verdict }
 import ./reports { Status }
 import ./samples { Samples, next_count }
-import ./tracks { Motion }
-import ./trends { Trend }
+import ./trends
+import ./verdicts { Lowest, Movement, runs_by_residual, verdict }
 
 pub type History {
   pub readonly norm: Norm,  // The one that the tolerance names.
   pub readonly vector_size: ProofOnly<Size>,
   samples: Samples,
   clearing: Clearing = Clearing(),
-  // The lowest miss so far, and how many samples there were once it had been reached.
-  lowest_miss: F64 = F64.infinity(),
-  count_at_lowest: Size = 0,
+  lowest: Lowest = Lowest(),
   fit: Fit,
   followers: Followers,
 }
@@ -62,13 +60,9 @@ pub inline fn History.record(edit self, step: Step, thresholds: Thresholds) {
   claim @goes_by(thresholds)
     and identical(@residuals(), (old self).residuals() + [step.residual_norms])
 
-  residual = step.residual_norms
-  @samples.add(residual, step.answer_norms)
-  if thresholds.is_progress(@lowest_miss, step.miss) {
-    (@lowest_miss, @count_at_lowest) = (step.miss, @samples.count)
-  }
-
-  @clearing.advance(@samples, residual.max, thresholds)
+  @samples.add(step.residual_norms, step.answer_norms)
+  @clearing.advance(@samples, step.residual_norms.max, thresholds)
+  @lowest.update(step.miss, @samples.count, thresholds)
   @fit.add(step.miss)
   @followers.advance(step.answer, step.worst_at, @clearing.open - 1)
 }
@@ -106,34 +100,11 @@ fn History.study(edit self, answer_max: F64, thresholds: Thresholds) -> Status {
 
   @samples.update_logs()
   residual = trends.trend(@samples.logs(), @norm, thresholds)
-  if residual == :falling { return :running }
+  if runs_by_residual(residual, @lowest, @samples.count) { return :running }
 
-  // A slow solver's jitter can hide its progress for many windows, so the time that it's given to
-  // reach a new low grows with the time that it took to reach the last one.
-  if residual == :erratic and @samples.count - @count_at_lowest < @count_at_lowest / 4 {
-    return :running
-  }
-
-  oldest = thresholds.window - 1
-  whole = @samples.answer_track()
-  answer_norm = whole.motion(thresholds.noise * whole.last)
-
-  // One variable's wobble doesn't count if the whole answer has drifted by a larger fraction.
-  drift = if answer_norm == :drifting { whole.range() / whole.high } else { 0.0 }
-  variable = @followers.aged(oldest).motion(max(thresholds.noise, drift) * answer_max)
-  verdict(residual, answer_norm, variable)
-}
-
-table verdict(residual: Trend, answer_norm: Motion, variable: Motion) -> Status {
-  :falling | _         | _         => :running
-  // A Krylov method's residual and single variables jitter, while its answer heads steadily on.
-  :erratic | :drifting | _         => :running
-  _        | :swinging | _         => :oscillating
-  _        | _         | :swinging => :oscillating
-  :level   | _         | _         => :stalled
-  :erratic | :still    | :still    => :stalled  // The residual is down to its rounding errors.
-  :erratic | :still    | :drifting => :running
-  :rising  | _         | _         => :running  // It will turn, level off or blow up.
+  variable = @followers.aged(thresholds.window - 1)
+  answer = Movement { norm: @samples.answer_track(), variable, largest: answer_max }
+  verdict(residual, answer, thresholds.noise)
 }
 
 // How many more iterations would bring the residual down to its limit, if it kept its recent rate.
