@@ -1,7 +1,7 @@
 // Remembers a group's recent iterations, and says where they're heading.
 
 import ./clearing { Clearing }
-import ./fits { Fit }
+import ./estimates { Estimator, largest_estimate }
 import ./followers { Followers }
 import ./groups { Norm }
 import ./norms { Norms }
@@ -18,7 +18,7 @@ pub type History {
   samples: Samples,
   clearing: Clearing = Clearing(),
   lowest: Lowest = Lowest(),
-  fit: Fit,
+  estimator: Estimator,
   followers: Followers,
 }
 
@@ -37,7 +37,7 @@ pub fn History.new(norm: Norm, vector_size: Size, window: Window) -> History {
     norm,
     vector_size: proof_only(vector_size),
     samples: Samples(window),
-    fit: Fit(window / 2),
+    estimator: Estimator(window),
     followers: Followers(window),
   }
 }
@@ -63,15 +63,15 @@ pub inline fn History.record(edit self, step: Step, thresholds: Thresholds) {
   @samples.add(step.residual_norms, step.answer_norms)
   @clearing.advance(@samples, step.residual_norms.max, thresholds)
   @lowest.update(step.miss, @samples.count, thresholds)
-  @fit.add(step.miss)
+  @estimator.add(step.miss)
   @followers.advance(step.answer, step.worst_at, @clearing.open - 1)
 }
 
 // An iteration that met its tolerance. The window carries on, but the estimate starts again.
 pub inline fn History.restart_estimate(edit self) {
-  claim identical(self, History { ..old self, fit: @fit })
+  claim identical(self, History { ..old self, estimator: @estimator })
 
-  @fit.clear()
+  @estimator.restart()
 }
 
 // Nothing is held against a solver until it has had a whole window.
@@ -107,22 +107,13 @@ fn History.study(edit self, answer_max: F64, thresholds: Thresholds) -> Status {
   verdict(residual, answer, thresholds.noise)
 }
 
-// How many more iterations would bring the residual down to its limit, if it kept its recent rate.
+// About how many more iterations the group needs.
 pub inline fn History.remaining(edit self, log_limit: F64, thresholds: Thresholds) -> Int? {
   proved require @goes_by(thresholds)
   claim @goes_by(thresholds) and identical(@residuals(), (old self).residuals())
-  claim 1 <= (result else 1) <= 1 << 53
+  claim 1 <= (result else 1) <= largest_estimate
 
-  match @fit.estimate(log_limit) {
-    :iterations(count) => count
-    :no_estimate => none
-    :too_close_to_call => @fit_in_full(log_limit)
-  }
-}
-
-fn History.fit_in_full(edit self, log_limit: F64) -> Int? {
-  @samples.update_logs()
-  trends.remaining(@samples.logs().last_items(@fit.size), @norm, log_limit)
+  @estimator.remaining(edit @samples, @norm, log_limit)
 }
 
 proof fn drop_is_in_window(residuals: [Norms], thresholds: Thresholds) {

@@ -1,4 +1,4 @@
-// Studies a whole window of residuals, for when no shortcut can tell where they're heading.
+// Studies a whole window of residuals, for when no shortcut can tell whether they're falling.
 
 import ./groups { Norm }
 import ./options { Thresholds }
@@ -75,45 +75,6 @@ inline fn track_of(samples: [LogSample], norm: Norm) -> Track {
   }
 
   track
-}
-
-// A logarithm that falls by less in each iteration is level, but for its rounding errors. At this
-// rate, a fall across every float takes 1.5e15 iterations, which is within `largest_estimate`.
-pub const least_rate = 1e-12
-const largest_estimate = 1 << 53
-
-// How many more iterations would bring the residual down to its limit, if it kept its recent rate.
-// The samples are of consecutive iterations. There's no estimate if the residual isn't falling, or
-// would never get there.
-pub fn remaining(recent: [LogSample], norm: Norm, log_limit: F64) -> Int? {
-  claim 1 <= (result else 1) <= largest_estimate
-
-  if recent.size < 2 { return none }
-  slope = fitted_slope(recent, norm)
-  if not slope < -least_rate { return none }
-
-  iterations = (log_limit - recent[recent.size - 1].log(norm)) / slope
-
-  // Two close numbers can have the same logarithm, but a miss always needs another iteration.
-  max(try iterations.ceil().to_int(high: largest_estimate), 1)
-}
-
-// The least-squares slope, which a zigzag disturbs less than it does the slope between two samples.
-fn fitted_slope(samples: [LogSample], norm: Norm) -> F64 {
-  require samples.size >= 2
-
-  // Measuring from the first sample makes the slope of a constant residual exactly zero.
-  origin = samples[0]
-  middle = F64(samples.size - 1) / 2.0
-
-  var covariance = 0.0, variance = 0.0
-  for at, sample in samples {
-    time = F64(at) - middle
-    covariance += time * (sample.log(norm) - origin.log(norm))
-    variance += time * time
-  }
-
-  covariance / variance
 }
 
 proof fn extremes_show_fall(logs: [F64], older: Track, newer: Track, step: F64) {

@@ -1,9 +1,9 @@
-// Estimates the iterations that remain in constant time, from running sums of rough logarithms.
-// It only answers when its error is too small to change the answer of a full least-squares fit, or
-// in a wide window, to move one that's above 100,000 by more than one part in 100,000.
+// The shortcut for estimates.stet, which works from running sums of rough logarithms. It only
+// answers when its error is too small to change the full fit's answer, or in a wide window, to move
+// it by more than the leeway.
 
+import ./estimates { exact_size, largest_estimate, least_rate, leeway }
 import ./rings { Ring }
-import ./trends { least_rate }
 
 // A logarithm in units of 2^-40. Whole numbers can be taken out of a sum without leaving an error.
 type RoughLog = Int where -largest_log <= it <= largest_log
@@ -20,19 +20,12 @@ const log_error = 4.0
 // A residual can fall by a factor of e^16 before the error has to be worked out again.
 const spare_reach = 16 << 40
 
-// Up to this size, the full fit is quick enough for every estimate to be exact. A larger fit's may
-// be off by this fraction, rounded down to whole iterations, which leaves those up to 100,000
-// exact.
-const exact_size = 64
-const leeway = 9e-6
+// The sums of this many logarithms fit in an i128. A fit whose span is wider stops answering once
+// it has that many, since it then has to drop some that count.
+const most_samples = (1 << 36) + 1
 
-// With no more than this, the sums fit in an i128.
-const most_samples = 1 << 36
-
-// A line through the residuals of the last `size` iterations, which is at most `span`.
-pub type Fit {
-  span: Size,
-  pub readonly size: Size = 0,
+// A line through the latest residuals, since it was cleared and up to the size of its span.
+pub type RunningFit {
   logs: Ring<RoughLog>,
   total: i128 = 0,
   moment: i128 = 0,  // Each logarithm is weighted by twice its distance from the middle.
@@ -44,24 +37,22 @@ pub type Fit {
   spread: F64 = 0.0,
   moment_error: F64 = 0.0,
 }
-  claim @size <= @span and @logs.capacity == min(@span, most_samples)
-  claim @logs.size() == min(@size, most_samples)
+  claim @logs.capacity <= most_samples
   // However long a solve runs, the sums are exactly those of the logarithms in the span.
   claim @total == @logs.in_order().sum() and @moment == moment_of(@logs.in_order())
 
-pub fn Fit.new(span: Size) -> Fit {
+pub fn RunningFit.new(span: Size) -> RunningFit {
   proved require span > 0
 
-  Fit { span, logs: Ring.new(min(span, most_samples)) }
+  RunningFit { logs: Ring.new(min(span, most_samples)) }
 }
 
-pub inline fn Fit.clear(edit self) {
-  if @size == 0 { return }
+pub inline fn RunningFit.clear(edit self) {
   @logs.clear()
-  (@size, @total, @moment) = (0, 0, 0)
+  (@total, @moment) = (0, 0)
 }
 
-pub inline fn Fit.add(edit self, miss: F64) {
+pub inline fn RunningFit.add(edit self, miss: F64) {
   claim never panics
 
   count = @logs.size()
@@ -88,14 +79,13 @@ pub inline fn Fit.add(edit self, miss: F64) {
 
   @logs.push(log)
   @latest = log
-  if @size == @span and (log - @first).abs() <= @reach { return }
+  if count == @logs.capacity and (log - @first).abs() <= @reach { return }
 
-  if @size == 0 { (@first, @reach) = (log, 0) }
-  @size = min(@size + 1, @span)
+  if count == 0 { (@first, @reach) = (log, 0) }
   @reach = max(@reach, (log - @first).abs() + spare_reach)
 
   // The full fit rounds its sums at each sample, so its error grows with their number and range.
-  size = F64(@size)
+  size = F64(@logs.size())
   @spread = size * (size * size - 1.0) * (1.0 / 6.0)
   @moment_error = size * size * (log_error / 2.0 + size * F64(@reach) * F64.epsilon())
 }
@@ -103,11 +93,11 @@ pub inline fn Fit.add(edit self, miss: F64) {
 pub type Estimate = iterations(Int) | no_estimate | too_close_to_call
 
 // How long the line takes to fall from the latest residual to the limit.
-pub inline fn Fit.estimate(self, log_limit: F64) -> Estimate {
-  claim if result is :iterations(needed) { 1 <= needed <= 1 << 53 }
+pub inline fn RunningFit.estimate(self, log_limit: F64) -> Estimate {
+  claim if result is :iterations(needed) { 1 <= needed <= largest_estimate }
 
-  if @size < 2 { return :no_estimate }
-  if @size > most_samples { return :too_close_to_call }
+  if @logs.size() < 2 { return :no_estimate }
+  if @logs.size() >= most_samples { return :too_close_to_call }
 
   fall = -to_float(@moment)
   (slowest, fastest) = (fall - @moment_error, fall + @moment_error)
@@ -119,9 +109,9 @@ pub inline fn Fit.estimate(self, log_limit: F64) -> Estimate {
   // The full fit's answer is at least `fewest`, and it's sure enough if it can't be above `most`.
   distance = F64(@latest) - log_limit * (1.0 / unit)
   fewest = ((distance - log_error) * @spread / fastest).ceil()
-  most = if @size > exact_size { fewest + (fewest * leeway).floor() } else { fewest }
+  most = if @logs.size() > exact_size { fewest + (fewest * leeway).floor() } else { fewest }
   is_sure = (distance + log_error) * @spread < most * slowest
-  if is_sure and fewest.to_int(1, 1 << 53) is some(whole) { return :iterations(whole) }
+  if is_sure and fewest.to_int(1, largest_estimate) is some(whole) { return :iterations(whole) }
   if log_limit == -F64.infinity() { :no_estimate } else { :too_close_to_call }
 }
 

@@ -1,5 +1,6 @@
 import random
 import sim
+import ./estimates { fit_in_full }
 import ./samples { LogSample }
 
 fn is_within_a_unit(x: F64) -> Bool { (F64(rough_log(x)) * unit).is_near(x.ln(), unit) }
@@ -18,7 +19,7 @@ test "that holds farthest from each anchor, at every scale" {
 }
 
 fn estimate_after(misses: [F64], limit: F64) -> Estimate {
-  var fit = Fit(3)
+  var fit = RunningFit(3)
   for miss in misses { fit.add(miss) }
   fit.estimate(limit.ln())
 }
@@ -32,7 +33,11 @@ test estimate_after {
 }
 
 // The running sums, beside the samples that a full fit needs.
-type BothFits { fit: Fit, samples: List<LogSample> = [] }
+type BothFits { span: Size, fit: RunningFit, samples: List<LogSample> = [] }
+
+fn BothFits.new(span: Size) -> BothFits { BothFits { span, fit: RunningFit(span) } }
+
+fn BothFits.fitted(self) -> [LogSample] { @samples.last_items(@span) }
 
 fn BothFits.add(edit self, miss: F64) {
   @fit.add(miss)
@@ -44,12 +49,13 @@ fn BothFits.clear(edit self) {
   @samples.clear()
 }
 
-// Returns whether the running sums gave an answer.
+// Returns whether the running sums gave an answer. It only has leeway in a fit of half a window of
+// 130, or more.
 fn BothFits.compare(self, log_limit: F64) -> Bool {
   estimate = @fit.estimate(log_limit)
   if estimate == :too_close_to_call { return false }
   match (estimate, @in_full(log_limit)) {
-    (:iterations(found), some(count)) if count > 100_000 and @fit.size > 64 =>
+    (:iterations(found), some(count)) if count > 100_000 and @fitted().size >= 130 / 2 =>
       expect (found - count).abs() <= count / 100_000
     (_, some(count)) => expect estimate == :iterations(count)
     (_, none) => expect estimate == :no_estimate
@@ -58,9 +64,7 @@ fn BothFits.compare(self, log_limit: F64) -> Bool {
   true
 }
 
-fn BothFits.in_full(self, log_limit: F64) -> Int? {
-  trends.remaining(@samples.last_items(@fit.span), :l2, log_limit)
-}
+fn BothFits.in_full(self, log_limit: F64) -> Int? { fit_in_full(@fitted(), :l2, log_limit) }
 
 // An error only shows where the estimate is about to change, so this closes in on such a limit.
 fn BothFits.compare_near_step(self, count: Int) {
@@ -85,7 +89,7 @@ test "at any span, the running sums agree with the full fit right up to each ste
   rate = sim.one_of([0.0, 1e-12, 1e-11, 1e-8, 1e-5, 0.01, 0.3, -0.01])
   jitter = sim.one_of([0.0, 1e-9, 0.5, 1500.0])
   top = sim.one_of([709.0, 0.0, -700.0])
-  var both = BothFits { fit: Fit(span) }
+  var both = BothFits(span)
   for k in 0..3 * span {
     if rng.below(4 * span) == 0 { both.clear() }
     miss = (top - rate * F64(k) + jitter * (rng.float() - 0.5)).exp()
@@ -98,7 +102,7 @@ test "at any span, the running sums agree with the full fit right up to each ste
 
 test "the running sums answer for a fall across every float" {
   span = each(1024, 100_000)
-  var both = BothFits { fit: Fit(span) }
+  var both = BothFits(span)
   for k in 0..2 * span {
     both.add(if k < 3 * span / 2 { F64.max_value() } else { 1e-323 })
   }
