@@ -25,38 +25,75 @@ const spare_reach = 16 << 40
 const most_samples = (1 << 36) + 1
 
 // A line through the latest residuals, since it was cleared and up to the size of its span.
-pub type RunningFit {
+pub type RunningFit { sums: Sums, precision: Precision = Precision {}, latest: RoughLog = 0 }
+
+pub fn RunningFit.new(span: Size) -> RunningFit {
+  proved require span > 0
+
+  RunningFit { sums: Sums { logs: Ring.new(min(span, most_samples)) } }
+}
+
+pub inline fn RunningFit.clear(edit self) { @sums.clear() }
+
+pub inline fn RunningFit.add(edit self, miss: F64) {
+  claim never panics
+
+  log = rough_log(miss)
+  is_growing = not @sums.is_full()
+  @sums.add(log)
+  @latest = log
+  if is_growing or not @precision.covers(log) { @precision.update(log, @sums.size()) }
+}
+
+pub type Estimate = iterations(Int) | no_estimate | too_close_to_call
+
+// How long the line takes to fall from the latest residual to the limit.
+pub inline fn RunningFit.estimate(self, log_limit: F64) -> Estimate {
+  claim if result is :iterations(needed) { 1 <= needed <= largest_estimate }
+
+  size = @sums.size()
+  if size < 2 { return :no_estimate }
+  if size >= most_samples { return :too_close_to_call }
+
+  Precision { spread, moment_error, .. } = @precision
+  fall = -to_float(@sums.moment)
+  (slowest, fastest) = (fall - moment_error, fall + moment_error)
+  level = spread * (least_rate / unit)
+  if slowest <= level {
+    return if fastest < level { :no_estimate } else { :too_close_to_call }
+  }
+
+  // The full fit's answer is at least `fewest`, and it's sure enough if it can't be above `most`.
+  distance = F64(@latest) - log_limit * (1.0 / unit)
+  fewest = ((distance - log_error) * spread / fastest).ceil()
+  most = if size > exact_size { fewest + (fewest * leeway).floor() } else { fewest }
+  is_sure = (distance + log_error) * spread < most * slowest
+  if is_sure and fewest.to_int(1, largest_estimate) is some(whole) { return :iterations(whole) }
+  if log_limit == -F64.infinity() { :no_estimate } else { :too_close_to_call }
+}
+
+type Sums {
   logs: Ring<RoughLog>,
   total: i128 = 0,
   moment: i128 = 0,  // Each logarithm is weighted by twice its distance from the middle.
-  latest: RoughLog = 0,
-  // Every logarithm since the fit was cleared is within `reach` of the first.
-  first: RoughLog = 0,
-  reach: Int = 0,
-  // These follow from `size` and `reach`. The line rises by `moment / spread` in each iteration.
-  spread: F64 = 0.0,
-  moment_error: F64 = 0.0,
 }
   claim @logs.capacity <= most_samples
   // However long a solve runs, the sums are exactly those of the logarithms in the span.
   claim @total == @logs.in_order().sum() and @moment == moment_of(@logs.in_order())
 
-pub fn RunningFit.new(span: Size) -> RunningFit {
-  proved require span > 0
+fn Sums.size(self) -> Size { @logs.size() }
 
-  RunningFit { logs: Ring.new(min(span, most_samples)) }
-}
+fn Sums.is_full(self) -> Bool { @logs.size() == @logs.capacity }
 
-pub inline fn RunningFit.clear(edit self) {
+inline fn Sums.clear(edit self) {
   @logs.clear()
   (@total, @moment) = (0, 0)
 }
 
-pub inline fn RunningFit.add(edit self, miss: F64) {
+inline fn Sums.add(edit self, log: RoughLog) {
   claim never panics
 
   count = @logs.size()
-  log = rough_log(miss)
   spec all = @logs.in_order() + [log]
   proof moment_gains(@logs.in_order(), log)
   proof moment_loses(all)
@@ -78,41 +115,30 @@ pub inline fn RunningFit.add(edit self, miss: F64) {
   }
 
   @logs.push(log)
-  @latest = log
-  if count == @logs.capacity and (log - @first).abs() <= @reach { return }
+}
 
-  if count == 0 { (@first, @reach) = (log, 0) }
+// How closely the sums give the line's slope. That depends on the number of logarithms and on their
+// range, so it seldom has to be worked out again once the span is full.
+type Precision {
+  // Every logarithm since the fit was cleared is within `reach` of the first.
+  first: RoughLog = 0,
+  reach: Int = 0,
+  // The line rises by `moment / spread` in each iteration, give or take `moment_error / spread`.
+  spread: F64 = 0.0,
+  moment_error: F64 = 0.0,
+}
+
+inline fn Precision.covers(self, log: RoughLog) -> Bool { (log - @first).abs() <= @reach }
+
+// `log` is the latest of `count` logarithms.
+inline fn Precision.update(edit self, log: RoughLog, count: Size) {
+  if count == 1 { (@first, @reach) = (log, 0) }
   @reach = max(@reach, (log - @first).abs() + spare_reach)
 
   // The full fit rounds its sums at each sample, so its error grows with their number and range.
-  size = F64(@logs.size())
+  size = F64(count)
   @spread = size * (size * size - 1.0) * (1.0 / 6.0)
   @moment_error = size * size * (log_error / 2.0 + size * F64(@reach) * F64.epsilon())
-}
-
-pub type Estimate = iterations(Int) | no_estimate | too_close_to_call
-
-// How long the line takes to fall from the latest residual to the limit.
-pub inline fn RunningFit.estimate(self, log_limit: F64) -> Estimate {
-  claim if result is :iterations(needed) { 1 <= needed <= largest_estimate }
-
-  if @logs.size() < 2 { return :no_estimate }
-  if @logs.size() >= most_samples { return :too_close_to_call }
-
-  fall = -to_float(@moment)
-  (slowest, fastest) = (fall - @moment_error, fall + @moment_error)
-  level = @spread * (least_rate / unit)
-  if slowest <= level {
-    return if fastest < level { :no_estimate } else { :too_close_to_call }
-  }
-
-  // The full fit's answer is at least `fewest`, and it's sure enough if it can't be above `most`.
-  distance = F64(@latest) - log_limit * (1.0 / unit)
-  fewest = ((distance - log_error) * @spread / fastest).ceil()
-  most = if @logs.size() > exact_size { fewest + (fewest * leeway).floor() } else { fewest }
-  is_sure = (distance + log_error) * @spread < most * slowest
-  if is_sure and fewest.to_int(1, largest_estimate) is some(whole) { return :iterations(whole) }
-  if log_limit == -F64.infinity() { :no_estimate } else { :too_close_to_call }
 }
 
 // Converting an i128 is slow, and a narrow window's sums are small enough to do without.
