@@ -9,12 +9,7 @@ import ./tracks { Track }
 // One variable's latest values, and the age of its newest follower.
 type Trail { position: Size, values: Ring<F64>, age: Size = 0 }
 
-pub type Trails {
-  window: Window,
-  most: Size,
-  all: List<Trail> = [],
-  pub readonly covered: Size = 0,  // This many of the newest followers all have trails.
-}
+pub type Trails { window: Window, most: Size, all: List<Trail> = [] }
 
 // Each trail takes memory for a whole window, and some time at every iteration. So there's a limit
 // on both counts, and a narrow window has none.
@@ -31,26 +26,37 @@ pub spec fn Trails.are_within(self, size: Int) -> Bool {
   every trail in @all { trail.position < size }
 }
 
-// Extends the trails of the newest `wanted` followers, and gives one to a new follower of
-// `position` if there's room.
-pub fn Trails.advance(edit self, answer: [F64], position: Size, wanted: Size) {
-  proved require position < answer.size and wanted < 1 << 56 and @are_within(answer.size)
+// Extends the trails of the newest `wanted` followers, and drops the others. A trail lasts as long
+// as its newest follower is wanted, and so outlasts the older ones.
+pub inline fn Trails.extend(edit self, answer: [F64], wanted: Size) {
+  proved require wanted < 1 << 56 and @are_within(answer.size)
   claim never panics
   claim @are_within(answer.size)
 
   @all.retain(trail => trail.age < wanted)
-  for edit trail in @all { trail.age += 1 }
+  for edit trail in @all {
+    trail.age += 1
+    trail.values.push(answer[trail.position])
+  }
+}
 
-  @covered = min(@covered, wanted) + 1
+// Gives a trail to a new follower of `position`, once the others have been extended by this answer.
+// Returns false if they're all taken by other variables.
+pub inline fn Trails.admit(edit self, answer: [F64], position: Size) -> Bool {
+  proved require position < answer.size and @are_within(answer.size)
+  claim never panics
+  claim @are_within(answer.size)
+
   if edit @all.first_where(trail => trail.position == position) is some(shared) {
     shared.age = 0
-  } else if @all.size < @most {
-    @all.push(Trail { position, values: Ring.new(@window) })
-  } else {
-    @covered = 0
+    return true
   }
 
-  for edit trail in @all { trail.values.push(answer[trail.position]) }
+  if @all.size >= @most { return false }
+  var values = Ring<F64>.new(@window)
+  values.push(answer[position])
+  @all.push(Trail { position, values })
+  true
 }
 
 // The track of a variable from `age` samples ago, if its trail goes back that far.
