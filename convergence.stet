@@ -222,7 +222,7 @@ pub simd fn Monitor.observe(edit self, answer: [F64], residual: [F64]) -> Report
   context = @context()
 
   // A small solve measures each group as it goes, which saves making a list.
-  is_large = @size >= parallel_size
+  is_large = @size >= parallel_solve_size
   ahead: List<Measured> = if is_large {
     measure_in_parallel(@watches, answer, residual)
   } else {
@@ -257,7 +257,7 @@ fn Monitor.context(self) -> Context {
 }
 
 // With fewer variables, waking the threads costs about as much as they save.
-const parallel_size = 1 << 17
+const parallel_solve_size = 1 << 17
 
 fn measure_in_parallel(all: [Watch], answer: [F64], residual: [F64]) -> List<Measured> {
   proved require residual.size == answer.size

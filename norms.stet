@@ -57,8 +57,6 @@ pub fn measure(xs: [F64]) -> Norms {
 
   if xs.is_empty() { return Norms { l1: 0.0, l2: 0.0, max: 0.0, worst: none } }
   totals = sweep(xs)
-  worst = Entry { position: totals.largest_at, value: xs[totals.largest_at] }
-  largest = worst.value.abs()
   proof {
     if not xs.any(x => x.is_nan()) {
       roots_are_in_range(peak(xs), totals.squares, unscaled)
@@ -67,15 +65,30 @@ pub fn measure(xs: [F64]) -> Norms {
     }
   }
 
-  if totals.magnitudes.is_nan() or not tiny <= largest <= huge {
-    return measure_extreme(xs, totals)
-  }
-
-  Norms { l1: totals.magnitudes, l2: totals.squares.sqrt(), max: largest, worst }
+  in_one_pass(totals, xs[totals.largest_at]) else measure_extreme(xs, totals)
 }
 
-// A smaller copy stays in the cache, and isn't worth waking the threads for.
-const most_copied = 1 << 17
+// The norms, unless the entries need a second look. `value` is the entry at `totals.largest_at`.
+inline fn in_one_pass(totals: Totals, value: F64) -> Norms? {
+  if totals.magnitudes.is_nan() { return none }
+
+  worst = Entry { position: totals.largest_at, value }
+  largest = value.abs()
+  if tiny <= largest <= huge {
+    return Norms { l1: totals.magnitudes, l2: totals.squares.sqrt(), max: largest, worst }
+  }
+
+  if largest == 0.0 { all_of_one_size(worst) } else { none }
+}
+
+// For a worst entry that's zero, infinite or NaN.
+inline fn all_of_one_size(worst: Entry) -> Norms {
+  size = worst.value.abs()
+  Norms { l1: size, l2: size, max: size, worst }
+}
+
+// A copy of fewer entries stays in the cache, and isn't worth waking the threads for.
+const fewest_uncopied = 1 << 17
 
 // Measures the entries at a place, to the last bit as if they'd been copied together.
 internal inline fn measure_at(vector: [F64], place: Place) -> Norms {
@@ -91,19 +104,10 @@ fn measure_scattered(vector: [F64], place: Place) -> Norms {
   proved require vector.size == place.vector_size
   claim identical(result, measure(place.entries_of(vector)))
 
-  if place.size >= most_copied {
+  if place.size >= fewest_uncopied {
     totals = sweep_scattered(vector, place)
-    worst = Entry { position: totals.largest_at, value: vector[place.position(totals.largest_at)] }
-    largest = worst.value.abs()
-    if not totals.magnitudes.is_nan() {
-      if largest == 0.0 {
-        return Norms { l1: largest, l2: largest, max: largest, worst }
-      }
-
-      if tiny <= largest <= huge {
-        return Norms { l1: totals.magnitudes, l2: totals.squares.sqrt(), max: largest, worst }
-      }
-    }
+    value = vector[place.position(totals.largest_at)]
+    if in_one_pass(totals, value) is some(norms) { return norms }
   }
 
   var entries = List.filled(place.size, 0.0)
@@ -111,14 +115,14 @@ fn measure_scattered(vector: [F64], place: Place) -> Norms {
   measure(entries)
 }
 
+// The second look, for a vector that has a NaN, or whose largest entry is huge or tiny but not
+// zero.
 fn measure_extreme(xs: [F64], totals: Totals) -> Norms {
   // Magnitudes can't cancel, so their sum is only NaN if one of them is.
   position = if totals.magnitudes.is_nan() { first_nan(xs) } else { totals.largest_at }
   worst = Entry { position, value: xs[position] }
   largest = worst.value.abs()
-  if largest == 0.0 or not largest.is_finite() {
-    return Norms { l1: largest, l2: largest, max: largest, worst }
-  }
+  if not largest.is_finite() { return all_of_one_size(worst) }
 
   scale = if largest > huge { scale_down } else { scale_up }
   l2 = scaled_squares(xs, scale).sqrt() / scale

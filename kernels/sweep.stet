@@ -78,7 +78,7 @@ pub inline fn sweep(xs: [F64]) -> Totals {
     total_short(xs, unscaled)
   } else if xs.size <= few_rows_size {
     sweep_few_rows(xs)
-  } else if xs.size < parallel_size {
+  } else if xs.size < parallel_sweep_size {
     sweep_blocks(xs)
   } else {
     sweep_in_parallel(xs)
@@ -179,7 +179,7 @@ simd fn sweep_blocks(xs: [F64]) -> Totals {
 }
 
 // Below this size, threads gain less here than by measuring different vectors at once.
-const parallel_size = 512 * block_size
+const parallel_sweep_size = 512 * block_size
 const batch_size = 1024 * block_size
 
 // Threads total the blocks, which are then added in order, so the number of cores changes nothing.
