@@ -4,7 +4,7 @@ pub module
 
 import math
 import ./kernels/ceilings
-import ./kernels/sweep { Totals, scaled_squares, sweep, sweep_scattered, unscaled, peak }
+import ./kernels/sweep { Totals, scaled_squares, sweep, sweep_in_parallel, unscaled, peak }
 import ./places { Place }
 
 // An entry of a vector, with its sign.
@@ -105,7 +105,7 @@ fn measure_scattered(vector: [F64], place: Place) -> Norms {
   claim identical(result, measure(place.entries_of(vector)))
 
   if place.size >= fewest_uncopied {
-    totals = sweep_scattered(vector, place)
+    totals = sweep_in_parallel(vector, place)
     value = vector[place.position(totals.largest_at)]
     if in_one_pass(totals, value) is some(norms) { return norms }
   }

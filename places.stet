@@ -42,6 +42,12 @@ pub fn Place.run(start: Size, size: Size, vector_size: Size) -> Place {
   Place { size, vector_size, shape: :run(start) }
 }
 
+pub inline fn Place.whole(vector: [F64]) -> Place {
+  claim result.vector_size == vector.size and identical(result.entries_of(vector), vector)
+
+  Place.run(0, vector.size, vector.size)
+}
+
 // This and `of_list` turn neighbors into a run, which is measured where it stands.
 pub fn Place.of_pattern(pattern: Pattern, size: Size, vector_size: Size) -> Place {
   proved require pattern.is_well_formed(size, vector_size)
@@ -105,6 +111,26 @@ fn gather_listed(vector: [F64], positions: [Int], edit out: [F64]) {
   require positions.size == out.size
 
   for at in 0..out.size { out[at] = vector[positions[at]] }
+}
+
+// The number of the first of the group's entries with this magnitude, from number `start` on.
+pub inline fn Place.find_magnitude(self, vector: [F64], start: Size, magnitude: F64) -> Size? {
+  proved require vector.size == @vector_size and start <= @size
+
+  spec xs = @entries_of(vector)
+  claim if result is some(at) { start <= at < @size and xs[at].abs() == magnitude }
+  claim every at in start..(result else @size) { xs[at].abs() != magnitude }
+
+  // A search of neighbors can use vectors.
+  if @shape is :run(first) {
+    return start + try vector[first + start..first + @size].find_where(x => x.abs() == magnitude)
+  }
+
+  for at in start..@size {
+    if vector[@position(at)].abs() == magnitude { return at }
+  }
+
+  none
 }
 
 proof fn gaps_add_up(positions: [Int], vector_size: Int, from: Int, to: Int) {

@@ -1,6 +1,6 @@
 import random
 import sim
-import ./kernels/sweep { sweep, sweep_scattered }
+import ./kernels/sweep { sweep, sweep_in_parallel }
 import ./norms { measure, measure_at }
 
 const numbers = List.filled_by(40, i => F64(i + 1).sin())
@@ -43,5 +43,5 @@ test "entries that are gathered a block at a time have the totals of a whole cop
     Place.of_list(positions, vector.size)
   }
 
-  expect sweep_scattered(vector, place) == sweep(positions.map(position => vector[position]))
+  expect sweep_in_parallel(vector, place) == sweep(positions.map(position => vector[position]))
 }

@@ -81,7 +81,7 @@ pub inline fn sweep(xs: [F64]) -> Totals {
   } else if xs.size < parallel_sweep_size {
     sweep_blocks(xs)
   } else {
-    sweep_in_parallel(xs)
+    sweep_long(xs)
   }
 }
 
@@ -175,30 +175,61 @@ simd fn sweep_blocks(xs: [F64]) -> Totals {
     running.add_block(total_block(xs, unscaled, start), proof_only(xs), unscaled, start)
   }
 
-  running.finish_blocks(xs)
+  running.finish_blocks(xs, Place.whole(xs))
 }
 
 // Below this size, threads gain less here than by measuring different vectors at once.
 const parallel_sweep_size = 512 * block_size
 const batch_size = 1024 * block_size
 
+// It's separate so that `sweep`, which is inlined, stays small.
+fn sweep_long(xs: [F64]) -> Totals {
+  proved require xs.size >= lanes
+  claim result.finds_worst(xs) and result.has_sums_of(xs, unscaled)
+  claim result.is_added_in_blocks(xs)
+
+  sweep_in_parallel(xs, Place.whole(xs))
+}
+
 // Threads total the blocks, which are then added in order, so the number of cores changes nothing.
 // Going a batch at a time keeps the totals' memory small.
-fn sweep_in_parallel(xs: [F64]) -> Totals {
-  require xs.size >= lanes
+pub fn sweep_in_parallel(vector: [F64], place: Place) -> Totals {
+  proved require vector.size == place.vector_size and place.size >= lanes
+
+  spec xs = place.entries_of(vector)
   claim result.finds_worst(xs) and result.has_sums_of(xs, unscaled)
   claim result.is_added_in_blocks(xs)
 
   var running = RunningTotals {}
-  for start in 0..xs.size by batch_size {
+  for start in 0..place.size by batch_size {
     invariant running.has_swept(xs, unscaled, start) and running.adds_until(xs, unscaled, start)
 
-    count = min(batch_size, xs.size - start).ceil_div(block_size)
-    blocks = parallel.filled_by(count, i => block_at(xs, start + i * block_size))
-    running.add_blocks(blocks, proof_only(xs), start)
+    running.add_blocks(total_batch(vector, place, start), proof_only(xs), start)
   }
 
-  running.finish_blocks(xs)
+  running.finish_blocks(vector, place)
+}
+
+// Neighbors are totaled where they stand, and other entries are gathered first.
+inline fn total_batch(vector: [F64], place: Place, start: Size) -> List<LaneTotals> {
+  proved require vector.size == place.vector_size and place.size >= lanes
+  proved require start % block_size == 0 and start < place.size
+
+  spec xs = place.entries_of(vector)
+  claim result.size == min(batch_size, place.size - start).ceil_div(block_size)
+  claim every i, block in result {
+    block.is_block_of(xs, unscaled, start + i * block_size)
+      and block.adds_block(xs, unscaled, start + i * block_size)
+  }
+
+  count = min(batch_size, place.size - start).ceil_div(block_size)
+  if place.run_start() is some(first) {
+    run = vector[first..first + place.size]
+    prove identical(run, xs)
+    parallel.filled_by(count, i => block_at(run, start + i * block_size))
+  } else {
+    parallel.filled_by(count, i => gathered_block(vector, place, start + i * block_size))
+  }
 }
 
 simd fn block_at(xs: [F64], start: Size) -> LaneTotals {
@@ -210,35 +241,7 @@ simd fn block_at(xs: [F64], start: Size) -> LaneTotals {
   total_block(xs, unscaled, start)
 }
 
-// Like `sweep_in_parallel`, for entries that aren't neighbors. Each thread gathers one block at a
-// time, so the copy never leaves its cache.
-pub fn sweep_scattered(vector: [F64], place: Place) -> Totals {
-  proved require vector.size == place.vector_size and place.size >= lanes
-
-  spec xs = place.entries_of(vector)
-  claim result.finds_worst(xs) and result.has_sums_of(xs, unscaled)
-  claim result.is_added_in_blocks(xs)
-
-  var running = RunningTotals {}
-  for start in 0..place.size by batch_size {
-    count = min(batch_size, place.size - start).ceil_div(block_size)
-    blocks = parallel.filled_by(count, i => gathered_block(vector, place, start + i * block_size))
-    running.add_blocks(blocks, proof_only(xs), start)
-  }
-
-  earliest = running.earliest_largest()
-  largest = running.totals.largest[earliest % lanes]
-  proof lanes_are_joined(running, xs, unscaled)
-  proof lanes_are_added(running.totals, xs, lanes)
-  for at in earliest..place.size {
-    invariant every i in earliest..at { xs[i].abs() != largest }
-
-    if vector[place.position(at)].abs() == largest { return running.totals.joined(at) }
-  }
-
-  running.totals.joined(earliest)  // Every entry is NaN.
-}
-
+// Each thread gathers one block at a time, so the copy never leaves its cache.
 fn gathered_block(vector: [F64], place: Place, start: Size) -> LaneTotals {
   proved require vector.size == place.vector_size and place.size >= lanes
   proved require start % lanes == 0 and start < place.size
@@ -461,7 +464,10 @@ inline fn RunningTotals.earliest_largest(self) -> Int {
   first
 }
 
-inline fn RunningTotals.finish_blocks(self, xs: [F64]) -> Totals {
+inline fn RunningTotals.finish_blocks(self, vector: [F64], place: Place) -> Totals {
+  proved require vector.size == place.vector_size
+
+  spec xs = place.entries_of(vector)
   proved require @has_swept(xs, unscaled, xs.size) and @adds_until(xs, unscaled, xs.size)
   claim result.finds_worst(xs) and result.has_sums_of(xs, unscaled)
   claim result.is_added_in_blocks(xs)
@@ -470,8 +476,8 @@ inline fn RunningTotals.finish_blocks(self, xs: [F64]) -> Totals {
   largest = @totals.largest[earliest % lanes]
 
   // It's only missing when every entry is NaN.
-  offset = xs[earliest..].find_where(x => x.abs() == largest) else 0
+  at = place.find_magnitude(vector, earliest, largest) else earliest
   proof lanes_are_joined(self, xs, unscaled)
   proof lanes_are_added(@totals, xs, lanes)
-  @totals.joined(earliest + offset)
+  @totals.joined(at)
 }
