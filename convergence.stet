@@ -8,7 +8,7 @@ import ./layouts { are_apart, are_placed, are_well_formed, covers, lay_out }
 import ./norms { measure_at }
 import ./options as option { Thresholds }
 import ./patterns
-import ./reports { end_at_limit, summarize }
+import ./reports { summarize }
 import ./samples { next_count }
 import ./watches { Context, Measured, Watch }
 
@@ -159,6 +159,8 @@ spec fn are_usable(all: [Group]) -> Bool {
 pub simd fn Monitor.observe(edit self, answer: [F64], residual: [F64]) -> Report fails WrongSize {
   claim never panics except [next_count]
   claim terminates
+
+  // Only a vector of the wrong size is refused, and every other call counts as an iteration.
   claim fails == (answer.size != @size or residual.size != @size)
   claim if fails { identical(self, old self) }
   claim @size == old @size and @watches.size == (old @watches).size
@@ -167,17 +169,23 @@ pub simd fn Monitor.observe(edit self, answer: [F64], residual: [F64]) -> Report
     result.iteration == old @iteration and @iteration == old @iteration + 1
   }
 
-  claim if succeeds { (result.remaining == 0) == (result.status == :converged) }
-  claim if succeeds {
-    result.is_consistent() and result.groups.size == @watches.size
-  }
-
   // Each group's report follows from its own entries and history, in the terms of watches.stet.
   claim if succeeds {
-    every i, watch in @watches {
+    result.groups.size == @watches.size and every i, watch in @watches {
       is_judged(watch, (old @watches)[i], result.groups[i], answer, residual, (old self).context())
     }
   }
+
+  claim if succeeds {
+    every group in result.groups { group.status != :out_of_iterations }
+  }
+
+  // The rest are about the whole solve. It follows from the groups, in the terms of reports.stet.
+  claim if succeeds {
+    result.is_consistent() and result.ends_rightly(@max_iterations)
+  }
+
+  claim if succeeds { (result.remaining == 0) == (result.status == :converged) }
 
   // Convergence is declared exactly when every group is finite and meets its own tolerance.
   claim if succeeds {
@@ -191,28 +199,6 @@ pub simd fn Monitor.observe(edit self, answer: [F64], residual: [F64]) -> Report
     every watch in @watches {
       watch.finds_finite(watch.place.entries_of(answer), watch.place.entries_of(residual))
     }
-  }
-
-  // Nothing hides a group's blow-up, whatever its reason, and nothing else is called one.
-  claim if succeeds {
-    (result.status == :blown_up) == any group in result.groups { group.status == :blown_up }
-  }
-
-  // From the limit on, a solve is out of iterations unless it has converged or blown up.
-  claim if succeeds {
-    (result.status == :out_of_iterations)
-      == ((@max_iterations is some(limit) and result.iteration >= limit)
-        and result.status != :converged
-        and result.status != :blown_up)
-  }
-
-  // A solver that carries on past a stall or a swing is still stopped by its limit.
-  claim if succeeds and result.status is :running | :stalled | :oscillating {
-    if @max_iterations is some(limit) { result.iteration < limit }
-  }
-
-  claim if succeeds {
-    every group in result.groups { group.status != :out_of_iterations }
   }
 
   if answer.size != @size or residual.size != @size {
@@ -241,10 +227,9 @@ pub simd fn Monitor.observe(edit self, answer: [F64], residual: [F64]) -> Report
     found.push(watch.observe(answer, residual, measured, context))
   }
 
-  var report = summarize(@iteration, found)
-  @iteration = next_count(@iteration)
-  if @max_iterations is some(limit) and report.iteration >= limit { end_at_limit(edit report) }
-  report
+  iteration = @iteration
+  @iteration = next_count(iteration)
+  summarize(iteration, found, @max_iterations)
 }
 
 // `observe`'s claims call this too, so they only say as much about growth as these do.

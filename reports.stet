@@ -61,23 +61,35 @@ spec fn GroupReport.is_no_worse_than(self, status: Status, remaining: Int?) -> B
   }
 }
 
-pub fn summarize(iteration: Int, take groups: List<GroupReport>) -> Report {
+// How the whole solve's status follows from its groups' and from the limit on iterations.
+pub spec fn Report.ends_rightly(self, max_iterations: Int?) -> Bool {
+  is_at_limit = max_iterations is some(limit) and @iteration >= limit
+
+  // Nothing hides a group's blow-up, whatever its reason, and nothing else is called one.
+  (@status == :blown_up) == (any group in @groups { group.status == :blown_up })
+    // From the limit on, a solve is out of iterations unless it has converged or blown up.
+    and (@status == :out_of_iterations)
+      == (is_at_limit and @status != :converged and @status != :blown_up)
+    // A solver that carries on past a stall or a swing is still stopped by its limit.
+    and not (is_at_limit and @status is :running | :stalled | :oscillating)
+}
+
+// This alone decides how a solve ends.
+pub fn summarize(iteration: Int, take groups: List<GroupReport>, max_iterations: Int?) -> Report {
+  proved require every group in groups { group.status != :out_of_iterations }
   claim identical(result.groups, old groups) and result.iteration == iteration
-  claim result.is_consistent()
-  claim result.status == :converged or any group in result.groups { group.status == result.status }
+  claim result.is_consistent() and result.ends_rightly(max_iterations)
+  claim result.status is :converged | :out_of_iterations
+    or any group in result.groups { group.status == result.status }
 
   at = find_lagging(groups)
     else return Report { iteration, status: :converged, lagging: none, remaining: 0, groups }
 
-  (status, remaining) = (groups[at].status, groups[at].remaining)
+  // The limit on iterations doesn't hide convergence or a blow-up.
+  (worst, remaining) = (groups[at].status, groups[at].remaining)
+  is_at_limit = max_iterations is some(limit) and iteration >= limit
+  status = if is_at_limit and worst != :blown_up { Status.out_of_iterations } else { worst }
   Report { iteration, status, lagging: groups[at].name, remaining, groups }
-}
-
-// The limit on iterations doesn't hide convergence or a blow-up.
-pub fn end_at_limit(edit report: Report) {
-  claim identical(report, Report { ..old report, status: report.status })
-
-  if report.status is not :converged | :blown_up { report.status = :out_of_iterations }
 }
 
 // Of groups that are equally badly off, the first is chosen.
