@@ -75,7 +75,11 @@ pub spec fn Report.ends_rightly(self, max_iterations: Int?) -> Bool {
 }
 
 // This alone decides how a solve ends.
-pub fn summarize(iteration: Int, take groups: List<GroupReport>, max_iterations: Int?) -> Report {
+pub inline fn summarize(
+  iteration: Int,
+  take groups: List<GroupReport>,
+  max_iterations: Int?,
+) -> Report {
   proved require every group in groups { group.status != :out_of_iterations }
   claim identical(result.groups, old groups) and result.iteration == iteration
   claim result.is_consistent() and result.ends_rightly(max_iterations)
@@ -93,7 +97,7 @@ pub fn summarize(iteration: Int, take groups: List<GroupReport>, max_iterations:
 }
 
 // Of groups that are equally badly off, the first is chosen.
-fn find_lagging(groups: [GroupReport]) -> Size? {
+inline fn find_lagging(groups: [GroupReport]) -> Size? {
   claim (result is none) == every group in groups { group.status == :converged }
   claim if result is some(at) {
     at < groups.size and every group in groups {

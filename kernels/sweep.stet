@@ -182,7 +182,7 @@ simd fn sweep_blocks(xs: [F64]) -> Totals {
 const parallel_sweep_size = 512 * block_size
 const batch_size = 1024 * block_size
 
-// It's separate so that `sweep`, which is inlined, stays small.
+// `sweep_in_parallel` for a whole vector, with its claims in those terms.
 fn sweep_long(xs: [F64]) -> Totals {
   proved require xs.size >= lanes
   claim result.finds_worst(xs) and result.has_sums_of(xs, unscaled)
