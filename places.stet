@@ -114,7 +114,7 @@ fn gather_listed(vector: [F64], positions: [Int], edit out: [F64]) {
 }
 
 // The number of the first of the group's entries with this magnitude, from number `start` on.
-pub simd fn Place.find_magnitude(self, vector: [F64], start: Size, magnitude: F64) -> Size? {
+pub inline fn Place.find_magnitude(self, vector: [F64], start: Size, magnitude: F64) -> Size? {
   proved require vector.size == @vector_size and start <= @size
 
   spec xs = @entries_of(vector)

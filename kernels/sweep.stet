@@ -192,8 +192,8 @@ fn sweep_long(xs: [F64]) -> Totals {
 }
 
 // Threads total the blocks, which are then added in order, so the number of cores changes nothing.
-// Going a batch at a time keeps the totals' memory small.
-pub fn sweep_in_parallel(vector: [F64], place: Place) -> Totals {
+// Going a batch at a time keeps the totals' memory small. It's `simd` for the search at the end.
+pub simd fn sweep_in_parallel(vector: [F64], place: Place) -> Totals {
   proved require vector.size == place.vector_size and place.size >= lanes
 
   spec xs = place.entries_of(vector)
