@@ -67,7 +67,7 @@ inline fn Row.add(edit self, answer: [F64]) {
 
 // Adds a follower of the variable at `position`.
 pub inline fn Rows.start(edit self, answer: [F64], position: Size) {
-  proved require position < answer.size and @are_within(answer.size)
+  proved require position < answer.size and @kept() >= 0 and @are_within(answer.size)
   claim never panics
   claim @are_within(answer.size) and @room() == (old self).room()
   claim @kept() >= min((old self).kept() + 1, @room())
