@@ -135,6 +135,5 @@ pub inline fn Samples.logs(self) -> [LogSample] {
   claim identical(logs_of(result, :l2), logs_in(window, :l2))
   claim identical(logs_of(result, :max), logs_in(window, :max))
 
-  proof logs_match(@cache.logs, @residuals)
   @cache.logs
 }

@@ -22,15 +22,6 @@ spec fn is_log_of(sample: LogSample, residual: Norms) -> Bool {
     and identical(sample.log_norms[2], log_in(residual, :max))
 }
 
-proof fn logs_match(logs: [LogSample], residuals: [Norms]) {
-  require are_logs_until(logs, residuals, residuals.size)
-
-  spec window = residuals[residuals.size - logs.size..]
-  claim identical(logs_of(logs, :l1), logs_in(window, :l1))
-  claim identical(logs_of(logs, :l2), logs_in(window, :l2))
-  claim identical(logs_of(logs, :max), logs_in(window, :max))
-}
-
 // No residual from `start` to `end` has a lower `max` norm.
 pub spec fn is_floor(floor: F64, residuals: [Norms], start: Int, end: Int) -> Bool {
   floor >= 0.0 and every i, residual in residuals {

@@ -202,6 +202,7 @@ pub simd fn sweep_in_parallel(vector: [F64], place: Place) -> Totals {
 
   var running = RunningTotals {}
   for start in 0..place.size by batch_size {
+    // The totals are those that one thread would have after the same blocks.
     invariant running.has_swept(xs, unscaled, start) and running.adds_until(xs, unscaled, start)
 
     running.add_blocks(total_batch(vector, place, start), proof_only(xs), start)
@@ -225,7 +226,6 @@ inline fn total_batch(vector: [F64], place: Place, start: Size) -> List<LaneTota
   count = min(batch_size, place.size - start).ceil_div(block_size)
   if place.run_start() is some(first) {
     run = vector[first..first + place.size]
-    prove identical(run, xs)
     parallel.filled_by(count, i => block_at(run, start + i * block_size))
   } else {
     parallel.filled_by(count, i => gathered_block(vector, place, start + i * block_size))
