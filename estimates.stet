@@ -25,7 +25,7 @@ pub const exact_size = (first_inexact_window - 1) / 2
 
 // It goes by the last `size` samples, which are those since it was restarted, up to `span`.
 pub type Estimator { span: Size, size: Size = 0, running: RunningFit }
-  claim @size <= @span
+  claim @size <= @span and @running.has_last(@size, @span)
 
 pub fn Estimator.new(window: Window) -> Estimator {
   Estimator { span: window / 2, running: RunningFit(window / 2) }

@@ -27,6 +27,12 @@ const most_samples = (1 << 36) + 1
 // A line through the latest residuals, since it was cleared and up to the size of its span.
 pub type RunningFit { sums: Sums, precision: Precision = Precision {}, latest: RoughLog = 0 }
 
+// It has as many residuals as a full fit of this size and span, unless that's more than can be
+// summed.
+pub spec fn RunningFit.has_last(self, size: Int, span: Int) -> Bool {
+  @sums.logs.size() == min(size, most_samples) and @sums.logs.capacity == min(span, most_samples)
+}
+
 pub fn RunningFit.new(span: Size) -> RunningFit {
   proved require span > 0
 
