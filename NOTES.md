@@ -31,7 +31,6 @@ None.
 ### Groups and layouts
 - A monitor needs at least one group. Names must differ, and tolerances must be finite and not
   negative. A group may have no variables, and then it has converged.
-- Each variable has one equation, so the answer and the residual have the same size and layout.
 - A bad layout is only reported if nothing else is wrong with any group or option. It names the
   first group whose list isn't as long as its size, whose width is less than 1, whose stride is less
   than its width, whose size isn't a multiple of its width, or that has a position outside the
@@ -48,8 +47,6 @@ None.
   below about 2e-316 hasn't grown, even from zero.
 
 ### Stalls and swings
-- A group's window only counts iterations in which it missed its tolerance, and a blow-up empties
-  it. A relative tolerance keeps its first finite residual even then.
 - Groups that take turns to converge only see their own turns. They're reported later, and may be
   called stalled though their answers go back and forth.
 - A swing is looked for in the answer's Euclidean norm, and in the variable whose equation was worst

@@ -1,5 +1,5 @@
 // What the tests in this folder share. They use only the public interface, and each file has one
-// subject. A test that needs a module's private names is beside that module.
+// subject. The tests of a single module, such as norms.stet, are beside that module.
 
 import convergence { Group, Layout, Monitor, Options, Report, Status, Tolerance }
 
