@@ -57,6 +57,7 @@ pub fn measure(xs: [F64]) -> Norms {
 
   if xs.is_empty() { return Norms { l1: 0.0, l2: 0.0, max: 0.0, worst: none } }
   totals = sweep(xs)
+  worst = Entry { position: totals.largest_at, value: xs[totals.largest_at] }
   proof {
     if not xs.any(x => x.is_nan()) {
       roots_are_in_range(peak(xs), totals.squares, unscaled)
@@ -65,26 +66,21 @@ pub fn measure(xs: [F64]) -> Norms {
     }
   }
 
-  in_one_pass(totals, xs[totals.largest_at]) else measure_extreme(xs, totals)
+  ordinary_norms(totals, worst) else measure_extreme(xs, totals)
 }
 
-// The norms, unless the entries need a second look. `value` is the entry at `totals.largest_at`.
-inline fn in_one_pass(totals: Totals, value: F64) -> Norms? {
-  if totals.magnitudes.is_nan() { return none }
-
-  worst = Entry { position: totals.largest_at, value }
-  largest = value.abs()
-  if tiny <= largest <= huge {
-    return Norms { l1: totals.magnitudes, l2: totals.squares.sqrt(), max: largest, worst }
-  }
-
-  if largest == 0.0 { all_of_one_size(worst) } else { none }
+// The norms, if the totals can be used as they are. `worst` is the entry at `totals.largest_at`.
+inline fn ordinary_norms(totals: Totals, worst: Entry) -> Norms? {
+  largest = worst.value.abs()
+  if totals.magnitudes.is_nan() or not tiny <= largest <= huge { return none }
+  Norms { l1: totals.magnitudes, l2: totals.squares.sqrt(), max: largest, worst }
 }
 
-// For a worst entry that's zero, infinite or NaN.
-inline fn all_of_one_size(worst: Entry) -> Norms {
-  size = worst.value.abs()
-  Norms { l1: size, l2: size, max: size, worst }
+// The norms, if the worst entry decides them all, by being zero, infinite or NaN.
+inline fn norms_from_worst(worst: Entry) -> Norms? {
+  largest = worst.value.abs()
+  if largest != 0.0 and largest.is_finite() { return none }
+  Norms { l1: largest, l2: largest, max: largest, worst }
 }
 
 // A copy of fewer entries stays in the cache, and isn't worth waking the threads for.
@@ -106,8 +102,11 @@ fn measure_scattered(vector: [F64], place: Place) -> Norms {
 
   if place.size >= fewest_uncopied {
     totals = sweep_in_parallel(vector, place)
-    value = vector[place.position(totals.largest_at)]
-    if in_one_pass(totals, value) is some(norms) { return norms }
+    worst = Entry { position: totals.largest_at, value: vector[place.position(totals.largest_at)] }
+    found = ordinary_norms(totals, worst) else norms_from_worst(worst)
+
+    // With a NaN, `worst` may be any entry.
+    if not totals.magnitudes.is_nan() and found is some(norms) { return norms }
   }
 
   var entries = List.filled(place.size, 0.0)
@@ -115,15 +114,14 @@ fn measure_scattered(vector: [F64], place: Place) -> Norms {
   measure(entries)
 }
 
-// The second look, for a vector that has a NaN, or whose largest entry is huge or tiny but not
-// zero.
+// For a vector that has no `ordinary_norms`. It may have to be read again.
 fn measure_extreme(xs: [F64], totals: Totals) -> Norms {
   // Magnitudes can't cancel, so their sum is only NaN if one of them is.
   position = if totals.magnitudes.is_nan() { first_nan(xs) } else { totals.largest_at }
   worst = Entry { position, value: xs[position] }
-  largest = worst.value.abs()
-  if not largest.is_finite() { return all_of_one_size(worst) }
+  if norms_from_worst(worst) is some(norms) { return norms }
 
+  largest = worst.value.abs()
   scale = if largest > huge { scale_down } else { scale_up }
   l2 = scaled_squares(xs, scale).sqrt() / scale
 
